@@ -50,7 +50,8 @@ pub fn restore(shards: [Shard], count: Count) -> Cap? {
 
   var rings = List<List<Spot>>()
   for ring in 0..ring_count {
-    invariant rings.size == ring and every spots in rings { spots.size == repeat_width(count) }
+    invariant rings.size == ring
+      and every spots in rings { spots.size == repeat_width(count) and not spots.has(nothing) }
     invariant every done in 0..ring {
       every tick in 0..full_turn {
         settles_on(shards, count, done, tick, rings[done][tick % repeat_width(count)])
@@ -65,7 +66,7 @@ pub fn restore(shards: [Shard], count: Count) -> Cap? {
 
 fn restore_ring(shards: [Shard], count: Count, ring: Ring) -> List<Spot>? {
   claim if result is some(spots) {
-    spots.size == repeat_width(count) and every tick in 0..full_turn {
+    spots.size == repeat_width(count) and not spots.has(nothing) and every tick in 0..full_turn {
       settles_on(shards, count, ring, tick, spots[tick % repeat_width(count)])
     }
   } else {
