@@ -1,0 +1,61 @@
+// A find is one broken cap. Edition 0 of each model is chosen by hand, and later ones by chance.
+import random
+import ./catalog { Model }
+import ./cracks { Reach }
+import ./grid { Count, fewest_repeats, full_turn, most_repeats }
+import ./press { press }
+import ./shard { Shard }
+import ./shatter { shatter }
+import ./spot { Finish }
+
+pub data Find { model: Model, edition: u16 = 0 }
+
+// What the cap was, and how it broke.
+pub data Story { count: Count, paint: Finish, reaches: (Reach, Reach, Reach) }
+
+table first_edition(model: Model) -> Story {
+  :desert_star => Story { count: 5, paint: :cherry, reaches: (:outer, :inner, :outer) }
+  :daisy       => Story { count: 6, paint: :turquoise, reaches: (:whole, :whole, :outer) }
+  :crosstown   => Story { count: 4, paint: :navy, reaches: (:outer, :inner, :outer) }
+  :jetstream   => Story { count: 8, paint: :orange, reaches: (:inner, :outer, :inner) }
+  :party_line  => Story { count: 7, paint: :pine, reaches: (:inner, :middle, :outer) }
+  :flipper     => Story { count: 3, paint: :cherry, reaches: (:outer, :inner, :outer) }
+  :sunburst    => Story { count: 10, paint: :black, reaches: (:outer, :middle, :inner) }
+  :basket      => Story { count: 7, paint: :turquoise, reaches: (:inner, :middle, :outer) }
+  :cyclone     => Story { count: 9, paint: :navy, reaches: (:outer, :middle, :inner) }
+}
+
+const paints: List<Finish> = [:cherry, :turquoise, :navy, :orange, :pine]
+
+// The first two share the rim between shards. With a wide repeat, a whole one wouldn't fit the
+// bench.
+const breaks: List<(Reach, Reach, Reach)> = [
+  (:outer, :inner, :outer),
+  (:whole, :whole, :outer),
+  (:inner, :outer, :inner),
+  (:inner, :middle, :outer),
+  (:outer, :middle, :inner),
+]
+
+pub fn Find.seed(self) -> Int { Int(@edition) * Model.all.size + Int(@model) }
+
+pub fn Find.story(self) -> Story {
+  if @edition == 0 { return first_edition(@model) }
+  var rng = random.new(@seed())
+  count = rng.between(fewest_repeats, most_repeats)
+  paint = paints[rng.below(paints.size)]
+  Story { count, paint, reaches: breaks[rng.below(if count < 6 { 2 } else { breaks.size })] }
+}
+
+pub fn Find.shards(self) -> List<Shard> {
+  claim result.size == 3
+
+  story = @story()
+  var rng = random.stream(@seed(), 1)
+  shatter(
+    press(@model.design(story.paint), story.count),
+    story.reaches,
+    rng.below(full_turn),
+    @seed(),
+  )
+}
