@@ -1,0 +1,27 @@
+import ../rules/grid { ring_count }
+import ../rules/spot { pack }
+
+// The red, green, blue and opacity at a point of the bench.
+pub fn pixel_of(raster: Raster, x: F64, y: F64) -> List<Int> {
+  column = ((x - raster.corner.x) * raster.scale).to_int_clamped()
+  row = ((y - raster.corner.y) * raster.scale).to_int_clamped()
+  List.filled_by(4, part => Int(raster.bytes[(row * raster.width + column) * 4 + part]))
+}
+
+test "a cap's repeat is drawn clockwise all the way round, between its hole and its rim" {
+  // The first half of each quarter is red, and the second is blue.
+  spots = List.filled_by(630, tick => pack(if tick < 315 { :cherry } else { :navy }, 0.0, 0.0, 0.0))
+  raster = of_cap(Cap { count: 4, rings: List.filled(ring_count, spots) }, 0.5)
+  for (x, y) in [(100.0, 30.0), (-30.0, 100.0), (-100.0, -30.0), (30.0, -100.0)] {
+    expect pixel_of(raster, x, y) is [150..=255, _, 0..=99, 255]
+    expect pixel_of(raster, y, x) is [0..=99, _, 120..=255, 255]
+  }
+
+  expect pixel_of(raster, 5.0, 5.0)[3] == 0 and pixel_of(raster, 190.0, 190.0)[3] == 0
+}
+
+test "a slope is lit by the way that it faces on the bench" {
+  slope = pack(:satin, 0.5, 0.0, 0.0)
+  expect lit(slope, 0.0, -1.0).r > lit(slope, 0.0, 1.0).r
+  expect lit(slope, 0.0, 1.0) == lit(pack(:satin, 0.0, 0.5, 0.0), 1.0, 0.0)
+}
