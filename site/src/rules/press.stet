@@ -8,7 +8,7 @@ import ./spot { Finish, Spot, nothing, pack }
 const shadow_reach = 7.0
 
 // One repeat of one ring, while it's being pressed. `heights` are measured from the dish.
-data Blank { slope: F64, heights: List<F64>, finishes: List<Finish>, shadows: List<F64> }
+data Blank { slopes: List<F64>, heights: List<F64>, finishes: List<Finish>, shadows: List<F64> }
 
 pub fn press(design: Design, count: Count) -> Cap {
   claim result.count == count
@@ -37,10 +37,10 @@ fn turned_ring(zones: [Zone], radius: F64, width: Int) -> Blank {
   from = if index == 0 { hole_radius } else { zones[index - 1].to }
 
   // The lathe's fine grooves curve round the center, and so give it away.
-  groove = (radius * 1.3).sin() * (if zone.finish == :satin { 0.07 } else { 0.012 })
+  groove = (radius * 1.3).sin() * (if zone.finish == :satin { 0.07 } else { 0.005 })
   crease = max(0.0, 0.8 - 0.4 * min(radius - from, zone.to - radius))
   Blank {
-    slope: between(zone.slope, (radius - from) / (zone.to - from)) + groove,
+    slopes: List.filled(width, between(zone.slope, (radius - from) / (zone.to - from)) + groove),
     heights: List.filled(width, 0.0),
     finishes: List.filled(width, zone.finish),
     shadows: List.filled(width, crease),
@@ -58,8 +58,11 @@ fn Blank.strike(edit self, stamp: Stamp, count: Count, radius: F64) {
       continue
     }
 
+    // A stamp flattens the dish under it, and any lower stamp that it crosses.
+    @slopes[cell] = 0.2
+    foot = if 0.0 < @heights[cell] < stamp.height { 0.0 } else { @heights[cell] }
     rise = min(depth / stamp.bevel, 1.0)
-    @heights[cell] = between((@heights[cell], stamp.height), rise * (2.0 - rise))
+    @heights[cell] = between((foot, stamp.height), rise * (2.0 - rise))
     @shadows[cell] = max(0.0, 0.6 - 0.4 * depth)
     match stamp.face {
       :bare => {}
@@ -78,7 +81,7 @@ fn spots_of(blanks: [Blank], ring: Int, width: Size) -> List<Spot> {
   outside = blanks[min(ring + 1, ring_count - 1)].heights
   cell_length = radians(1) * radius_of(ring)
   List.filled_by(width, cell => {
-    outward = blank.slope + (inside[cell] - outside[cell]) / 2.0
+    outward = blank.slopes[cell] + (inside[cell] - outside[cell]) / 2.0
     drop = blank.heights[(cell + width - 1) % width] - blank.heights[(cell + 1) % width]
     clockwise = drop / (2.0 * cell_length)
     length = (1.0 + outward * outward + clockwise * clockwise).sqrt()
