@@ -10,3 +10,14 @@ pub fn Arc.spot_at(self, tick: Tick) -> Spot { @spots.get(wrapped(tick - @start)
 pub data Shard { arcs: List<Arc> } where arcs.size == ring_count
 
 pub fn Shard.spot_at(self, ring: Ring, tick: Tick) -> Spot { @arcs[ring].spot_at(tick) }
+
+// Turned clockwise about its cap's center.
+pub fn Shard.turned(self, turn: Tick) -> Shard {
+  claim every ring in 0..ring_count {
+    every tick: Tick {
+      result.spot_at(ring, wrapped(tick + turn)) == @spot_at(ring, tick)
+    }
+  }
+
+  Shard { arcs: @arcs.map(arc => Arc { start: wrapped(arc.start + turn), spots: arc.spots }) }
+}
