@@ -1,0 +1,82 @@
+// A find's three shards, and all that the player has chosen for them.
+import random
+import ./cap { Cap }
+import ./find { Find }
+import ./grid { Count, Tick, fewest_repeats, full_turn, point_at, tick_toward, wrapped }
+import ./outline { Outline }
+import ./overlay { restore }
+import ./point { Point }
+import ./pose { Pose, placed }
+import ./room { Room }
+import ./shard { Shard }
+import ./spot { nothing }
+
+// A shard drops onto the pin when its center comes this near.
+pub const pin_reach = 13.0
+
+pub type Index = Int where 0 <= it < 3
+
+pub data Piece { shard: Frozen<Shard>, outline: Frozen<Outline>, pose: Pose }
+
+// The shard that's `in_hand` was touched last, and lies on top.
+pub data Bench { find: Find, pieces: List<Piece>, count: Count, in_hand: Index = 1 }
+  where pieces.size == 3
+
+pub fn Bench.new(find: Find, room: Room) -> Bench {
+  var rng = random.stream(find.seed(), 2)
+  var pieces = List<Piece>()
+  for index, shard in find.shards() {
+    outline = Outline(shard)
+
+    // They face right, down and left, so they won't be in a heap once they're pinned.
+    facing = rng.between(-170, 170) + index * full_turn / 4
+    turn = wrapped(facing - tick_toward(outline.middle.x, outline.middle.y))
+    pose = Pose { center: room.home(index) - outline.middle.rotated(point_at(1.0, turn)), turn }
+    pieces.push(Piece { shard: Frozen.of(shard), outline: Frozen.of(outline), pose })
+  }
+
+  count = if find.story().count == fewest_repeats { 6 } else { fewest_repeats }
+  Bench { find, pieces, count }
+}
+
+// The shards from the bottom of the pile to the top.
+pub fn Bench.pile(self) -> List<Index> {
+  all: List<Index> = [0, 1, 2]
+  all.sorted_by(index => index == @in_hand)
+}
+
+pub fn Bench.piece_at(self, point: Point) -> Index? {
+  @pile().last_where(index => {
+    piece = @pieces[index]
+    piece.pose.spot_under(piece.shard.value, point) != nothing
+  })
+}
+
+pub fn Bench.pinned_count(self) -> Int { @pieces.count(piece => piece.pose.is_pinned()) }
+
+// Moves a shard without turning it, as far as the room allows.
+pub fn Bench.slide(edit self, index: Index, center: Point, room: Room) {
+  edit piece = @pieces[index]
+  middle = Pose { center, turn: piece.pose.turn }.place(piece.outline.middle)
+  allowed = center + (room.within_reach(middle) - middle)
+  piece.pose.center = if allowed.length() <= pin_reach { Point {} } else { allowed }
+}
+
+pub fn Bench.swing(edit self, index: Index, turn: Tick) { @pieces[index].pose.turn = turn }
+
+// The shards as they lie. The ghosts and the verdict are worked out from these and the count alone.
+pub fn Bench.as_placed(self) -> List<Shard> {
+  @pieces.map(piece => placed(piece.shard.value, piece.outline.value, piece.pose))
+}
+
+// A shard that's left off the pin hasn't had its say, so the other two can't pass without it.
+pub fn Bench.restoration(self) -> Cap? {
+  claim if @pieces.all(piece => piece.pose.is_pinned()) {
+    result == restore(@pieces.map(piece => piece.shard.value.turned(piece.pose.turn)), @count)
+  } else {
+    result is none
+  }
+
+  if @pieces.any(piece => not piece.pose.is_pinned()) { return none }
+  restore(@as_placed(), @count)
+}

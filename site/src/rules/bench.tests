@@ -1,0 +1,72 @@
+import ./catalog { Model }
+import ./grip { grab }
+
+pub const desk = Room(1040.0, 590.0)
+
+pub fn middle_of(bench: Bench, index: Index) -> Point {
+  piece = bench.pieces[index]
+  piece.pose.place(piece.outline.middle)
+}
+
+// Every shard is where it was in the original.
+pub fn solved(find: Find) -> Bench {
+  var bench = Bench(find, desk)
+  bench.count = find.story().count
+  for index in 0..3 { bench.pieces[index].pose = Pose {} }
+  bench
+}
+
+const star = Find { model: :desert_star }
+
+test "a find starts at a wrong count, with each shard loose and in reach" {
+  set_time_limit(2m)
+  room = each(desk, Room(390.0, 520.0))
+  for model in Model.all {
+    bench = Bench(Find { model }, room)
+    expect bench.count != bench.find.story().count
+    for index in 0..3 {
+      middle = middle_of(bench, index)
+      expect bench.pieces[index].pose.center.length() > 2.0 * pin_reach
+      expect bench.piece_at(middle) == index and room.within_reach(middle) == middle
+    }
+  }
+}
+
+test "a shard drops onto the pin only when its center is near" {
+  var bench = Bench(star, desk)
+  bench.slide(0, Point { x: 10.0, y: 10.0 }, desk)
+  expect bench.pinned_count() == 0
+  bench.slide(0, Point { x: 9.0, y: 9.0 }, desk)
+  expect bench.pinned_count() == 1
+}
+
+test "a shard can't be pushed off the bench" {
+  var bench = Bench(star, desk)
+  bench.slide(0, Point { x: -5000.0, y: 5000.0 }, desk)
+  expect (middle_of(bench, 0) - Point { x: -480.0, y: 255.0 }).length() < 0.001
+}
+
+test "two shards that make a whole cap don't pass while the third is set aside" {
+  var bench = solved(star)
+  cap = bench.restoration() else panic("it's solved")
+  whole = Shard { arcs: cap.rings.map(spots => shard.Arc { spots }) }
+  bench.pieces[0].shard = Frozen.of(whole)
+  bench.pieces[2].pose.center = Point { x: 900.0 }
+  expect restore(bench.as_placed(), 5) == cap and bench.restoration() is none
+}
+
+test "a pinned shard swings, comes off when it's pulled away, and goes back if that's canceled" {
+  var bench = Bench(star, desk)
+  bench.slide(0, Point {}, desk)
+  before = bench.pieces[0].pose
+  held = middle_of(bench, 0)
+  quarter_on = Point { x: -held.y, y: held.x }
+  var grip = grab(edit bench, held) else panic("a shard is there")
+
+  grip.drag(edit bench, quarter_on * 0.5, desk)
+  expect bench.pieces[0].pose == Pose { turn: wrapped(before.turn + 630) }
+  grip.drag(edit bench, Point { x: 400.0 }, desk)
+  expect (middle_of(bench, 0) - Point { x: 400.0 }).length() < 1.0
+  grip.cancel(edit bench)
+  expect bench.pieces[0].pose == before
+}

@@ -1,0 +1,46 @@
+// One drag. A loose shard slides, and a pinned one swings round the pin until it's pulled off.
+import ./bench { Bench, Index }
+import ./grid { Tick, hole_radius, point_at, rim_radius, tick_toward, wrapped }
+import ./point { Point }
+import ./pose { Pose }
+import ./room { Room }
+
+const pull_off_radius = rim_radius + 60.0
+
+// Each says where the shard was taken hold of, measured from its center.
+type Motion = sliding(offset: Point) | swinging(radius: F64, tick: Tick)
+
+pub type Grip { index: Index, before: Pose, motion: Motion }
+
+// Picks up the top shard at this point, if there is one.
+pub fn grab(edit bench: Bench, point: Point) -> Grip? {
+  index = try bench.piece_at(point)
+  bench.in_hand = index
+  pose = bench.pieces[index].pose
+  motion: Motion = if pose.is_pinned() {
+    :swinging(point.length(), wrapped(tick_toward(point.x, point.y) - pose.turn))
+  } else {
+    :sliding(point - pose.center)
+  }
+
+  Grip { index, before: pose, motion }
+}
+
+pub fn Grip.drag(edit self, edit bench: Bench, point: Point, room: Room) {
+  if @motion is :swinging(radius, tick) and point.length() > pull_off_radius {
+    @motion = :sliding(point_at(radius, tick + bench.pieces[@index].pose.turn))
+  }
+
+  match @motion {
+    :sliding(offset) => bench.slide(@index, point - offset, room)
+    :swinging(_, tick) => {
+      // Over the pin, the least move would whip the shard round.
+      if point.length() > hole_radius {
+        bench.swing(@index, wrapped(tick_toward(point.x, point.y) - tick))
+      }
+    }
+  }
+}
+
+// Puts the shard back where it was picked up.
+pub fn Grip.cancel(self, edit bench: Bench) { bench.pieces[@index].pose = @before }
