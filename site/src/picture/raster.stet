@@ -1,7 +1,10 @@
 // Turns metal on the polar grid into pixels.
 import ../rules/cap { Cap }
-import ../rules/grid { Ring, Tick, rim_radius, ring_at, tick_toward }
+import ../rules/grid { Ring, Tick, rim_radius, ring_at, tick_toward, wrapped }
+import ../rules/outline { Outline, bounds }
 import ../rules/point { Point }
+import ../rules/pose { Pose }
+import ../rules/shard { Shard }
 import ../rules/spot { Spot, nothing }
 import ./light { Color, lit }
 
@@ -47,5 +50,13 @@ fn metal(spot: Spot, cos: F64, sin: F64) -> Pixel? {
 pub fn of_cap(cap: Cap, scale: F64) -> Raster {
   var raster = disc(scale)
   raster.paint((ring, tick, cos, sin) => metal(cap.spot_at(ring, tick), cos, sin))
+  raster
+}
+
+// A shard with its center at the pin, lit as it is at this turn.
+pub fn of_shard(shard: Shard, outline: Outline, turn: Tick, scale: F64) -> Raster {
+  (low, high) = bounds(outline.corners.map(corner => Pose { turn }.place(corner)))
+  var raster = Raster(low, high, scale)
+  raster.paint((ring, tick, cos, sin) => metal(shard.spot_at(ring, wrapped(tick - turn)), cos, sin))
   raster
 }

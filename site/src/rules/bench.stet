@@ -64,6 +64,20 @@ pub fn Bench.slide(edit self, index: Index, center: Point, room: Room) {
 
 pub fn Bench.swing(edit self, index: Index, turn: Tick) { @pieces[index].pose.turn = turn }
 
+// Keeps the loose shards in reach when the window changes. One that's still at home stays at home.
+pub fn Bench.move_room(edit self, from: Room, to: Room) {
+  for index in 0..3 {
+    pose = @pieces[index].pose
+    if pose.is_pinned() { continue }
+    is_home = (pose.place(@pieces[index].outline.middle) - from.home(index)).length() < 1.0
+    @slide(
+      index,
+      if is_home { pose.center + to.home(index) - from.home(index) } else { pose.center },
+      to,
+    )
+  }
+}
+
 // The shards as they lie. The ghosts and the verdict are worked out from these and the count alone.
 pub fn Bench.as_placed(self) -> List<Shard> {
   @pieces.map(piece => placed(piece.shard.value, piece.outline.value, piece.pose))

@@ -1,0 +1,21 @@
+// A raster that the browser holds, ready to draw.
+import browser
+import ../rules/point { Point }
+import ./raster { Raster }
+
+pub type Layer { image: OffscreenCanvas, corner: Point, size: Point }
+
+pub fn Layer.new(raster: Raster) -> Layer {
+  image = OffscreenCanvas(raster.width, raster.height)
+  pen = image.get_context("2d") else panic("a new canvas has a 2D context")
+  pen.put_image_data(ImageData(Uint8ClampedArray(raster.bytes), raster.width), 0, 0)
+  Layer {
+    image,
+    corner: raster.corner,
+    size: Point { x: F64(raster.width), y: F64(raster.height) } / raster.scale,
+  }
+}
+
+pub fn Layer.draw(self, pen: CanvasRenderingContext2D) {
+  pen.draw_image(@image, @corner.x, @corner.y, @size.x, @size.y)
+}

@@ -1,0 +1,54 @@
+// Plays the page with a mouse. It keeps a bench of its own, to know where the shards are.
+import test_tabs { BrowserTab, TestColor, css, open_tab, wait }
+import ./rules/bench { Bench, Index }
+import ./rules/find { Find }
+import ./rules/point { Point }
+import ./rules/pose { Pose }
+import ./rules/room { Room }
+
+pub data Player { tab: BrowserTab, room: Room, bench: Bench }
+
+pub fn stage() -> Text { css("#stage") }
+
+pub fn sit_down() -> Player { Player(open_tab("/"), Find { model: :desert_star }) }
+
+pub fn Player.new(take tab: BrowserTab, find: Find) -> Player {
+  tab.set_frame_rate(10)
+  wait(2s)
+  box = tab.bounding_box(stage())
+  room = Room(box.width, box.height)
+  Player { tab, room, bench: Bench(find, room) }
+}
+
+pub fn Player.middle(self, index: Index) -> Point {
+  @bench.pieces[index].pose.place(@bench.pieces[index].outline.middle)
+}
+
+pub fn Player.on_screen(self, point: Point) -> Point { (point - @room.low) * @room.zoom }
+
+pub fn Player.color_at(self, point: Point) -> TestColor {
+  @tab.color_at(stage(), @on_screen(point).x, @on_screen(point).y)
+}
+
+pub fn Player.point_at(self, point: Point) {
+  @tab.point_at(stage(), @on_screen(point).x, @on_screen(point).y)
+}
+
+// Drags a shard by its middle toward a pose, and keeps hold of it.
+pub fn Player.carry(edit self, index: Index, pose: Pose) {
+  @point_at(@middle(index))
+  @tab.pointer_down()
+  @bench.pieces[index].pose = pose
+  @point_at(@middle(index))
+}
+
+pub fn Player.slide(edit self, index: Index, center: Point) {
+  @carry(index, Pose { center, turn: @bench.pieces[index].pose.turn })
+  @tab.pointer_up()
+}
+
+// As a person would, this misses by a little.
+pub fn Player.pin(edit self, index: Index) {
+  @slide(index, Point { x: 5.0, y: -6.0 })
+  @bench.pieces[index].pose.center = Point {}
+}

@@ -1,0 +1,46 @@
+// The bench's state, and what the player can do to it.
+import ./rules/bench { Bench }
+import ./rules/find { Find }
+import ./rules/grip { Grip, grab }
+import ./rules/room { Room }
+
+// Only the pointer that picked a shard up can move it or let it go.
+data Hold { pointer: Int, grip: Grip }
+
+pub var room = Room(1040.0, 590.0)
+pub var bench = Bench(Find { model: :desert_star }, @room)
+var hold: Hold? = none
+
+pub live is_holding = @hold is not none
+
+pub fn resize(width: F64, height: F64) {
+  cancel_drag()
+  before = copy @room
+  @room = Room(width, height)
+  @bench.move_room(before, @room)
+}
+
+pub fn press(event: PointerEvent) {
+  if event.button != 0 or @hold is not none { return }
+  grip = grab(edit @bench, @room.point_under(event.x, event.y)) else return
+  @hold = Hold { pointer: event.id, grip }
+}
+
+pub fn drag(event: PointerEvent) {
+  if edit @hold is some(held) and held.pointer == event.id {
+    held.grip.drag(edit @bench, @room.point_under(event.x, event.y), @room)
+  }
+}
+
+pub fn release(event: PointerEvent) {
+  if @hold?.pointer != event.id { return }
+  @hold = none
+}
+
+pub fn interrupt(event: PointerEvent) {
+  if @hold?.pointer == event.id { cancel_drag() }
+}
+
+pub fn cancel_drag() {
+  if @hold.take() is some(held) { held.grip.cancel(edit @bench) }
+}
