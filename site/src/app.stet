@@ -1,9 +1,11 @@
+import ./dashboard { Dashboard }
 import ./stage { Stage }
 
 view Page() {
   <div class="page dark">
     <main>
       <div class="bench"><Stage/></div>
+      <Dashboard/>
     </main>
   </div>
 }

@@ -1,5 +1,6 @@
 import test_tabs { css, role, wait }
 import ./player { Player, sit_down, stage }
+import ./rules/grid { point_at }
 import ./rules/point { Point }
 
 with test_tabs
@@ -29,4 +30,22 @@ test "a second finger can't take over a drag, and an interrupted one puts the sh
   expect player.color_at(player.middle(0)).a == 0 and player.color_at(player.middle(2)).a == 255
   player.tab.cancel_touch()
   expect player.color_at(player.middle(0)).a == 255
+}
+
+test "ghosts come only from shards on the turntable, and there are as many as were chosen" {
+  var player = sit_down()
+  player.slide(1, player.bench.pieces[1].pose.center + Point { x: 450.0 })
+  expect player.gauges() == ["0%", "–"]
+
+  player.pin(0)
+  for count in [3, 4] {
+    player.choose(count)
+    wait(2s)
+
+    // There's a ghost at each repeat, and the dark turntable shows halfway between them.
+    for half in 1..2 * count {
+      color = player.color_at(player.middle(0).rotated(point_at(1.0, half * 1260 / count)))
+      expect (color.r > 55) == (half % 2 == 0)
+    }
+  }
 }

@@ -1,15 +1,26 @@
 // Keeps the pictures up with the bench. They're made on other cores, so a drag never waits for one.
+// If a worker can't be loaded, its job is done here instead.
 import worker
+import ./picture/ghosts { Ghosts }
 import ./picture/layer { Layer }
 import ./picture/props { Sprite }
 import ./picture/raster
-import ./rules/bench { Index }
+import ./rules/bench { Bench, Index }
+import ./rules/reading { Reading }
 import ./workshop
 
 // Pixels to a unit of the bench.
+const draft_scale = 0.7
 const fine_scale = 2.0
 
 pub var sprites: List<Sprite?> = [none, none, none]
+pub var ghost_layer: Layer? = none
+pub var reading = Reading {}
+
+// What the ghosts and the reading were made from.
+var drafted: Bench? = none
+
+pub live is_current = @drafted == workshop.bench
 
 live unlit: Index? = workshop.bench.pile().first_where(index => {
   @sprites[index]?.turn != workshop.bench.pieces[index].pose.turn
@@ -23,10 +34,37 @@ task light_shards {
     await until @unlit is not none
     index = @unlit else continue
     piece = workshop.bench.pieces[index]
-    picture = await worker.run(() => {
-      raster.of_shard(piece.shard.value, piece.outline.value, piece.pose.turn, fine_scale)
-    }) else return
-
+    picture = await worker.run(() => raster.of_piece(piece, fine_scale))
+      else raster.of_piece(piece, fine_scale)
     @sprites[index] = Sprite { layer: Layer(picture), turn: piece.pose.turn }
   }
+}
+
+// Quick, rough ghosts follow each move.
+task draft_ghosts {
+  restart on workshop.bench.find
+
+  @ghost_layer = none
+  @drafted = none
+  loop {
+    await until not @is_current
+    bench = workshop.bench
+    await develop(bench, draft_scale)
+    @drafted = bench
+  }
+}
+
+// Fine ones replace them once the bench is still.
+task refine_ghosts {
+  run while @is_current
+
+  await sleep(120ms)
+  await develop(workshop.bench, fine_scale)
+}
+
+fn develop(take bench: Bench, scale: F64) {
+  made = await worker.run(() => Ghosts(bench.as_placed(), bench.count, scale))
+    else Ghosts(bench.as_placed(), bench.count, scale)
+  @ghost_layer = Layer(made.picture)
+  @reading = made.reading
 }

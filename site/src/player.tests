@@ -52,3 +52,13 @@ pub fn Player.pin(edit self, index: Index) {
   @slide(index, Point { x: 5.0, y: -6.0 })
   @bench.pieces[index].pose.center = Point {}
 }
+
+pub fn Player.choose(edit self, count: Int) {
+  @tab.click("{count} repeats")
+  @bench.count = count
+}
+
+pub fn Player.gauges(self) -> List<Text> {
+  wait(200ms)
+  @tab.texts(css(".gauge b"))
+}

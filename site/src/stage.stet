@@ -8,6 +8,7 @@ live scene = Scene {
   bench: workshop.bench,
   room: workshop.room,
   sprites: darkroom.sprites,
+  ghosts: darkroom.ghost_layer,
   is_holding: workshop.is_holding,
 }
 

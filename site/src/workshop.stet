@@ -1,6 +1,7 @@
 // The bench's state, and what the player can do to it.
 import ./rules/bench { Bench }
 import ./rules/find { Find }
+import ./rules/grid { Count }
 import ./rules/grip { Grip, grab }
 import ./rules/room { Room }
 
@@ -19,6 +20,8 @@ pub fn resize(width: F64, height: F64) {
   @room = Room(width, height)
   @bench.move_room(before, @room)
 }
+
+pub fn set_count(count: Count) { @bench.count = count }
 
 pub fn press(event: PointerEvent) {
   if event.button != 0 or @hold is not none { return }

@@ -1,10 +1,10 @@
 // Turns metal on the polar grid into pixels.
+import ../rules/bench { Piece }
 import ../rules/cap { Cap }
 import ../rules/grid { Ring, Tick, rim_radius, ring_at, tick_toward, wrapped }
-import ../rules/outline { Outline, bounds }
+import ../rules/outline { bounds }
 import ../rules/point { Point }
 import ../rules/pose { Pose }
-import ../rules/shard { Shard }
 import ../rules/spot { Spot, nothing }
 import ./light { Color, lit }
 
@@ -53,10 +53,13 @@ pub fn of_cap(cap: Cap, scale: F64) -> Raster {
   raster
 }
 
-// A shard with its center at the pin, lit as it is at this turn.
-pub fn of_shard(shard: Shard, outline: Outline, turn: Tick, scale: F64) -> Raster {
-  (low, high) = bounds(outline.corners.map(corner => Pose { turn }.place(corner)))
+// A shard with its center at the pin, lit as it is at its present turn.
+pub fn of_piece(piece: Piece, scale: F64) -> Raster {
+  (shard, turn) = (piece.shard, piece.pose.turn)
+  (low, high) = bounds(piece.outline.corners.map(corner => Pose { turn }.place(corner)))
   var raster = Raster(low, high, scale)
-  raster.paint((ring, tick, cos, sin) => metal(shard.spot_at(ring, wrapped(tick - turn)), cos, sin))
+  raster.paint(
+    (ring, tick, cos, sin) => metal(shard.value.spot_at(ring, wrapped(tick - turn)), cos, sin)
+  )
   raster
 }

@@ -1,12 +1,6 @@
 import ../rules/grid { ring_count }
 import ../rules/spot { pack }
-
-// The red, green, blue and opacity at a point of the bench.
-pub fn pixel_of(raster: Raster, x: F64, y: F64) -> List<Int> {
-  column = ((x - raster.corner.x) * raster.scale).to_int_clamped()
-  row = ((y - raster.corner.y) * raster.scale).to_int_clamped()
-  List.filled_by(4, part => Int(raster.bytes[(row * raster.width + column) * 4 + part]))
-}
+import ../samples { pixel_of }
 
 test "a cap's repeat is drawn clockwise all the way round, between its hole and its rim" {
   // The first half of each quarter is red, and the second is blue.

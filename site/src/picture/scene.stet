@@ -2,15 +2,23 @@
 import browser
 import ../rules/bench { Bench }
 import ../rules/room { Room }
+import ./layer { Layer }
 import ./props { Sprite }
 
 type Pen = CanvasRenderingContext2D
 
-pub data Scene { bench: Bench, room: Room, sprites: List<Sprite?>, is_holding: Bool }
+pub data Scene {
+  bench: Bench,
+  room: Room,
+  sprites: List<Sprite?>,
+  ghosts: Layer?,
+  is_holding: Bool,
+}
 
 pub fn Scene.draw(self, canvas: HTMLCanvasElement) {
   pen = cleared(canvas, @room) else return
   props.turntable(pen, @bench.count)
+  if @ghosts is some(layer) { layer.draw(pen) }
   @draw_shards(pen)
   props.pin(pen)
 }

@@ -2,7 +2,7 @@
 import random
 import ./cap { Cap }
 import ./find { Find }
-import ./grid { Count, Tick, fewest_repeats, full_turn, point_at, tick_toward, wrapped }
+import ./grid { Count, Tick, full_turn, point_at, tick_toward, wrapped }
 import ./outline { Outline }
 import ./overlay { restore }
 import ./point { Point }
@@ -35,7 +35,8 @@ pub fn Bench.new(find: Find, room: Room) -> Bench {
     pieces.push(Piece { shard: Frozen.of(shard), outline: Frozen.of(outline), pose })
   }
 
-  count = if find.story().count == fewest_repeats { 6 } else { fewest_repeats }
+  // The count never starts out right.
+  count = if find.story().count == 7 { 5 } else { 7 }
   Bench { find, pieces, count }
 }
 

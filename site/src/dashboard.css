@@ -1,0 +1,75 @@
+.dashboard {
+  display: flex;
+  flex-wrap: wrap;
+  align-items: end;
+  justify-content: center;
+  gap: 0.6rem 2.5rem;
+  padding: 0.6rem 1rem 0.9rem;
+}
+
+.caption {
+  color: #c4b49a;
+  font-size: 0.7rem;
+  font-weight: 600;
+  letter-spacing: 0.1em;
+  text-transform: uppercase;
+}
+
+/* The counts are the push buttons of a car radio. */
+.counts {
+  display: grid;
+  flex: 0 1 26rem;
+  grid-template-columns: repeat(8, 1fr);
+  gap: 0.2rem;
+}
+
+.counts .caption { grid-column: 1 / -1 }
+
+.counts button {
+  min-width: 0;
+  height: 2.6rem;
+  padding: 0;
+  border: 0;
+  border-radius: 4px;
+  background: linear-gradient(#fbf3de, #d6c6a2);
+  box-shadow: 0 4px #7d6e52;
+  color: var(--ink);
+  font: 700 1.15rem var(--font-heading);
+  transition: translate 80ms, box-shadow 80ms;
+}
+
+.counts button:hover { filter: brightness(1.06) }
+
+.counts button[aria-pressed="true"] {
+  translate: 0 3px;
+  background: linear-gradient(#d99a28, #ffd470);
+  box-shadow: 0 1px #7d6e52, 0 0 16px #e9b85080;
+}
+
+.gauges {
+  display: flex;
+  flex: 0 1 22rem;
+  gap: 1.25rem;
+}
+
+.gauge {
+  --level: var(--brass);
+  display: grid;
+  flex: 1;
+  grid-template-columns: 1fr auto;
+  align-items: baseline;
+  gap: 0.2rem;
+}
+
+.gauge.full { --level: #6fdcb0 }
+.gauge b { color: var(--level); font: 700 1.15rem var(--font-heading) }
+
+.track {
+  grid-column: 1 / -1;
+  height: 0.6rem;
+  overflow: hidden;
+  border-radius: 1rem;
+  background: #3a2f27;
+}
+
+.track div { height: 100%; background: var(--level); transition: width 120ms }

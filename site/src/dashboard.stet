@@ -1,0 +1,35 @@
+// The controls and gauges under the bench.
+import ./darkroom
+import ./rules/grid { fewest_repeats, most_repeats }
+import ./workshop
+
+pub view Dashboard() {
+  <div class="dashboard">
+    <div class="counts" role="group" aria-label="Repeats">
+      <span class="caption">"How many repeats?"</span>
+      for count in fewest_repeats..=most_repeats {
+        <button
+          aria-label="{count} repeats"
+          aria-pressed={count == workshop.bench.count}
+          on.click={workshop.set_count(count)}
+        >
+          "{count}"
+        </button>
+      }
+    </div>
+    <div class="gauges">
+      <Gauge name="Covered" percent={darkroom.reading.percent_covered()}/>
+      <Gauge name="Agreeing" percent={darkroom.reading.percent_agreed()}/>
+    </div>
+  </div>
+}
+
+view Gauge(name: Str, percent: Int?) {
+  <div class="gauge" class.full={percent == 100}>
+    <span class="caption">{name}</span>
+    <b>
+      if percent is some(number) { "{number}%" } else { "–" }
+    </b>
+    <div class="track"><div style.width="{percent else 0}%"></div></div>
+  </div>
+}

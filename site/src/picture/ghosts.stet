@@ -1,0 +1,87 @@
+// The picture of the copies, which is sharp where they agree and smeared where they clash.
+import ../rules/band { Band }
+import ../rules/grid { Count }
+import ../rules/reading { Reading, bands_of }
+import ../rules/shard { Shard }
+import ../rules/spot { Spot, clockwise_of, finish_of, nothing, outward_of, shadow_of }
+import ./light { Color, lit, rgb }
+import ./raster { Pixel, Raster }
+
+const mist = rgb(120.0, 190.0, 215.0)
+const ember = rgb(255.0, 110.0, 60.0)
+
+// The worst clash is smeared over this many ticks, in this many strokes.
+const longest_smear = 130.0
+const strokes = 4
+
+// A smear fades out over this many ticks beyond a clash.
+const fade = 24
+
+pub data Ghosts { picture: Raster, reading: Reading }
+
+pub fn Ghosts.new(shards: [Shard], count: Count, scale: F64) -> Ghosts {
+  bands = bands_of(shards, count)
+  smears = bands.map(smear_along)
+  var picture = raster.disc(scale)
+  picture.paint((ring, tick, cos, sin) => {
+    band = bands[ring]
+    cell = tick % band.first.size
+    smear = smears[ring][cell]
+    if smear == 0.0 { return sharp(band, cell, cos, sin) }
+
+    // Each ring's strokes are staggered, which leaves streaks as a brush would.
+    smeared(band, cell, smear, F64(ring * 37 % 60) / 60.0, cos, sin)
+  })
+
+  Ghosts { picture, reading: Reading(bands) }
+}
+
+// A lone copy is pale, and copies that agree are nearly solid.
+fn sharp(band: Band, cell: Int, cos: F64, sin: F64) -> Pixel? {
+  if band.cover(cell) == :gap { return none }
+  color = lit(band.first[cell], cos, sin)
+  if band.cover(cell) == :single {
+    Pixel { color: color.toward(mist, 0.16), opacity: 0.6 }
+  } else {
+    Pixel { color, opacity: 0.85 }
+  }
+}
+
+fn smeared(band: Band, cell: Int, smear: F64, stagger: F64, cos: F64, sin: F64) -> Pixel? {
+  width = band.first.size
+  var color = Color {}, hits = 0.0
+  for stroke in 0..strokes {
+    drift = ((F64(stroke) + stagger) / F64(strokes) - 0.5) * longest_smear * smear
+    source = (cell + width + drift.to_int_clamped(-width, width)) % width
+    if band.first[source] == nothing { continue }
+    takes_second = stroke % 2 == 1 and band.second[source] != nothing
+    spot = if takes_second { band.second[source] } else { band.first[source] }
+    hits += 1.0
+    color = color.toward(lit(spot, cos, sin), 1.0 / hits)
+  }
+
+  Pixel { color: color.toward(ember, 0.26 * smear), opacity: 0.7 * hits / F64(strokes) }
+}
+
+// How badly each cell is smeared, from 0 to 1.
+fn smear_along(band: Band) -> List<F64> {
+  width = band.first.size
+  var smears = List.filled_by(width, cell => {
+    if band.cover(cell) == :clash { difference(band.first[cell], band.second[cell]) } else { 0.0 }
+  })
+
+  for step in 0..width + fade {
+    (from, to) = (step % width, (step + 1) % width)
+    smears[to] = max(smears[to], smears[from] - 1.0 / F64(fade))
+    smears[width - 1 - to] = max(smears[width - 1 - to], smears[width - 1 - from] - 1.0 / F64(fade))
+  }
+
+  smears
+}
+
+// Even the slightest clash fails a restoration, so even the slightest has to show.
+fn difference(a: Spot, b: Spot) -> F64 {
+  if finish_of(a) != finish_of(b) { return 1.0 }
+  tilt = (outward_of(a) - outward_of(b)).abs() + (clockwise_of(a) - clockwise_of(b)).abs()
+  min(1.0, 0.25 + 1.5 * tilt + (shadow_of(a) - shadow_of(b)).abs())
+}

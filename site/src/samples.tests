@@ -1,0 +1,22 @@
+// Helpers that several files of tests share.
+import ./picture/raster { Raster }
+import ./rules/grid { ring_count }
+import ./rules/shard { Arc, Shard }
+import ./rules/spot { Spot }
+
+// A plain slice, which reaches from the hub to the ring `rings`.
+pub fn plain(start: Int, ticks: Int, spot: Spot, rings: Int = ring_count) -> Shard {
+  Shard {
+    arcs: List.filled_by(ring_count, ring => Arc {
+      start,
+      spots: List.filled(if ring < rings { ticks } else { 0 }, spot),
+    }),
+  }
+}
+
+// The red, green, blue and opacity at a point of the bench.
+pub fn pixel_of(raster: Raster, x: F64, y: F64) -> List<Int> {
+  column = ((x - raster.corner.x) * raster.scale).to_int_clamped()
+  row = ((y - raster.corner.y) * raster.scale).to_int_clamped()
+  List.filled_by(4, part => Int(raster.bytes[(row * raster.width + column) * 4 + part]))
+}
