@@ -49,3 +49,12 @@ test "ghosts come only from shards on the turntable, and there are as many as we
     }
   }
 }
+
+test "the gauges are full only once the last shard has caught" {
+  var player = sit_down()
+  player.nearly_restore()
+  player.swing(2, 1, miss: 25)
+  expect player.gauges()[1] != "100%"
+  player.swing(2, 1)
+  expect player.gauges() == ["100%", "100%"]
+}

@@ -2,6 +2,7 @@
 import test_tabs { BrowserTab, TestColor, css, open_tab, wait }
 import ./rules/bench { Bench, Index }
 import ./rules/find { Find }
+import ./rules/grid { repeat_width, wrapped }
 import ./rules/point { Point }
 import ./rules/pose { Pose }
 import ./rules/room { Room }
@@ -61,4 +62,18 @@ pub fn Player.choose(edit self, count: Int) {
 pub fn Player.gauges(self) -> List<Text> {
   wait(200ms)
   @tab.texts(css(".gauge b"))
+}
+
+// Swings a pinned shard to a number of repeats from shard 1, and misses by some ticks.
+pub fn Player.swing(edit self, index: Index, repeats: Int, miss: Int = 8) {
+  turn = @bench.pieces[1].pose.turn + repeats * repeat_width(@bench.find.story().count)
+  @carry(index, Pose { turn: wrapped(turn + miss) })
+  @tab.pointer_up()
+}
+
+// Leaves just shard 2 to be swung.
+pub fn Player.nearly_restore(edit self) {
+  for index in [1, 0, 2] { @pin(index) }
+  @choose(@bench.find.story().count)
+  @swing(0, -1)
 }

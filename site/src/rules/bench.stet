@@ -3,6 +3,7 @@ import random
 import ./cap { Cap }
 import ./find { Find }
 import ./grid { Count, Tick, full_turn, point_at, tick_toward, wrapped }
+import ./latch { catch_near, locks }
 import ./outline { Outline }
 import ./overlay { restore }
 import ./point { Point }
@@ -63,7 +64,31 @@ pub fn Bench.slide(edit self, index: Index, center: Point, room: Room) {
   piece.pose.center = if allowed.length() <= pin_reach { Point {} } else { allowed }
 }
 
-pub fn Bench.swing(edit self, index: Index, turn: Tick) { @pieces[index].pose.turn = turn }
+// Turns a pinned shard, which may catch on another.
+pub fn Bench.swing(edit self, index: Index, turn: Tick) {
+  caught = catch_near(@pieces[index].shard.value, turn, @pinned_others(index), @count)
+  @pieces[index].pose.turn = caught else turn
+}
+
+pub fn Bench.is_locked(self, index: Index) -> Bool {
+  piece = @pieces[index]
+  piece.pose.is_pinned()
+    and @pinned_others(index).any(other => locks(piece.shard.value, piece.pose.turn, other, @count))
+}
+
+fn Bench.pinned_others(self, index: Index) -> List<Shard> {
+  var others = List<Shard>()
+
+  // Shard 1 comes first, since it always overlaps both of the others.
+  for other in [1, 0, 2] {
+    piece = @pieces[other]
+    if other != index and piece.pose.is_pinned() {
+      others.push(piece.shard.value.turned(piece.pose.turn))
+    }
+  }
+
+  others
+}
 
 // Keeps the loose shards in reach when the window changes. One that's still at home stays at home.
 pub fn Bench.move_room(edit self, from: Room, to: Room) {

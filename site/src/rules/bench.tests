@@ -70,3 +70,32 @@ test "a pinned shard swings, comes off when it's pulled away, and goes back if t
   grip.cancel(edit bench)
   expect bench.pieces[0].pose == before
 }
+
+test "a swinging shard catches only when it's near a match, in any repeat" {
+  var bench = solved(star)
+  bench.swing(0, 1008 + 17)
+  expect bench.pieces[0].pose.turn == 1008
+    and bench.is_locked(0)
+    and bench.restoration() is not none
+  bench.swing(0, 1008 - 18)
+  expect bench.pieces[0].pose.turn == 990 and not bench.is_locked(0) and bench.restoration() is none
+}
+
+test "a shard catches on the others as they lie, and not on where it came from" {
+  var bench = solved(star)
+  for index in 1..3 { bench.pieces[index].pose.turn = 100 }
+  bench.swing(0, 5)
+  expect bench.pieces[0].pose.turn == 5
+  bench.swing(0, 95)
+  expect bench.pieces[0].pose.turn == 100
+}
+
+test "a find can be finished by a hand that's two degrees out" {
+  set_time_limit(2m)
+  find = Find { model: Model.all[each(0..9)], edition: u16(each(0..12)) }
+  var bench = Bench(find, desk)
+  bench.count = find.story().count
+  for index in 0..3 { bench.slide(index, Point { x: 6.0, y: 6.0 }, desk) }
+  for index in [0, 2, 0] { bench.swing(index, wrapped(bench.pieces[1].pose.turn + 14)) }
+  expect bench.restoration() is not none
+}

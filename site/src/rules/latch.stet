@@ -1,0 +1,50 @@
+// No hand can place a shard to a seventh of a degree. So a swinging shard catches on a nearby turn
+// at which its copies match another shard's. That's found by comparing the shards as they lie.
+import ./grid { Count, Tick, repeat_width, ring_count, wrapped }
+import ./shard { Shard }
+
+// In ticks, which makes it about two and a half degrees.
+pub const catch_reach = 17
+
+// The turn near this one at which `shard` locks with the most of `others`, if it locks with any.
+// Of two that don't agree it prefers the earlier, or a pair could stick together just short of the
+// third.
+pub fn catch_near(shard: Shard, turn: Tick, others: [Shard], count: Count) -> Tick? {
+  var best: Tick? = none, strongest = 0
+  for step in 0..=2 * catch_reach {
+    // The nearest turns are tried first, so they win a tie.
+    near = wrapped(turn + (if step % 2 == 0 { step / 2 } else { -(step + 1) / 2 }))
+    var pull = 0
+    for rank, other in others {
+      if locks(shard, near, other, count) { pull += others.size - rank }
+    }
+
+    if pull > strongest { (best, strongest) = (near, pull) }
+  }
+
+  best
+}
+
+// Shards that don't meet, or meet only on plain metal, match at many turns. That isn't a lock.
+pub fn locks(shard: Shard, turn: Tick, other: Shard, count: Count) -> Bool {
+  not clashes(shard, turn, other, count)
+    and clashes(shard, turn - 1, other, count)
+    and clashes(shard, turn + 1, other, count)
+}
+
+fn clashes(shard: Shard, turn: Int, other: Shard, count: Count) -> Bool {
+  width = repeat_width(count)
+  for ring in 0..ring_count {
+    (mine, theirs) = (shard.arcs[ring], other.arcs[ring])
+    lead = (mine.start + turn - theirs.start).floor_mod(width)
+    for i, spot in mine.spots {
+      var facing = (lead + i) % width
+      while facing < theirs.spots.size {
+        if theirs.spots[facing] != spot { return true }
+        facing += width
+      }
+    }
+  }
+
+  false
+}
