@@ -58,3 +58,15 @@ test "the gauges are full only once the last shard has caught" {
   player.swing(2, 1)
   expect player.gauges() == ["100%", "100%"]
 }
+
+test "ghosts whirl into place, unless the player has asked for less motion" {
+  var player = sit_down()
+  is_reduced = each(false, true)
+  player.tab.set_reduced_motion(is_reduced)
+  player.choose(3)
+  wait(100ms)
+  last_ghost = player.middle(1).rotated(point_at(1.0, 1680))
+  expect (player.color_at(last_ghost).r > 55) == is_reduced
+  wait(1s)
+  expect player.color_at(last_ghost).r > 55
+}

@@ -1,6 +1,7 @@
 // The canvas that shows the bench.
 import browser
 import ./darkroom
+import ./motion
 import ./picture/scene { Scene }
 import ./workshop
 
@@ -9,6 +10,7 @@ live scene = Scene {
   room: workshop.room,
   sprites: darkroom.sprites,
   ghosts: darkroom.ghost_layer,
+  whirl: motion.whirl,
   is_holding: workshop.is_holding,
 }
 

@@ -36,14 +36,14 @@ pub fn Ghosts.new(shards: [Shard], count: Count, scale: F64) -> Ghosts {
   Ghosts { picture, reading: Reading(bands) }
 }
 
-// A lone copy is pale, and copies that agree are nearly solid.
+// A lone copy is pale, and copies that agree are a little more solid.
 fn sharp(band: Band, cell: Int, cos: F64, sin: F64) -> Pixel? {
   if band.cover(cell) == :gap { return none }
   color = lit(band.first[cell], cos, sin)
   if band.cover(cell) == :single {
-    Pixel { color: color.toward(mist, 0.16), opacity: 0.6 }
+    Pixel { color: color.toward(mist, 0.1), opacity: 0.7 }
   } else {
-    Pixel { color, opacity: 0.85 }
+    Pixel { color: color.toward(mist, 0.06), opacity: 0.76 }
   }
 }
 
@@ -60,7 +60,7 @@ fn smeared(band: Band, cell: Int, smear: F64, stagger: F64, cos: F64, sin: F64) 
     color = color.toward(lit(spot, cos, sin), 1.0 / hits)
   }
 
-  Pixel { color: color.toward(ember, 0.26 * smear), opacity: 0.7 * hits / F64(strokes) }
+  Pixel { color: color.toward(ember, 0.34 * smear), opacity: 0.7 * hits / F64(strokes) }
 }
 
 // How badly each cell is smeared, from 0 to 1.

@@ -1,6 +1,9 @@
 // Draws one frame of the bench.
 import browser
+import math { tau }
 import ../rules/bench { Bench }
+import ../rules/grid { rim_radius }
+import ../rules/point { Point }
 import ../rules/room { Room }
 import ./layer { Layer }
 import ./props { Sprite }
@@ -12,13 +15,14 @@ pub data Scene {
   room: Room,
   sprites: List<Sprite?>,
   ghosts: Layer?,
+  whirl: F64,
   is_holding: Bool,
 }
 
 pub fn Scene.draw(self, canvas: HTMLCanvasElement) {
   pen = cleared(canvas, @room) else return
   props.turntable(pen, @bench.count)
-  if @ghosts is some(layer) { layer.draw(pen) }
+  @draw_ghosts(pen)
   @draw_shards(pen)
   props.pin(pen)
 }
@@ -39,6 +43,28 @@ fn cleared(canvas: HTMLCanvasElement, room: Room) -> Pen? {
   pen.line_join = :round
   pen.image_smoothing_quality = :medium
   pen
+}
+
+// The copies whirl out from under the shards, and melt together as they come to rest.
+fn Scene.draw_ghosts(self, pen: Pen) {
+  pen.save()
+  props.trace_circle(pen, Point {}, rim_radius)
+  pen.clip()
+  melted = part(@whirl, 0.7, 1.0)
+  pen.global_alpha = melted
+  if @ghosts is some(layer) { layer.draw(pen) }
+
+  if melted < 1.0 {
+    pen.global_alpha = 0.5 * (1.0 - melted)
+    for _ in 1..@bench.count {
+      pen.rotate(eased(@whirl) * tau / F64(@bench.count))
+      for index, piece in @bench.pieces {
+        if @sprites[index] is some(sprite) { props.face(pen, piece.pose, sprite) }
+      }
+    }
+  }
+
+  pen.restore()
 }
 
 fn Scene.draw_shards(self, pen: Pen) {
@@ -64,3 +90,10 @@ table edge_color(is_pinned: Bool, is_in_hand: Bool) -> Str {
   false | true  => "#ffffff"
   false | false => "#a9a59f"
 }
+
+// How far an animation is through the part of it between `from` and `to`.
+fn part(progress: F64, from: F64, to: F64) -> F64 {
+  ((progress - from) / (to - from)).clamp(0.0, 1.0)
+}
+
+fn eased(progress: F64) -> F64 { 1.0 - (1.0 - progress).powi(3) }
