@@ -1,7 +1,8 @@
 import test_tabs { css, role, wait }
 import ./player { Player, sit_down, stage }
-import ./rules/grid { point_at }
+import ./rules/grid { point_at, wrapped }
 import ./rules/point { Point }
+import ./rules/pose { Pose }
 
 with test_tabs
 
@@ -69,4 +70,32 @@ test "ghosts whirl into place, unless the player has asked for less motion" {
   expect (player.color_at(last_ghost).r > 55) == is_reduced
   wait(1s)
   expect player.color_at(last_ghost).r > 55
+}
+
+// Whether there's chrome or red enamel at each tenth of a turn from a spoke of the Desert Star.
+fn star_pattern(player: Player) -> Text {
+  List
+    .filled_by(10, tenth => {
+      color = player.color_at(point_at(118.0, player.bench.pieces[1].pose.turn + tenth * 252))
+      if color.r > 130 and color.r > 2 * color.g { "red" } else { "chrome" }
+    })
+    .join(" ")
+}
+
+test "a passing restoration is filled in as the shards lay, and can't then be disturbed" {
+  var player = sit_down()
+  player.restore()
+  expect star_pattern(player) == "chrome red ".repeat(5).trim()
+  expect player.tab.is_disabled("6 repeats")
+  player.swing(2, 1, miss: 200)
+  expect player.gauges() == ["100%", "100%"] and player.tab.is_disabled("6 repeats")
+}
+
+test "the verdict waits for the shard to be let go" {
+  var player = sit_down()
+  player.nearly_restore()
+  player.carry(2, Pose { turn: wrapped(player.bench.pieces[1].pose.turn + 504) })
+  expect player.gauges() == ["100%", "100%"] and not player.tab.is_disabled("6 repeats")
+  player.tab.pointer_up()
+  expect player.tab.is_disabled("6 repeats")
 }

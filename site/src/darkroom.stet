@@ -15,6 +15,7 @@ const fine_scale = 2.0
 
 pub var sprites: List<Sprite?> = [none, none, none]
 pub var ghost_layer: Layer? = none
+pub var cap_layer: Layer? = none
 pub var reading = Reading {}
 
 // What the ghosts and the reading were made from.
@@ -67,4 +68,14 @@ fn develop(take bench: Bench, scale: F64) {
     else Ghosts(bench.as_placed(), bench.count, scale)
   @ghost_layer = Layer(made.picture)
   @reading = made.reading
+}
+
+task polish_cap {
+  restart on workshop.restored
+
+  @cap_layer = none
+  cap = workshop.restored else return
+  picture = await worker.run(() => raster.of_cap(cap.value, fine_scale))
+    else raster.of_cap(cap.value, fine_scale)
+  @cap_layer = Layer(picture)
 }

@@ -38,10 +38,11 @@
   transition: translate 80ms, box-shadow 80ms;
 }
 
-.counts button:hover { filter: brightness(1.06) }
+.counts button:enabled:hover { filter: brightness(1.06) }
 
 .counts button[aria-pressed="true"] {
   translate: 0 3px;
+  opacity: 1;
   background: linear-gradient(#d99a28, #ffd470);
   box-shadow: 0 1px #7d6e52, 0 0 16px #e9b85080;
 }

@@ -11,6 +11,7 @@ pub view Dashboard() {
         <button
           aria-label="{count} repeats"
           aria-pressed={count == workshop.bench.count}
+          disabled={workshop.is_restored}
           on.click={workshop.set_count(count)}
         >
           "{count}"

@@ -3,7 +3,10 @@ import ./darkroom
 import ./workshop
 
 pub var whirl = 1.0
+pub var fill = 0.0
+pub var spin = 0.0
 
+live has_cap = darkroom.cap_layer is not none
 live has_sprites = darkroom.sprites.all(sprite => sprite is not none)
 
 task whirl_ghosts {
@@ -12,6 +15,15 @@ task whirl_ghosts {
   @whirl = 0.0
   await until @has_sprites
   await play(800ms, progress => @whirl = progress)
+}
+
+task celebrate {
+  restart on workshop.bench.find, @has_cap
+
+  (@fill, @spin) = (0.0, 0.0)
+  if not @has_cap { return }
+  await play(900ms, progress => @fill = progress)
+  await play(1600ms, progress => @spin = progress)
 }
 
 fn play(duration: Duration, show: fn(F64)) {

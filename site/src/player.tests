@@ -77,3 +77,9 @@ pub fn Player.nearly_restore(edit self) {
   @choose(@bench.find.story().count)
   @swing(0, -1)
 }
+
+pub fn Player.restore(edit self) {
+  @nearly_restore()
+  @swing(2, 1)
+  wait(5s)
+}

@@ -10,7 +10,10 @@ live scene = Scene {
   room: workshop.room,
   sprites: darkroom.sprites,
   ghosts: darkroom.ghost_layer,
+  cap: darkroom.cap_layer,
   whirl: motion.whirl,
+  fill: motion.fill,
+  spin: motion.spin,
   is_holding: workshop.is_holding,
 }
 

@@ -1,5 +1,6 @@
 // The bench's state, and what the player can do to it.
 import ./rules/bench { Bench }
+import ./rules/cap { Cap }
 import ./rules/find { Find }
 import ./rules/grid { Count }
 import ./rules/grip { Grip, grab }
@@ -14,6 +15,15 @@ var hold: Hold? = none
 
 pub live is_holding = @hold is not none
 
+// The verdict waits until the shard is let go. A cap that has passed can't be disturbed.
+pub live restored: Frozen<Cap>? = if @is_holding {
+  none
+} else {
+  @bench.restoration().map(cap => Frozen.of(cap))
+}
+
+pub live is_restored = @restored is not none
+
 pub fn resize(width: F64, height: F64) {
   cancel_drag()
   before = copy @room
@@ -21,10 +31,12 @@ pub fn resize(width: F64, height: F64) {
   @bench.move_room(before, @room)
 }
 
-pub fn set_count(count: Count) { @bench.count = count }
+pub fn set_count(count: Count) {
+  if not @is_restored { @bench.count = count }
+}
 
 pub fn press(event: PointerEvent) {
-  if event.button != 0 or @hold is not none { return }
+  if event.button != 0 or @is_holding or @is_restored { return }
   grip = grab(edit @bench, @room.point_under(event.x, event.y)) else return
   @hold = Hold { pointer: event.id, grip }
 }

@@ -85,6 +85,22 @@ pub fn face(pen: Pen, pose: Pose, sprite: Sprite) {
   pen.restore()
 }
 
+pub fn weld(pen: Pen, radius: F64) {
+  pen.save()
+  pen.stroke_style = "#fff3c4"
+  pen.line_width = 1.2
+  for tick in 0..full_turn by 28 {
+    ray(pen, tick, radius, radius + 24.0 * (F64(tick) * 0.9 + radius * 0.1).sin().powi(4))
+  }
+
+  pen.shadow_color = "#ffb030"
+  pen.shadow_blur = 24
+  pen.line_width = 5
+  trace_circle(pen, Point {}, radius)
+  pen.stroke()
+  pen.restore()
+}
+
 pub fn trace_outline(pen: Pen, outline: Outline, pose: Pose) {
   pen.begin_path()
   for corner in outline.corners {

@@ -15,15 +15,22 @@ pub data Scene {
   room: Room,
   sprites: List<Sprite?>,
   ghosts: Layer?,
+  cap: Layer?,
   whirl: F64,
+  fill: F64,
+  spin: F64,
   is_holding: Bool,
 }
 
 pub fn Scene.draw(self, canvas: HTMLCanvasElement) {
   pen = cleared(canvas, @room) else return
   props.turntable(pen, @bench.count)
-  @draw_ghosts(pen)
-  @draw_shards(pen)
+  if @fill < 1.0 {
+    @draw_ghosts(pen)
+    @draw_shards(pen)
+  }
+
+  if @cap is some(cap) { @draw_cap(pen, cap) }
   props.pin(pen)
 }
 
@@ -82,6 +89,26 @@ fn Scene.draw_shards(self, pen: Pen) {
 
     props.shard(pen, piece, sprite, lift, edge_color(piece.pose.is_pinned(), is_in_hand))
   }
+}
+
+// The cap fills in from the pin outward, behind a ring of sparks, and then takes a spin.
+fn Scene.draw_cap(self, pen: Pen, cap: Layer) {
+  pen.save()
+  props.trace_circle(pen, Point {}, @fill * rim_radius)
+  pen.clip()
+
+  // It turns a whole number of times, so it stops as the shards lay.
+  pen.rotate(2.0 * tau * eased(@spin * @spin))
+  cap.draw(pen)
+  pen.stroke_style = "rgb(255 205 90 / {1.0 - 0.35 * @spin})"
+  pen.line_width = 2.5 - 1.5 * @spin
+  for piece in @bench.pieces {
+    props.trace_outline(pen, piece.outline.value, piece.pose)
+    pen.stroke()
+  }
+
+  pen.restore()
+  if 0.0 < @fill < 1.0 { props.weld(pen, @fill * rim_radius) }
 }
 
 table edge_color(is_pinned: Bool, is_in_hand: Bool) -> Str {
