@@ -4,12 +4,12 @@ import ./rules/cap { Cap }
 import ./rules/find { Find }
 import ./rules/grid { Count }
 import ./rules/grip { Grip, grab }
-import ./rules/room { Room }
+import ./rules/room { Room, desk }
 
 // Only the pointer that picked a shard up can move it or let it go.
 data Hold { pointer: Int, grip: Grip }
 
-pub var room = Room(1040.0, 590.0)
+pub var room = desk
 pub var bench = Bench(Find { model: :desert_star }, @room)
 var hold: Hold? = none
 

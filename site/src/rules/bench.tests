@@ -1,19 +1,11 @@
+import ../samples { solved }
 import ./catalog { Model }
 import ./grip { grab }
+import ./room { desk }
 
-pub const desk = Room(1040.0, 590.0)
-
-pub fn middle_of(bench: Bench, index: Index) -> Point {
+fn middle_of(bench: Bench, index: Index) -> Point {
   piece = bench.pieces[index]
   piece.pose.place(piece.outline.middle)
-}
-
-// Every shard is where it was in the original.
-pub fn solved(find: Find) -> Bench {
-  var bench = Bench(find, desk)
-  bench.count = find.story().count
-  for index in 0..3 { bench.pieces[index].pose = Pose {} }
-  bench
 }
 
 const star = Find { model: :desert_star }

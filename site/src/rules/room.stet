@@ -5,6 +5,9 @@ import ./point { Point }
 // `low` and `high` are the canvas's corners on the bench, and `zoom` is its pixels to a unit.
 pub data Room { low: Point, high: Point, zoom: F64, is_wide: Bool }
 
+// A room to use when there's no canvas to measure.
+pub const desk = Room(1040.0, 590.0)
+
 pub fn Room.new(width: F64, height: F64) -> Room {
   wide_zoom = min(width / 1040.0, height / 590.0)
   tall_zoom = min(width / 590.0, height / 820.0)

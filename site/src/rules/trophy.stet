@@ -1,0 +1,44 @@
+// What's kept of a restoration. It holds no picture, only how the shards lay, so a cap on the fence
+// is built from its shards and judged again each time that it's shown.
+import json { Json }
+import ./bench { Bench }
+import ./catalog { Model }
+import ./find { Find }
+import ./grid { Count, Tick }
+import ./pose { Pose }
+import ./room { Room }
+
+pub data Trophy { find: Find, count: Count, turns: List<Tick> } where turns.size == 3
+
+pub data Collection { trophies: List<Trophy> = [] }
+pub Collection is Json
+
+pub fn Trophy.new(bench: Bench) -> Trophy {
+  Trophy { find: bench.find, count: bench.count, turns: bench.pieces.map(piece => piece.pose.turn) }
+}
+
+pub fn Trophy.laid_out(self, room: Room) -> Bench {
+  var bench = Bench(@find, room)
+  bench.count = @count
+  for index, turn in @turns { bench.pieces[index].pose = Pose { turn } }
+  bench
+}
+
+pub fn Collection.get(self, model: Model) -> Trophy? {
+  @trophies.first_where(trophy => trophy.find.model == model)
+}
+
+// Each model has one nail, which holds its latest restoration.
+pub fn Collection.hang(edit self, trophy: Trophy) {
+  claim @get(trophy.find.model) == trophy
+  claim every other in old @trophies {
+    other.find.model == trophy.find.model or @trophies.has(other)
+  }
+
+  @trophies.retain(other => other.find.model != trophy.find.model)
+  @trophies.push(trophy)
+}
+
+pub fn Collection.first_missing(self) -> Model? {
+  Model.all.first_where(model => @get(model) is none)
+}
