@@ -31,6 +31,6 @@ main {
   background:
     radial-gradient(ellipse 62% 95% at 50% 42%, #ffc98026, #0c0705a8),
     repeating-linear-gradient(#0000 0 128px, #0008 128px 131px, #ffffff12 131px 132px),
-    url(./grain.svg),
+    url(./src/art/grain.svg),
     #59402d;
 }

@@ -1,4 +1,4 @@
-import test_tabs { css, role, wait }
+import test_tabs { wait }
 import ./player { Player, sit_down, stage }
 import ./rules/grid { point_at, wrapped }
 import ./rules/point { Point }
@@ -6,18 +6,14 @@ import ./rules/pose { Pose }
 
 with test_tabs
 
-fn has_pinned(player: Player, count: Int) -> Bool {
-  player.tab.is_visible(role(:img, "The turntable, with {count} of 3 shards on the pin"))
-}
-
 test "a shard is drawn where it's dragged, and drops onto the pin" {
   var player = sit_down()
   home = player.middle(0)
-  expect player.color_at(home).a == 255 and has_pinned(player, 0)
+  expect player.color_at(home).a == 255 and player.has_pinned(0)
   player.slide(0, Point { x: 30.0 })
-  expect player.color_at(home).a == 0 and has_pinned(player, 0)
+  expect player.color_at(home).a == 0 and player.has_pinned(0)
   player.pin(0)
-  expect has_pinned(player, 1)
+  expect player.has_pinned(1)
 }
 
 test "a second finger can't take over a drag, and an interrupted one puts the shard back" {

@@ -83,3 +83,9 @@ pub fn Player.restore(edit self) {
   @swing(2, 1)
   wait(5s)
 }
+
+pub fn Player.tally(self) -> Text { @tab.texts(css("#tally"))[0] }
+
+pub fn Player.has_pinned(self, count: Int) -> Bool {
+  @tab.attribute(stage(), "aria-label") == "The turntable, with {count} of 3 shards on the pin"
+}

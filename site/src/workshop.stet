@@ -1,17 +1,23 @@
 // The bench's state, and what the player can do to it.
+import ./collection
 import ./rules/bench { Bench }
 import ./rules/cap { Cap }
+import ./rules/catalog { Model }
 import ./rules/find { Find }
 import ./rules/grid { Count }
 import ./rules/grip { Grip, grab }
 import ./rules/room { Room, desk }
+import ./rules/trophy { Trophy }
 
 // Only the pointer that picked a shard up can move it or let it go.
 data Hold { pointer: Int, grip: Grip }
 
 pub var room = desk
-pub var bench = Bench(Find { model: :desert_star }, @room)
+pub var bench = laid_out(collection.first_missing else Model.desert_star)
 var hold: Hold? = none
+
+// Unfinished work that has been set aside, with the room that it was in.
+var shelf = Map<Model, (Bench, Room)>()
 
 pub live is_holding = @hold is not none
 
@@ -23,6 +29,30 @@ pub live restored: Frozen<Cap>? = if @is_holding {
 }
 
 pub live is_restored = @restored is not none
+
+task hang_up {
+  restart on @restored
+
+  if @is_restored and collection.trophy_of(@bench.find.model) != Trophy(@bench) {
+    collection.hang(Trophy(@bench))
+  }
+}
+
+fn laid_out(model: Model) -> Bench {
+  collection.trophy_of(model)?.laid_out(@room) else Bench(Find { model }, @room)
+}
+
+pub fn open(model: Model) {
+  if model == @bench.find.model { return }
+  cancel_drag()
+  if not @is_restored { @shelf[@bench.find.model] = (@bench, @room) }
+  if @shelf.swap_remove(model) is some((unfinished, its_room)) {
+    @bench = unfinished
+    @bench.move_room(its_room, @room)
+  } else {
+    @bench = laid_out(model)
+  }
+}
 
 pub fn resize(width: F64, height: F64) {
   cancel_drag()

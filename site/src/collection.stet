@@ -1,0 +1,38 @@
+// The restorations that this browser has saved, and their pictures for the fence.
+import storage
+import worker
+import ./picture/layer { Layer }
+import ./picture/raster { Raster }
+import ./rules/catalog { Model }
+import ./rules/room { desk }
+import ./rules/trophy { Collection, Trophy }
+
+// `layer` is none if the trophy doesn't pass, as when its save has been edited.
+data Portrait { trophy: Trophy, layer: Layer? }
+
+live saved = storage.slot("hubcap-fence", Collection {})
+var portraits = Map<Model, Portrait>()
+
+pub live first_missing = @saved.value.first_missing()
+
+live unpainted = Model.all.filter_map(trophy_of)
+  .first_where(trophy => { @portraits.get(trophy.find.model)?.trophy != trophy })
+
+pub fn trophy_of(model: Model) -> Trophy? { @saved.value.get(model) }
+
+pub fn picture_of(model: Model) -> Layer? {
+  if trophy_of(model) is none { none } else { @portraits.get(model)?.layer }
+}
+
+pub fn hang(trophy: Trophy) { @saved.change(it => it.hang(trophy)) }
+
+task paint_portraits {
+  loop {
+    await until @unpainted is not none
+    trophy = @unpainted else continue
+    picture = await worker.run(() => paint(trophy)) else paint(trophy)
+    @portraits[trophy.find.model] = Portrait { trophy, layer: picture.map(it => Layer(it)) }
+  }
+}
+
+fn paint(trophy: Trophy) -> Raster? { raster.of_cap(try trophy.laid_out(desk).restoration(), 1.0) }

@@ -1,0 +1,61 @@
+// The collector's fence, with a nail for each model.
+import browser
+import ./collection
+import ./picture/layer { Layer }
+import ./picture/props
+import ./rules/catalog { Model }
+import ./rules/grid { rim_radius }
+import ./workshop
+
+pub live hung_count = Model.all.count(model => hanging(model) is not none)
+
+fn hanging(model: Model) -> Layer? { collection.picture_of(model) }
+
+pub view Fence() {
+  <header>
+    <div class="sign">
+      <h1>"Hubcap " <span>"from a Shard"</span></h1>
+      <p id="tally">"{@hung_count} of {Model.all.size} on the fence"</p>
+    </div>
+    <div class="nails" role="group" aria-label="The fence">
+      for model in Model.all { <Nail model={model}/> }
+    </div>
+  </header>
+}
+
+view Nail(model: Model) {
+  live picture = hanging(model)
+
+  <button
+    id="nail-{model.name}"
+    class="plain"
+    aria-label="{model.title}, {if @picture is none { "in pieces" } else { "restored" }}"
+    aria-current={model == workshop.bench.find.model}
+    on.click={workshop.open(model)}
+  >
+    if @picture is some(layer) {
+      <div class="hung"><Portrait layer={layer}/></div>
+    } else {
+      <div class="wanted">"{model.year}"</div>
+    }
+    <small>{model.title}</small>
+  </button>
+}
+
+pub view Portrait(layer: Layer) {
+  var canvas: HTMLCanvasElement? = none
+
+  task repaint {
+    restart on layer, @canvas
+
+    pen = @canvas?.get_context("2d") else return
+    pen.reset()
+    pen.translate(120, 120)
+    pen.scale(120.0 / rim_radius, 120.0 / rim_radius)
+    pen.image_smoothing_quality = :high
+    layer.draw(pen)
+    props.pin(pen)
+  }
+
+  <canvas width="240" height="240" aria-hidden="true" on.mount={@canvas = element}></canvas>
+}
