@@ -77,8 +77,15 @@ small {
 .hung { box-shadow: 2px 5px 7px #000b; transform-origin: 50% 12% }
 canvas { display: block; width: 100%; height: 100% }
 
+.flying { position: fixed; z-index: 5; transform-origin: 0 0; pointer-events: none }
+
 @media (prefers-reduced-motion: no-preference) {
   .hung { animation: sway 1.4s ease-out }
+  .flying { animation: fly 700ms ease-out }
+}
+
+@keyframes fly {
+  from { translate: 0 0; scale: 1 }
 }
 
 @keyframes sway {

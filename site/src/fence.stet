@@ -1,15 +1,19 @@
 // The collector's fence, with a nail for each model.
 import browser
 import ./collection
+import ./darkroom
+import ./motion
 import ./picture/layer { Layer }
 import ./picture/props
 import ./rules/catalog { Model }
 import ./rules/grid { rim_radius }
 import ./workshop
 
-pub live hung_count = Model.all.count(model => hanging(model) is not none)
+live hung_count = Model.all.count(model => hanging(model) is not none)
 
-fn hanging(model: Model) -> Layer? { collection.picture_of(model) }
+fn hanging(model: Model) -> Layer? {
+  if motion.arriving == model { none } else { collection.picture_of(model) }
+}
 
 pub view Fence() {
   <header>
@@ -21,6 +25,7 @@ pub view Fence() {
       for model in Model.all { <Nail model={model}/> }
     </div>
   </header>
+  <FlyingCap/>
 }
 
 view Nail(model: Model) {
@@ -42,7 +47,22 @@ view Nail(model: Model) {
   </button>
 }
 
-pub view Portrait(layer: Layer) {
+view FlyingCap() {
+  if motion.flight is some(flight) and darkroom.cap_layer is some(layer) {
+    <div
+      class="flying"
+      style.left="{flight.from.x}px"
+      style.top="{flight.from.y}px"
+      style.width="{flight.from.width}px"
+      style.translate="{flight.to.x - flight.from.x}px {flight.to.y - flight.from.y}px"
+      style.scale="{flight.to.width / flight.from.width}"
+    >
+      <Portrait layer={layer}/>
+    </div>
+  }
+}
+
+view Portrait(layer: Layer) {
   var canvas: HTMLCanvasElement? = none
 
   task repaint {

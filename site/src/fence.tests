@@ -1,5 +1,9 @@
-import test_tabs { css, open_tab, wait }
+import json
+import test_tabs { BrowserTab, css, open_tab, wait }
 import ./player { Player, sit_down }
+import ./rules/catalog { Model }
+import ./rules/find { Find }
+import ./rules/trophy { Collection, Trophy }
 
 with test_tabs
 
@@ -41,4 +45,50 @@ test "a saved cap is judged again, so an edited save hangs nothing" {
   tab.store(:local, "hubcap-fence", `{"trophies":[{` + trophy + `}]}`)
   wait(100ms)
   expect tab.texts(css("#tally")) == ["{hung} of 9 on the fence"]
+}
+
+// A tab that shows the Desert Star, with the first few models on its fence.
+fn with_trophies(hung: Int) -> BrowserTab {
+  trophies = Model.all[..hung].map(model => {
+    Trophy { find: Find { model }, count: Find { model }.story().count, turns: [0, 0, 0] }
+  })
+
+  tab = open_tab("/")
+  tab.set_reduced_motion(true)
+  tab.store(:local, "hubcap-fence", json.encode(Collection { trophies }))
+  tab.reload()
+  wait(500ms)
+  tab.click("Desert Star, restored")
+  tab
+}
+
+test "a cap from the fence can be looked at, and Next find goes to the first empty nail" {
+  tab = with_trophies(2)
+  expect tab.is_visible("It repeats 5 times. The gold seams mark your three shards.")
+  tab.click("Next find")
+  expect tab.is_visible("1955 Crosstown Spinner") and not tab.is_visible("Restored!")
+}
+
+test "a cap is kept even if the player moves on before it has flown to the fence" {
+  var player = sit_down()
+  player.nearly_restore()
+  player.swing(2, 1)
+  player.tab.click("Next find")
+  wait(200ms)
+  expect player.tally() == "1 of 9 on the fence" and player.has_pinned(0)
+}
+
+test "with a full fence, another edition takes its model's nail only once it's restored" {
+  set_time_limit(2m)
+  tab = with_trophies(9)
+  expect tab.is_visible("The fence is full, and the collector thanks you kindly.")
+  before = tab.stored(:local, "hubcap-fence")
+  tab.click("Dig up another like it")
+  var player = Player(tab, Find { model: :desert_star, edition: 1 })
+  expect player.has_pinned(0) and player.tab.stored(:local, "hubcap-fence") == before
+
+  player.restore()
+  saved = json.decode<Collection>(player.tab.stored(:local, "hubcap-fence") else "")
+  expect saved.get(:desert_star)?.find == player.bench.find
+    and player.tally() == "9 of 9 on the fence"
 }

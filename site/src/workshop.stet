@@ -16,6 +16,9 @@ pub var room = desk
 pub var bench = laid_out(collection.first_missing else Model.desert_star)
 var hold: Hold? = none
 
+// Whether the cap on the bench was restored just now, and wasn't taken down to be looked at.
+pub var is_fresh = false
+
 // Unfinished work that has been set aside, with the room that it was in.
 var shelf = Map<Model, (Bench, Room)>()
 
@@ -33,9 +36,8 @@ pub live is_restored = @restored is not none
 task hang_up {
   restart on @restored
 
-  if @is_restored and collection.trophy_of(@bench.find.model) != Trophy(@bench) {
-    collection.hang(Trophy(@bench))
-  }
+  @is_fresh = @is_restored and collection.trophy_of(@bench.find.model) != Trophy(@bench)
+  if @is_fresh { collection.hang(Trophy(@bench)) }
 }
 
 fn laid_out(model: Model) -> Bench {
@@ -52,6 +54,10 @@ pub fn open(model: Model) {
   } else {
     @bench = laid_out(model)
   }
+}
+
+pub fn open_next_edition() {
+  @bench = Bench(Find { ..@bench.find, edition: @bench.find.edition +% 1 }, @room)
 }
 
 pub fn resize(width: F64, height: F64) {

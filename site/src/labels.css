@@ -1,0 +1,60 @@
+.tag,
+.certificate {
+  position: absolute;
+  background: var(--paper);
+  box-shadow: 2px 4px 8px #0009;
+  color: var(--ink);
+}
+
+h2 { margin: 0; color: inherit; font: 700 1rem var(--font-heading) }
+p { margin: 0; font-size: 0.85rem; line-height: 1.35 }
+
+.tag {
+  top: 1.1rem;
+  left: 1.5rem;
+  max-width: 22%;
+  padding: 0.55rem 0.9rem 0.55rem 2rem;
+  rotate: -2deg;
+  border-radius: 1.3rem 3px 3px 1.3rem;
+  background: radial-gradient(circle at 1rem 50%, #2a1d13 4px, #b9915a 5px 7px, var(--paper) 8px);
+}
+
+.tag.tall { display: none }
+
+.certificate {
+  top: 50%;
+  right: 2.5%;
+  display: grid;
+  gap: 0.6rem;
+  width: max(13.5rem, 20%);
+  padding: 1.2rem;
+  translate: 0 -50%;
+  outline: 3px double #a5803f;
+  outline-offset: -8px;
+  text-align: center;
+  animation: appear 500ms;
+}
+
+.certificate h2 { color: #9c2a1c; font-size: 1.6rem }
+.certificate button { border: 1px solid #8a7350; background: none; color: inherit; font-size: 0.85rem }
+.certificate button:hover { background: #0001 }
+.certificate button:focus-visible { outline-color: var(--ink) }
+.certificate button.next { border-color: #9c2a1c; background: #9c2a1c; color: #fff4dc }
+
+.certificate.tall {
+  inset: auto 0.75rem 0.5rem;
+  display: flex;
+  flex-wrap: wrap;
+  justify-content: center;
+  gap: 0.3rem 0.5rem;
+  width: auto;
+  padding: 0.8rem 0.9rem 1rem;
+  translate: none;
+}
+
+.certificate.tall h2 { font-size: 1.2rem }
+.certificate.tall p { width: 100% }
+
+@keyframes appear {
+  from { opacity: 0 }
+}
