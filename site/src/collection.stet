@@ -13,6 +13,7 @@ data Portrait { trophy: Trophy, layer: Layer? }
 live saved = storage.slot("hubcap-fence", Collection {})
 var portraits = Map<Model, Portrait>()
 
+pub live is_empty = @saved.value.trophies.is_empty()
 pub live first_missing = @saved.value.first_missing()
 
 live unpainted = Model.all.filter_map(trophy_of)

@@ -7,6 +7,17 @@
   padding: 0.6rem 1rem 0.9rem;
 }
 
+/* This keeps one height, or the bench would change size in the middle of a drag. */
+.advice {
+  width: 100%;
+  height: 1lh;
+  margin: 0;
+  color: var(--paper);
+  text-align: center;
+}
+
+.tools { display: flex; gap: 0.25rem }
+
 .caption {
   color: #c4b49a;
   font-size: 0.7rem;
@@ -74,3 +85,13 @@
 }
 
 .track div { height: 100%; background: var(--level); transition: width 120ms }
+
+@media (width < 56rem) {
+  .dashboard { gap: 0.7rem 0.8rem; padding: 0.4rem 0.75rem 0.7rem }
+  .advice { align-content: center; height: 2lh; font-size: 0.8rem; line-height: 1.3 }
+  .gauges { flex: 1 1 8rem; gap: 0.7rem }
+  .gauge { grid-template-columns: 1fr; gap: 0.1rem }
+  .gauge b { font-size: 0.9rem }
+  .caption { font-size: 0.62rem }
+  .track { height: 0.35rem }
+}

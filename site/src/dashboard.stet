@@ -1,10 +1,13 @@
 // The controls and gauges under the bench.
+import icons { Icon }
+import ./coach
 import ./darkroom
 import ./rules/grid { fewest_repeats, most_repeats }
 import ./workshop
 
 pub view Dashboard() {
   <div class="dashboard">
+    <p class="advice" role="status">{coach.advice}</p>
     <div class="counts" role="group" aria-label="Repeats">
       <span class="caption">"How many repeats?"</span>
       for count in fewest_repeats..=most_repeats {
@@ -21,6 +24,11 @@ pub view Dashboard() {
     <div class="gauges">
       <Gauge name="Covered" percent={darkroom.reading.percent_covered()}/>
       <Gauge name="Agreeing" percent={darkroom.reading.percent_agreed()}/>
+    </div>
+    <div class="tools">
+      <button disabled={workshop.is_restored} on.click={coach.ask()}>
+        <Icon name={icons.lightbulb}/>"Hint"
+      </button>
     </div>
   </div>
 }

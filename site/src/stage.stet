@@ -1,5 +1,6 @@
 // The canvas that shows the bench.
 import browser
+import ./coach
 import ./darkroom
 import ./motion
 import ./picture/scene { Scene }
@@ -11,6 +12,7 @@ live scene = Scene {
   sprites: darkroom.sprites,
   ghosts: darkroom.ghost_layer,
   cap: darkroom.cap_layer,
+  hint: coach.shown,
   whirl: motion.whirl,
   fill: motion.fill,
   spin: motion.spin,

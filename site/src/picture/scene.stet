@@ -3,8 +3,10 @@ import browser
 import math { tau }
 import ../rules/bench { Bench }
 import ../rules/grid { rim_radius }
+import ../rules/hint { Hint }
 import ../rules/point { Point }
 import ../rules/room { Room }
+import ./chalk
 import ./layer { Layer }
 import ./props { Sprite }
 
@@ -16,6 +18,7 @@ pub data Scene {
   sprites: List<Sprite?>,
   ghosts: Layer?,
   cap: Layer?,
+  hint: Hint?,
   whirl: F64,
   fill: F64,
   spin: F64,
@@ -32,6 +35,7 @@ pub fn Scene.draw(self, canvas: HTMLCanvasElement) {
 
   if @cap is some(cap) { @draw_cap(pen, cap) }
   props.pin(pen)
+  if @hint is some(shown) { chalk.draw(pen, @bench, shown) }
 }
 
 // Returns a pen that draws in the bench's units, at the screen's full sharpness.
