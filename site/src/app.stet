@@ -1,11 +1,13 @@
+import widgets/tooltips
 import ./dashboard { Dashboard }
 import ./fence { Fence }
+import ./keys
 import ./labels { Certificate, Tag }
 import ./stage { Stage }
 import ./workshop
 
 view Page() {
-  <div class="page dark">
+  <div class="page dark" on.keydown={keys.press(event)}>
     <Fence/>
     <main>
       <div class="bench">
@@ -15,5 +17,6 @@ view Page() {
       </div>
       <Dashboard/>
     </main>
+    <tooltips.Tooltips/>
   </div>
 }

@@ -2,6 +2,7 @@
 import icons { Icon }
 import ./coach
 import ./darkroom
+import ./help { Help }
 import ./rules/grid { fewest_repeats, most_repeats }
 import ./workshop
 
@@ -29,6 +30,7 @@ pub view Dashboard() {
       <button disabled={workshop.is_restored} on.click={coach.ask()}>
         <Icon name={icons.lightbulb}/>"Hint"
       </button>
+      <Help/>
     </div>
   </div>
 }

@@ -6,6 +6,7 @@ import ./rules/catalog { Model }
 import ./rules/find { Find }
 import ./rules/grid { Count }
 import ./rules/grip { Grip, grab }
+import ./rules/point { Point }
 import ./rules/room { Room, desk }
 import ./rules/trophy { Trophy }
 
@@ -32,6 +33,7 @@ pub live restored: Frozen<Cap>? = if @is_holding {
 }
 
 pub live is_restored = @restored is not none
+live is_free = not @is_holding and not @is_restored
 
 task hang_up {
   restart on @restored
@@ -71,8 +73,20 @@ pub fn set_count(count: Count) {
   if not @is_restored { @bench.count = count }
 }
 
+pub fn pick_next() {
+  if @is_free { @bench.in_hand = (@bench.in_hand + 1) % 3 }
+}
+
+pub fn nudge(direction: Point) {
+  if @is_free { @bench.nudge(direction, @room) }
+}
+
+pub fn put_back() {
+  if @is_free { @bench.send_home(@bench.in_hand, @room) }
+}
+
 pub fn press(event: PointerEvent) {
-  if event.button != 0 or @is_holding or @is_restored { return }
+  if event.button != 0 or not @is_free { return }
   grip = grab(edit @bench, @room.point_under(event.x, event.y)) else return
   @hold = Hold { pointer: event.id, grip }
 }

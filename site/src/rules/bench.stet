@@ -15,6 +15,10 @@ import ./spot { nothing }
 // A shard drops onto the pin when its center comes this near.
 pub const pin_reach = 13.0
 
+// A key's step is too short to jump over the pin or a catch, but long enough to leave a catch.
+const slide_step = 16.0
+const swing_step = 21
+
 pub type Index = Int where 0 <= it < 3
 
 pub data Piece { shard: Frozen<Shard>, outline: Frozen<Outline>, pose: Pose }
@@ -32,7 +36,7 @@ pub fn Bench.new(find: Find, room: Room) -> Bench {
     // They face right, down and left, so they won't be in a heap once they're pinned.
     facing = rng.between(-170, 170) + index * full_turn / 4
     turn = wrapped(facing - tick_toward(outline.middle.x, outline.middle.y))
-    pose = Pose { center: room.home(index) - outline.middle.rotated(point_at(1.0, turn)), turn }
+    pose = at_home(outline, turn, room.home(index))
     pieces.push(Piece { shard: Frozen.of(shard), outline: Frozen.of(outline), pose })
   }
 
@@ -70,6 +74,25 @@ pub fn Bench.swing(edit self, index: Index, turn: Tick) {
   @pieces[index].pose.turn = caught else turn
 }
 
+// Moves the shard in hand by one step. If it's pinned, right is clockwise.
+pub fn Bench.nudge(edit self, direction: Point, room: Room) {
+  pose = @pieces[@in_hand].pose
+  if not pose.is_pinned() {
+    @slide(@in_hand, pose.center + direction * slide_step, room)
+  } else if direction.x != 0.0 {
+    @swing(@in_hand, wrapped(pose.turn + direction.x.to_int_clamped(-1, 1) * swing_step))
+  }
+}
+
+pub fn Bench.send_home(edit self, index: Index, room: Room) {
+  edit piece = @pieces[index]
+  piece.pose = at_home(piece.outline.value, piece.pose.turn, room.home(index))
+}
+
+fn at_home(outline: Outline, turn: Tick, home: Point) -> Pose {
+  Pose { center: home - Pose { turn }.place(outline.middle), turn }
+}
+
 pub fn Bench.is_locked(self, index: Index) -> Bool {
   piece = @pieces[index]
   piece.pose.is_pinned()
@@ -96,11 +119,7 @@ pub fn Bench.move_room(edit self, from: Room, to: Room) {
     pose = @pieces[index].pose
     if pose.is_pinned() { continue }
     is_home = (pose.place(@pieces[index].outline.middle) - from.home(index)).length() < 1.0
-    @slide(
-      index,
-      if is_home { pose.center + to.home(index) - from.home(index) } else { pose.center },
-      to,
-    )
+    if is_home { @send_home(index, to) } else { @slide(index, pose.center, to) }
   }
 }
 

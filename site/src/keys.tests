@@ -1,0 +1,59 @@
+import test_tabs
+import ./player { Player, sit_down }
+import ./rules/pose { Pose }
+
+with test_tabs
+
+fn press_times(player: Player, times: F64, forward: Str, back: Str) {
+  for _ in 0..times.abs().round().to_int_clamped() {
+    player.tab.press(if times > 0.0 { forward } else { back })
+  }
+}
+
+test "a cap can be restored with the keyboard alone" {
+  set_time_limit(3m)
+  player = sit_down()
+  for index in [1, 2, 0] {
+    center = player.bench.pieces[index].pose.center
+    press_times(player, center.x / 16.0, "left", "right")
+    press_times(player, center.y / 16.0, "up", "down")
+    player.tab.press("s")
+  }
+
+  expect player.has_pinned(3)
+
+  press_times(player, -2.0, "m", "f")
+  for index in [2, 0] {
+    expect not player.tab.is_visible("Restored!")
+    player.tab.press("s")
+    behind = player.bench.pieces[1].pose.turn - player.bench.pieces[index].pose.turn
+    for _ in 0..(behind.floor_mod(504) + 10) / 21 { player.tab.press("right") }
+  }
+
+  expect player.tab.is_visible("Restored!")
+}
+
+test "the count stops at 3 and at 10" {
+  player = sit_down()
+  press_times(player, 5.0, "m", "f")
+  expect player.tab.attribute("10 repeats", "aria-pressed") == "true"
+  press_times(player, -9.0, "m", "f")
+  expect player.tab.attribute("3 repeats", "aria-pressed") == "true"
+}
+
+test "Escape cancels a drag, and B unpins a shard, but not from behind the instructions" {
+  var player = sit_down()
+  player.carry(0, Pose { turn: player.bench.pieces[0].pose.turn })
+  expect player.has_pinned(1)
+  player.tab.press("escape")
+  player.tab.pointer_up()
+  expect player.has_pinned(0)
+
+  player.pin(1)
+  player.tab.click("How to play")
+  player.tab.press("b")
+  player.tab.click("Back to the bench")
+  expect player.has_pinned(1)
+  player.tab.press("b")
+  expect player.has_pinned(0)
+}
