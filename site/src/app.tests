@@ -95,3 +95,15 @@ test "the verdict waits for the shard to be let go" {
   player.tab.pointer_up()
   expect player.tab.is_disabled("6 repeats")
 }
+
+test "the pin glows more as a held shard's center comes near" {
+  var player = sit_down()
+  var glows = List<Int>()
+  for distance in [150.0, 70.0, 25.0] {
+    player.carry(2, Pose { ..player.bench.pieces[2].pose, center: Point { x: -distance } })
+    glows.push(player.color_at(Point { x: 24.0 }).r)
+    player.tab.pointer_up()
+  }
+
+  expect glows[0] < glows[1] < glows[2]
+}

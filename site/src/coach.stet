@@ -32,7 +32,7 @@ fn state_of_work() -> Text {
   pinned = workshop.bench.pinned_count()
   if workshop.is_restored { return "Every copy agrees, and there isn’t a gap." }
   if pinned < 3 {
-    return "{pinned} of 3 on the pin. A shard’s curves circle its lost center: drag it until they circle the pin."
+    return "{pinned} of 3 on the pin. Drag a loose shard until its curves circle the pin, which glows as you get close."
   }
 
   if darkroom.reading.clash > 0 {

@@ -8,7 +8,7 @@ pub view Tag() {
 
   <div class="tag" class.tall={not workshop.room.is_wide}>
     <h2>"{@model.year} {@model.title}"</h2>
-    <p>"Found {@model.place}."</p>
+    <p>"Three shards, found {@model.place}. Spin them back into a whole."</p>
   </div>
 }
 

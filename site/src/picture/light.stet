@@ -14,7 +14,7 @@ pub fn Color.toward(self, other: Color, share: F64) -> Color {
 data Material { body: Color, mirror: Color = rgb(42.0, 42.0, 42.0) }
 
 table material_of(finish: Finish) -> Material {
-  :chrome    => Material { body: rgb(40.0, 40.0, 42.0), mirror: rgb(225.0, 225.0, 225.0) }
+  :chrome    => Material { body: rgb(30.0, 30.0, 33.0), mirror: rgb(204.0, 204.0, 204.0) }
   :satin     => Material { body: rgb(142.0, 143.0, 146.0), mirror: rgb(90.0, 90.0, 90.0) }
   :brass     => Material { body: rgb(112.0, 76.0, 16.0), mirror: rgb(185.0, 150.0, 76.0) }
   :cherry    => Material { body: rgb(178.0, 14.0, 16.0) }

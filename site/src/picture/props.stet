@@ -43,6 +43,17 @@ pub fn turntable(pen: Pen, count: Count) {
   }
 }
 
+// Lights up the pin, for a `warmth` from 0 to 1.
+pub fn glow(pen: Pen, warmth: F64) {
+  radius = hole_radius + 20.0 + 50.0 * warmth
+  light = pen.create_radial_gradient(0, 0, hole_radius, 0, 0, radius)
+  light.add_color_stop(0, "rgb(255 225 130 / {warmth})")
+  light.add_color_stop(1, "rgb(255 160 40 / 0)")
+  pen.fill_style = light
+  trace_circle(pen, Point {}, radius)
+  pen.fill()
+}
+
 pub fn pin(pen: Pen) {
   pen.save()
   cast_shadow(pen, 3.0)

@@ -12,6 +12,10 @@ import ./props { Sprite }
 
 type Pen = CanvasRenderingContext2D
 
+// The pin starts to glow when a held shard's center is this near.
+const glow_reach = 110.0
+
+// `whirl`, `fill` and `spin` are how far each animation has got, from 0 to 1.
 pub data Scene {
   bench: Bench,
   room: Room,
@@ -34,6 +38,11 @@ pub fn Scene.draw(self, canvas: HTMLCanvasElement) {
   }
 
   if @cap is some(cap) { @draw_cap(pen, cap) }
+  if @is_holding {
+    distance = @bench.pieces[@bench.in_hand].pose.center.length()
+    props.glow(pen, part(distance, glow_reach, 0.0))
+  }
+
   props.pin(pen)
   if @hint is some(shown) { chalk.draw(pen, @bench, shown) }
 }
@@ -104,8 +113,8 @@ fn Scene.draw_cap(self, pen: Pen, cap: Layer) {
   // It turns a whole number of times, so it stops as the shards lay.
   pen.rotate(2.0 * tau * eased(@spin * @spin))
   cap.draw(pen)
-  pen.stroke_style = "rgb(255 205 90 / {1.0 - 0.35 * @spin})"
-  pen.line_width = 2.5 - 1.5 * @spin
+  pen.stroke_style = "#e0a21f"
+  pen.line_width = 2.5 - @spin
   for piece in @bench.pieces {
     props.trace_outline(pen, piece.outline.value, piece.pose)
     pen.stroke()
@@ -122,7 +131,7 @@ table edge_color(is_pinned: Bool, is_in_hand: Bool) -> Str {
   false | false => "#a9a59f"
 }
 
-// How far an animation is through the part of it between `from` and `to`.
+// How far a number has got from `from` toward `to`, from 0 to 1.
 fn part(progress: F64, from: F64, to: F64) -> F64 {
   ((progress - from) / (to - from)).clamp(0.0, 1.0)
 }

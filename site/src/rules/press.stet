@@ -36,11 +36,15 @@ fn turned_ring(zones: [Zone], radius: F64, width: Int) -> Blank {
   zone = zones[index]
   from = if index == 0 { hole_radius } else { zones[index - 1].to }
 
-  // The lathe's fine grooves curve round the center, and so give it away.
+  // The lathe's grooves and scribed lines curve round the center, and so give it away.
   groove = (radius * 1.3).sin() * (if zone.finish == :satin { 0.07 } else { 0.005 })
   crease = max(0.0, 0.8 - 0.4 * min(radius - from, zone.to - radius))
+  scribed = if radius.floor_mod(19.0) < 1.0 and zone.finish != :chrome { -0.3 } else { 0.0 }
   Blank {
-    slopes: List.filled(width, between(zone.slope, (radius - from) / (zone.to - from)) + groove),
+    slopes: List.filled(
+      width,
+      between(zone.slope, (radius - from) / (zone.to - from)) + groove + scribed,
+    ),
     heights: List.filled(width, 0.0),
     finishes: List.filled(width, zone.finish),
     shadows: List.filled(width, crease),
