@@ -107,3 +107,11 @@ test "the pin glows more as a held shard's center comes near" {
 
   expect glows[0] < glows[1] < glows[2]
 }
+
+test "the sound stays off after a reload" {
+  tab = sit_down().tab
+  expect tab.attribute("Sound", "aria-pressed") == "true"
+  tab.click("Sound")
+  tab.reload()
+  expect tab.attribute("Sound", "aria-pressed") == "false"
+}

@@ -4,6 +4,7 @@ import ./coach
 import ./darkroom
 import ./help { Help }
 import ./rules/grid { fewest_repeats, most_repeats }
+import ./sounds { SoundSwitch }
 import ./workshop
 
 pub view Dashboard() {
@@ -30,6 +31,7 @@ pub view Dashboard() {
       <button disabled={workshop.is_restored} on.click={coach.ask()}>
         <Icon name={icons.lightbulb}/>"Hint"
       </button>
+      <SoundSwitch/>
       <Help/>
     </div>
   </div>
