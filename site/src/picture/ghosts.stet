@@ -10,9 +10,8 @@ import ./raster { Pixel, Raster }
 const mist = rgb(120.0, 190.0, 215.0)
 const ember = rgb(255.0, 110.0, 60.0)
 
-// The worst clash is smeared over this many ticks, in this many strokes.
+// The worst clash is smeared over this many ticks.
 const longest_smear = 130.0
-const strokes = 4
 
 // A smear fades out over this many ticks beyond a clash.
 const fade = 24
@@ -22,6 +21,9 @@ pub data Ghosts { picture: Raster, reading: Reading }
 pub fn Ghosts.new(shards: [Shard], count: Count, scale: F64) -> Ghosts {
   bands = bands_of(shards, count)
   smears = bands.map(smear_along)
+
+  // A rough picture has to keep up with a drag, so its smears get fewer strokes.
+  strokes = if scale < 1.0 { 2 } else { 4 }
   var picture = raster.disc(scale)
   picture.paint((ring, tick, cos, sin) => {
     band = bands[ring]
@@ -30,7 +32,7 @@ pub fn Ghosts.new(shards: [Shard], count: Count, scale: F64) -> Ghosts {
     if smear == 0.0 { return sharp(band, cell, cos, sin) }
 
     // Each ring's strokes are staggered, which leaves streaks as a brush would.
-    smeared(band, cell, smear, F64(ring * 37 % 60) / 60.0, cos, sin)
+    smeared(band, cell, smear, strokes, F64(ring * 37 % 60) / 60.0, cos, sin)
   })
 
   Ghosts { picture, reading: Reading(bands) }
@@ -47,7 +49,15 @@ fn sharp(band: Band, cell: Int, cos: F64, sin: F64) -> Pixel? {
   }
 }
 
-fn smeared(band: Band, cell: Int, smear: F64, stagger: F64, cos: F64, sin: F64) -> Pixel? {
+fn smeared(
+  band: Band,
+  cell: Int,
+  smear: F64,
+  strokes: Int,
+  stagger: F64,
+  cos: F64,
+  sin: F64,
+) -> Pixel? {
   width = band.first.size
   var color = Color {}, hits = 0.0
   for stroke in 0..strokes {
