@@ -27,7 +27,7 @@ main {
 .bench {
   position: relative;
   flex: 1;
-  min-height: 20rem;
+  min-height: clamp(14rem, 100dvh - 8rem, 20rem);
   background:
     radial-gradient(ellipse 62% 95% at 50% 42%, #ffc98026, #0c0705a8),
     repeating-linear-gradient(#0000 0 128px, #0008 128px 131px, #ffffff12 131px 132px),

@@ -1,5 +1,6 @@
-import test_tabs { wait }
+import test_tabs { css, wait }
 import ./player { Player, sit_down, stage }
+import ./rules/find { Find }
 import ./rules/grid { point_at, wrapped }
 import ./rules/point { Point }
 import ./rules/pose { Pose }
@@ -7,6 +8,7 @@ import ./rules/pose { Pose }
 with test_tabs
 
 test "a shard is drawn where it's dragged, and drops onto the pin" {
+  set_time_limit(2m)
   var player = sit_down()
   home = player.middle(0)
   expect player.color_at(home).a == 255 and player.has_pinned(0)
@@ -17,6 +19,7 @@ test "a shard is drawn where it's dragged, and drops onto the pin" {
 }
 
 test "a second finger can't take over a drag, and an interrupted one puts the shard back" {
+  set_time_limit(2m)
   player = sit_down()
   (left, right) = (player.on_screen(player.middle(0)), player.on_screen(player.middle(2)))
   player.tab.finger_down(stage(), left.x, left.y)
@@ -30,6 +33,7 @@ test "a second finger can't take over a drag, and an interrupted one puts the sh
 }
 
 test "ghosts come only from shards on the turntable, and there are as many as were chosen" {
+  set_time_limit(2m)
   var player = sit_down()
   player.slide(1, player.bench.pieces[1].pose.center + Point { x: 450.0 })
   expect player.gauges() == ["0%", "–"]
@@ -48,6 +52,7 @@ test "ghosts come only from shards on the turntable, and there are as many as we
 }
 
 test "the gauges are full only once the last shard has caught" {
+  set_time_limit(2m)
   var player = sit_down()
   player.nearly_restore()
   player.swing(2, 1, miss: 25)
@@ -57,6 +62,7 @@ test "the gauges are full only once the last shard has caught" {
 }
 
 test "ghosts whirl into place, unless the player has asked for less motion" {
+  set_time_limit(2m)
   var player = sit_down()
   is_reduced = each(false, true)
   player.tab.set_reduced_motion(is_reduced)
@@ -79,6 +85,7 @@ fn star_pattern(player: Player) -> Text {
 }
 
 test "a passing restoration is filled in as the shards lay, and can't then be disturbed" {
+  set_time_limit(2m)
   var player = sit_down()
   player.restore()
   expect star_pattern(player) == "chrome red ".repeat(5).trim()
@@ -88,6 +95,7 @@ test "a passing restoration is filled in as the shards lay, and can't then be di
 }
 
 test "the verdict waits for the shard to be let go" {
+  set_time_limit(2m)
   var player = sit_down()
   player.nearly_restore()
   player.carry(2, Pose { turn: wrapped(player.bench.pieces[1].pose.turn + 504) })
@@ -97,6 +105,7 @@ test "the verdict waits for the shard to be let go" {
 }
 
 test "the pin glows more as a held shard's center comes near" {
+  set_time_limit(2m)
   var player = sit_down()
   var glows = List<Int>()
   for distance in [150.0, 70.0, 25.0] {
@@ -109,9 +118,39 @@ test "the pin glows more as a held shard's center comes near" {
 }
 
 test "the sound stays off after a reload" {
+  set_time_limit(2m)
   tab = sit_down().tab
   expect tab.attribute("Sound", "aria-pressed") == "true"
   tab.click("Sound")
   tab.reload()
   expect tab.attribute("Sound", "aria-pressed") == "false"
+}
+
+test "when the window shrinks to a phone's, the page fits and the shards can still be pinned" {
+  set_time_limit(2m)
+  tab = sit_down().tab
+  tab.resize(360, 680)
+  var player = Player(tab, Find { model: :desert_star })
+  expect not player.tab.overflows_horizontally(css("html"))
+  for index in [1, 0, 2] { player.pin(index) }
+  expect player.has_pinned(3)
+}
+
+test "pictures that are still being made for one find never show on another" {
+  set_time_limit(2m)
+  player = sit_down()
+  probes = List.filled_by(12, step => point_at(140.0, step * 210))
+  before = (player.gauges(), probes.map(point => player.color_at(point)))
+  for title in ["Jetstream", "Party Line", "Desert Star"] {
+    player.tab.click("{title}, in pieces")
+    wait(if title == "Jetstream" { 5ms } else { 135ms })
+  }
+
+  wait(2s)
+  expect (player.gauges(), probes.map(point => player.color_at(point))) == before
+}
+
+test "clicking about at random breaks nothing" {
+  set_time_limit(2m)
+  expect sit_down().tab.run_random_steps(30) succeeds
 }

@@ -60,7 +60,8 @@
 
 .gauges {
   display: flex;
-  flex: 0 1 22rem;
+  flex: 1 1 17rem;
+  max-width: 22rem;
   gap: 1.25rem;
 }
 
@@ -86,7 +87,7 @@
 
 .track div { height: 100%; background: var(--level); transition: width 120ms }
 
-@media (width < 56rem) {
+@media (width < 62rem) {
   .dashboard { gap: 0.7rem 0.8rem; padding: 0.4rem 0.75rem 0.7rem }
   .advice { align-content: center; height: 2lh; font-size: 0.8rem; line-height: 1.3 }
   .gauges { flex: 1 1 8rem; gap: 0.7rem }

@@ -16,6 +16,14 @@ fn hanging(model: Model) -> Layer? {
 }
 
 pub view Fence() {
+  // On a narrow screen the fence scrolls.
+  task reveal_nail {
+    restart on workshop.bench.find
+
+    await next_draw()
+    Window.scroll_into_view("nail-{workshop.bench.find.model.name}")
+  }
+
   <header>
     <div class="sign">
       <h1>"Hubcap " <span>"from a Shard"</span></h1>

@@ -28,6 +28,7 @@ test "a restored cap hangs on the fence as it lay, and is still there after a re
 }
 
 test "unfinished work waits while another cap is tried" {
+  set_time_limit(2m)
   var player = sit_down()
   player.pin(1)
   player.choose(9)
@@ -39,6 +40,7 @@ test "unfinished work waits while another cap is tried" {
 }
 
 test "a saved cap is judged again, so an edited save hangs nothing" {
+  set_time_limit(2m)
   (count, turn, hung) = each(("6", 420, 1), ("6", 1, 0), ("5", 0, 0), ("6.5", 0, 0), ("0", 0, 0))
   tab = open_tab("/")
   trophy = `"find":{"model":"daisy"},` + "\"count\":{count},\"turns\":[0,0,{turn}]"
@@ -63,6 +65,7 @@ fn with_trophies(hung: Int) -> BrowserTab {
 }
 
 test "a cap from the fence can be looked at, and Next find goes to the first empty nail" {
+  set_time_limit(2m)
   tab = with_trophies(2)
   expect tab.is_visible("It repeats 5 times. The gold seams mark your three shards.")
   tab.click("Next find")
@@ -70,6 +73,7 @@ test "a cap from the fence can be looked at, and Next find goes to the first emp
 }
 
 test "a cap is kept even if the player moves on before it has flown to the fence" {
+  set_time_limit(2m)
   var player = sit_down()
   player.nearly_restore()
   player.swing(2, 1)

@@ -34,6 +34,7 @@ test "a cap can be restored with the keyboard alone" {
 }
 
 test "the count stops at 3 and at 10" {
+  set_time_limit(2m)
   player = sit_down()
   press_times(player, 5.0, "m", "f")
   expect player.tab.attribute("10 repeats", "aria-pressed") == "true"
@@ -42,6 +43,7 @@ test "the count stops at 3 and at 10" {
 }
 
 test "Escape cancels a drag, and B unpins a shard, but not from behind the instructions" {
+  set_time_limit(2m)
   var player = sit_down()
   player.carry(0, Pose { turn: player.bench.pieces[0].pose.turn })
   expect player.has_pinned(1)

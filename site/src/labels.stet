@@ -8,7 +8,8 @@ pub view Tag() {
 
   <div class="tag" class.tall={not workshop.room.is_wide}>
     <h2>"{@model.year} {@model.title}"</h2>
-    <p>"Three shards, found {@model.place}. Spin them back into a whole."</p>
+    <p>"Three shards, found {@model.place}."</p>
+    if collection.is_empty { <p><b>"Spin them back into a whole."</b></p> }
   </div>
 }
 

@@ -4,7 +4,7 @@ import ./cap { Cap }
 import ./find { Find }
 import ./grid { Count, Tick, full_turn, point_at, tick_toward, wrapped }
 import ./latch { catch_near, locks }
-import ./outline { Outline }
+import ./outline { Outline, bounds }
 import ./overlay { restore }
 import ./point { Point }
 import ./pose { Pose, placed }
@@ -36,7 +36,7 @@ pub fn Bench.new(find: Find, room: Room) -> Bench {
     // They face right, down and left, so they won't be in a heap once they're pinned.
     facing = rng.between(-170, 170) + index * full_turn / 4
     turn = wrapped(facing - tick_toward(outline.middle.x, outline.middle.y))
-    pose = at_home(outline, turn, room.home(index))
+    pose = at_home(outline, turn, index, room)
     pieces.push(Piece { shard: Frozen.of(shard), outline: Frozen.of(outline), pose })
   }
 
@@ -86,11 +86,15 @@ pub fn Bench.nudge(edit self, direction: Point, room: Room) {
 
 pub fn Bench.send_home(edit self, index: Index, room: Room) {
   edit piece = @pieces[index]
-  piece.pose = at_home(piece.outline.value, piece.pose.turn, room.home(index))
+  piece.pose = at_home(piece.outline.value, piece.pose.turn, index, room)
 }
 
-fn at_home(outline: Outline, turn: Tick, home: Point) -> Pose {
-  Pose { center: home - Pose { turn }.place(outline.middle), turn }
+// A long shard is pushed up until all of it shows.
+fn at_home(outline: Outline, turn: Tick, index: Int, room: Room) -> Pose {
+  center = room.home(index) - Pose { turn }.place(outline.middle)
+  (_, high) = bounds(outline.corners.map(corner => Pose { center, turn }.place(corner)))
+  overhang = max(0.0, high.y + 10.0 - room.high.y)
+  Pose { center: center - Point { y: overhang }, turn }
 }
 
 pub fn Bench.is_locked(self, index: Index) -> Bool {
@@ -118,7 +122,7 @@ pub fn Bench.move_room(edit self, from: Room, to: Room) {
   for index in 0..3 {
     pose = @pieces[index].pose
     if pose.is_pinned() { continue }
-    is_home = (pose.place(@pieces[index].outline.middle) - from.home(index)).length() < 1.0
+    is_home = pose == at_home(@pieces[index].outline.value, pose.turn, index, from)
     if is_home { @send_home(index, to) } else { @slide(index, pose.center, to) }
   }
 }
