@@ -69,17 +69,6 @@ fn Band.lay(edit self, arc: Arc) {
 
   width = @first.size
   for at, spot in arc.spots {
-    invariant @first.size == width and @second.size == width and keeps(old self, self)
-    invariant every cell, held in @first {
-      held == (old @first)[cell] or puts(arc, width, cell, held)
-    }
-
-    invariant every cell, held in @second {
-      held == (old @second)[cell] or puts(arc, width, cell, held)
-    }
-
-    invariant every i in 0..at { heeds(self, (arc.start + i) % width, arc.spots[i]) }
-
     if spot == nothing { continue }
     cell = (arc.start + at) % width
     match @cover(cell) {

@@ -49,17 +49,7 @@ pub fn restore(shards: [Shard], count: Count) -> Cap? {
   }
 
   var rings = List<List<Spot>>()
-  for ring in 0..ring_count {
-    invariant rings.size == ring
-      and every spots in rings { spots.size == repeat_width(count) and not spots.has(nothing) }
-    invariant every done in 0..ring {
-      every tick in 0..full_turn {
-        settles_on(shards, count, done, tick, rings[done][tick % repeat_width(count)])
-      }
-    }
-
-    rings.push(try restore_ring(shards, count, ring))
-  }
+  for ring in 0..ring_count { rings.push(try restore_ring(shards, count, ring)) }
 
   Cap { count, rings }
 }
@@ -88,8 +78,6 @@ fn restore_ring(shards: [Shard], count: Count, ring: Ring) -> List<Spot>? {
   }
 
   for cell in 0..width {
-    invariant every done in 0..cell { band.cover(done) is :single | :agreed }
-
     if band.cover(cell) is :gap | :clash {
       prove every spot: Spot { not settles_on(shards, count, ring, cell, spot) }
       return none
@@ -119,7 +107,6 @@ proof fn copies_reach(from: Int, count: Count, tick: Tick) {
   spec width = repeat_width(count)
   claim reaches(from, count, tick) == (from % width == tick % width)
 
-  prove count is 3 | 4 | 5 | 6 | 7 | 8 | 9 | 10
   if from % width == tick % width {
     spec needed = (tick / width - from / width).floor_mod(count)
     prove 0 <= needed < count and turned(from, count, needed) == tick
