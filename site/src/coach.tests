@@ -1,5 +1,7 @@
 import test_tabs { css, wait }
 import ./player { Player, sit_down }
+import ./rules/grid { wrapped }
+import ./rules/pose { Pose }
 
 with test_tabs
 
@@ -28,6 +30,13 @@ test "a newcomer is shown one center, and each later hint has to be asked for" {
     player.tab.click("Hint")
     expect says(player, words)
   }
+
+  // Shard 0 starts 315 ticks behind shard 1, so its nearest match is one repeat behind.
+  target = Pose { turn: wrapped(player.bench.pieces[1].pose.turn - 504) }
+  colors = player.bench.pieces[0].outline.corners[40..60].map(
+    corner => player.color_at(target.place(corner))
+  )
+  expect colors.count(color => color.b > color.r + 50) >= 6
 }
 
 test "shards that agree at too low a count leave gaps, and don't pass" {

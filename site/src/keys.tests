@@ -31,6 +31,8 @@ test "a cap can be restored with the keyboard alone" {
   }
 
   expect player.tab.is_visible("Restored!")
+  for key in ["right", "m", "b"] { player.tab.press(key) }
+  expect player.tab.is_visible("Restored!")
 }
 
 test "the count stops at 3 and at 10" {

@@ -1,5 +1,8 @@
+import ../rules/bench { Bench }
+import ../rules/find { Find }
 import ../rules/grid { ring_count }
-import ../rules/spot { pack }
+import ../rules/room { desk }
+import ../rules/spot { finish_of, pack }
 import ../samples { pixel_of }
 
 test "a cap's repeat is drawn clockwise all the way round, between its hole and its rim" {
@@ -18,4 +21,16 @@ test "a slope is lit by the way that it faces on the bench" {
   slope = pack(:satin, 0.5, 0.0, 0.0)
   expect lit(slope, 0.0, -1.0).r > lit(slope, 0.0, 1.0).r
   expect lit(slope, 0.0, 1.0) == lit(pack(:satin, 0.0, 0.5, 0.0), 1.0, 0.0)
+}
+
+test "a shard is drawn just where it can be picked up" {
+  piece = Bench(Find { model: :desert_star }, desk).pieces[each(0..3)]
+  raster = of_piece(piece, 1.0)
+  for row in 0..raster.height by 5 {
+    for column in 0..raster.width by 5 {
+      point = raster.corner + Point { x: F64(column) + 0.5, y: F64(row) + 0.5 }
+      spot = Pose { turn: piece.pose.turn }.spot_under(piece.shard.value, point)
+      expect pixel_of(raster, point.x, point.y)[3] == if spot == nothing { 0 } else { 255 }
+    }
+  }
 }
