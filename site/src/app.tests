@@ -26,6 +26,7 @@ test "a second finger can't take over a drag, and an interrupted one puts the sh
   player.tab.finger_down(stage(), right.x, right.y, finger: 2)
   player.tab.finger_move(stage(), right.x - 300.0, right.y, finger: 2)
   player.tab.finger_up(finger: 2)
+  expect player.color_at(player.middle(0)).a == 255
   player.tab.finger_move(stage(), left.x + 300.0, left.y)
   expect player.color_at(player.middle(0)).a == 0 and player.color_at(player.middle(2)).a == 255
   player.tab.cancel_touch()
