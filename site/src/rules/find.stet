@@ -1,11 +1,12 @@
 // A find is one broken cap. Edition 0 of each model is chosen by hand, and later ones by chance.
 import random
+import ./cap { Cap }
 import ./catalog { Model }
 import ./cracks { Reach }
-import ./grid { Count, fewest_repeats, full_turn, most_repeats }
+import ./grid { Count, Tick, fewest_repeats, full_turn, most_repeats }
 import ./press { press }
 import ./shard { Shard }
-import ./shatter { shatter }
+import ./shatter { is_part_of, shatter, show_repeat }
 import ./spot { Finish }
 
 pub data Find { model: Model, edition: u16 = 0 }
@@ -47,15 +48,19 @@ pub fn Find.story(self) -> Story {
   Story { count, paint, reaches: breaks[rng.below(if count < 6 { 2 } else { breaks.size })] }
 }
 
-pub fn Find.shards(self) -> List<Shard> {
-  claim result.size == 3
+// The cap as it was before it broke.
+pub fn Find.original(self) -> Cap {
+  claim result.count == @story().count
 
   story = @story()
+  press(@model.design(story.paint), story.count)
+}
+
+pub fn Find.shards(self) -> List<Shard> {
+  claim result.size == 3
+  claim any from: Tick { show_repeat(result, @original(), from) }
+  claim every shard in result { is_part_of(shard, @original()) }
+
   var rng = random.stream(@seed(), 1)
-  shatter(
-    press(@model.design(story.paint), story.count),
-    story.reaches,
-    rng.below(full_turn),
-    @seed(),
-  )
+  shatter(@original(), @story().reaches, rng.below(full_turn), @seed())
 }

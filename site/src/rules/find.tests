@@ -6,6 +6,7 @@ test "each find's shards make its original, and pass at no other count" {
   story = find.story()
   shards = find.shards()
   original = press(find.model.design(story.paint), story.count)
+  expect find.original() == original
   for count in fewest_repeats..=most_repeats {
     expect restore(shards, count) == if count == story.count { some(original) } else { none }
   }

@@ -5,16 +5,30 @@ import ./cracks { Reach, Share, shares }
 import ./grid { Ring, Tick, repeat_width, ring_count, wrapped }
 import ./shard { Arc, Shard }
 
-// Together, the shards show every spot of the repeat that starts at `from`.
-pub fn shatter(cap: Cap, reaches: (Reach, Reach, Reach), from: Tick, seed: Int) -> List<Shard> {
-  claim result.size == 3
-  claim every ring in 0..ring_count {
+// Whether the shards, between them, show every spot of the repeat that starts at `from`.
+pub spec fn show_repeat(shards: [Shard], cap: Cap, from: Tick) -> Bool {
+  every ring in 0..ring_count {
     every tick in from..from + repeat_width(cap.count) {
-      any shard in result {
+      any shard in shards {
         shard.spot_at(ring, wrapped(tick)) == cap.spot_at(ring, wrapped(tick))
       }
     }
   }
+}
+
+// Whether each spot of the shard is the one that the cap had in that place.
+pub spec fn is_part_of(shard: Shard, cap: Cap) -> Bool {
+  every ring in 0..ring_count { is_cut_from(shard.arcs[ring], cap, ring) }
+}
+
+pub spec fn is_cut_from(arc: Arc, cap: Cap, ring: Ring) -> Bool {
+  every i, spot in arc.spots { spot == cap.spot_at(ring, wrapped(arc.start + i)) }
+}
+
+pub fn shatter(cap: Cap, reaches: (Reach, Reach, Reach), from: Tick, seed: Int) -> List<Shard> {
+  claim result.size == 3
+  claim show_repeat(result, cap, from)
+  claim every shard in result { is_part_of(shard, cap) }
 
   var rng = random.new(seed)
   width = repeat_width(cap.count)
@@ -40,6 +54,10 @@ fn split(cap: Cap, ring: Ring, from: Tick, parts: (Share, Share, Share)) -> (Arc
       or result.2.spot_at(wrapped(tick)) == spot
   }
 
+  claim is_cut_from(result.0, cap, ring)
+    and is_cut_from(result.1, cap, ring)
+    and is_cut_from(result.2, cap, ring)
+
   (first, second, third) = parts
   width = repeat_width(cap.count)
   total = max(1, Int(first.weight) + second.weight + third.weight)
@@ -53,6 +71,7 @@ fn split(cap: Cap, ring: Ring, from: Tick, parts: (Share, Share, Share)) -> (Arc
 }
 
 fn cut(cap: Cap, ring: Ring, from: Int, to: Int) -> Arc {
+  claim is_cut_from(result, cap, ring)
   claim every tick in from..to {
     result.spot_at(wrapped(tick)) == cap.spot_at(ring, wrapped(tick))
   }
