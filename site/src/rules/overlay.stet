@@ -12,7 +12,7 @@ spec fn turned(from: Int, count: Count, repeats: Int) -> Int {
 }
 
 // Whether one of `count` evenly turned copies carries the tick `from` to `tick`.
-spec fn reaches(from: Int, count: Count, tick: Int) -> Bool {
+pub spec fn reaches(from: Int, count: Count, tick: Int) -> Bool {
   any repeats in 0..count { turned(from, count, repeats) == tick }
 }
 
@@ -101,7 +101,7 @@ proof fn one_repeat_is_enough(shards: [Shard], count: Count, ring: Ring, tick: T
   }
 }
 
-proof fn copies_reach(from: Int, count: Count, tick: Tick) {
+pub proof fn copies_reach(from: Int, count: Count, tick: Tick) {
   require from >= 0
 
   spec width = repeat_width(count)

@@ -11,8 +11,17 @@ pub data Shard { arcs: List<Arc> } where arcs.size == ring_count
 
 pub fn Shard.spot_at(self, ring: Ring, tick: Tick) -> Spot { @arcs[ring].spot_at(tick) }
 
+// Whether `turned` has just the metal of `shard`, with each arc moved clockwise by `turn`.
+pub spec fn is_turned(turned: Shard, shard: Shard, turn: Tick) -> Bool {
+  every ring in 0..ring_count {
+    turned.arcs[ring].start == wrapped(shard.arcs[ring].start + turn)
+      and turned.arcs[ring].spots == shard.arcs[ring].spots
+  }
+}
+
 // Turned clockwise about its cap's center.
 pub fn Shard.turned(self, turn: Tick) -> Shard {
+  claim is_turned(result, self, turn)
   claim every ring in 0..ring_count {
     every tick: Tick {
       result.spot_at(ring, wrapped(tick + turn)) == @spot_at(ring, tick)
