@@ -39,7 +39,7 @@ pub fn Player.point_at(self, point: Point) {
 pub fn Player.carry(edit self, index: Index, pose: Pose) {
   @point_at(@middle(index))
   @tab.pointer_down()
-  @bench.pieces[index].pose = pose
+  @bench.set_pose(index, pose)
   @point_at(@middle(index))
 }
 
@@ -51,7 +51,7 @@ pub fn Player.slide(edit self, index: Index, center: Point) {
 // As a person would, this misses by a little.
 pub fn Player.pin(edit self, index: Index) {
   @slide(index, Point { x: 5.0, y: -6.0 })
-  @bench.pieces[index].pose.center = Point {}
+  @bench.set_pose(index, Pose { turn: @bench.pieces[index].pose.turn })
 }
 
 pub fn Player.choose(edit self, count: Int) {

@@ -29,6 +29,6 @@ pub fn pixel_of(raster: Raster, x: F64, y: F64) -> List<Int> {
 pub fn solved(find: Find) -> Bench {
   var bench = Bench(find, desk)
   bench.count = find.story().count
-  for index in 0..3 { bench.pieces[index].pose = Pose {} }
+  for index in 0..3 { bench.set_pose(index, Pose {}) }
   bench
 }

@@ -3,7 +3,7 @@ import random
 import ./cap { Cap }
 import ./find { Find }
 import ./grid { Count, Tick, full_turn, point_at, tick_toward, wrapped }
-import ./latch { catch_near, locks }
+import ./latch { catch_near, is_within_catch, locks }
 import ./outline { Outline, bounds }
 import ./overlay { restore }
 import ./point { Point }
@@ -24,10 +24,31 @@ pub type Index = Int where 0 <= it < 3
 pub data Piece { shard: Frozen<Shard>, outline: Frozen<Outline>, pose: Pose }
 
 // The shard that's `in_hand` was touched last, and lies on top.
-pub data Bench { find: Find, pieces: List<Piece>, count: Count, in_hand: Index = 1 }
-  where pieces.size == 3
+pub type Bench {
+  pub readonly find: Find,
+  pub readonly pieces: List<Piece>,
+  pub count: Count,
+  pub in_hand: Index = 1,
+} where pieces.size == 3
+  // Whatever is done to a bench, it has just the metal that was found, and that metal's outlines.
+  claim every index, shard in @find.shards() {
+    @pieces[index].shard.value == shard and identical(@pieces[index].outline.value, Outline(shard))
+  }
+
+// Whether nothing has changed, except perhaps where the shard `moved` lies.
+pub spec fn moves_only(before: Bench, after: Bench, moved: Index) -> Bool {
+  keeps_choices(before, after) and every index in 0..3 {
+    index == moved or identical(after.pieces[index].pose, before.pieces[index].pose)
+  }
+}
+
+pub spec fn keeps_choices(before: Bench, after: Bench) -> Bool {
+  after.find == before.find and after.count == before.count and after.in_hand == before.in_hand
+}
 
 pub fn Bench.new(find: Find, room: Room) -> Bench {
+  claim result.find == find and result.count != find.story().count
+
   var rng = random.stream(find.seed(), 2)
   var pieces = List<Piece>()
   for index, shard in find.shards() {
@@ -60,8 +81,18 @@ pub fn Bench.piece_at(self, point: Point) -> Index? {
 
 pub fn Bench.pinned_count(self) -> Int { @pieces.count(piece => piece.pose.is_pinned()) }
 
+// Puts a shard exactly here, with no pull from the pin or from another shard.
+pub fn Bench.set_pose(edit self, index: Index, pose: Pose) {
+  claim moves_only(old self, self, index) and identical(@pieces[index].pose, pose)
+
+  @pieces[index].pose = pose
+}
+
 // Moves a shard without turning it, as far as the room allows.
 pub fn Bench.slide(edit self, index: Index, center: Point, room: Room) {
+  claim moves_only(old self, self, index)
+  claim @pieces[index].pose.turn == (old @pieces)[index].pose.turn
+
   edit piece = @pieces[index]
   middle = Pose { center, turn: piece.pose.turn }.place(piece.outline.middle)
   allowed = center + (room.within_reach(middle) - middle)
@@ -70,12 +101,18 @@ pub fn Bench.slide(edit self, index: Index, center: Point, room: Room) {
 
 // Turns a pinned shard, which may catch on another.
 pub fn Bench.swing(edit self, index: Index, turn: Tick) {
+  claim moves_only(old self, self, index)
+  claim identical(@pieces[index].pose.center, (old @pieces)[index].pose.center)
+  claim is_within_catch(@pieces[index].pose.turn, turn)
+
   caught = catch_near(@pieces[index].shard.value, turn, @pinned_others(index), @count)
   @pieces[index].pose.turn = caught else turn
 }
 
 // Moves the shard in hand by one step. If it's pinned, right is clockwise.
 pub fn Bench.nudge(edit self, direction: Point, room: Room) {
+  claim moves_only(old self, self, @in_hand)
+
   pose = @pieces[@in_hand].pose
   if not pose.is_pinned() {
     @slide(@in_hand, pose.center + direction * slide_step, room)
@@ -85,6 +122,9 @@ pub fn Bench.nudge(edit self, direction: Point, room: Room) {
 }
 
 pub fn Bench.send_home(edit self, index: Index, room: Room) {
+  claim moves_only(old self, self, index)
+  claim @pieces[index].pose.turn == (old @pieces)[index].pose.turn
+
   edit piece = @pieces[index]
   piece.pose = at_home(piece.outline.value, piece.pose.turn, index, room)
 }
@@ -119,6 +159,12 @@ fn Bench.pinned_others(self, index: Index) -> List<Shard> {
 
 // Keeps the loose shards in reach when the window changes. One that's still at home stays at home.
 pub fn Bench.move_room(edit self, from: Room, to: Room) {
+  claim keeps_choices(old self, self)
+  claim every index, piece in old @pieces {
+    @pieces[index].pose.turn == piece.pose.turn
+      and if piece.pose.is_pinned() { identical(@pieces[index].pose, piece.pose) }
+  }
+
   for index in 0..3 {
     pose = @pieces[index].pose
     if pose.is_pinned() { continue }

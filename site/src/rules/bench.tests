@@ -38,13 +38,44 @@ test "a shard can't be pushed off the bench" {
   expect (middle_of(bench, 0) - Point { x: -480.0, y: 255.0 }).length() < 0.001
 }
 
+test "a key slides a loose shard, swings a pinned one, and can't pull it off the pin" {
+  var bench = Bench(star, desk)
+  bench.set_pose(1, Pose { center: Point { x: 16.0, y: -16.0 }, turn: 10 })
+  var poses = List<Pose>()
+  for (x, y) in [(0.0, 1.0), (-1.0, 0.0), (-1.0, 0.0), (0.0, 1.0), (1.0, 0.0)] {
+    bench.nudge(Point { x, y }, desk)
+    poses.push(bench.pieces[1].pose)
+  }
+
+  expect poses.map(pose => pose.center.length()) == [16.0, 0.0, 0.0, 0.0, 0.0]
+  expect poses.map(pose => Int(pose.turn)) == [10, 10, 2509, 2509, 10]
+}
+
+test "a shard that's put back lies where it started" {
+  start = Bench(star, desk)
+  index: Index = each(0, 1, 2)
+  var bench = copy start
+  bench.slide(index, Point {}, desk)
+  bench.send_home(index, desk)
+  expect bench.pieces[index].pose == start.pieces[index].pose
+}
+
+test "in a new room, a shard at home goes home, one in reach stays, and one outside is pulled in" {
+  phone = Room(590.0, 820.0)
+  var bench = Bench(star, desk)
+  bench.slide(1, Point { x: 40.0 }, desk)
+  bench.slide(2, bench.pieces[2].pose.center + Point { y: -60.0 }, desk)
+  bench.move_room(desk, phone)
+  expect bench.pieces[0].pose == Bench(star, phone).pieces[0].pose
+  expect bench.pieces[1].pose.center == Point { x: 40.0 }
+  expect (middle_of(bench, 2) - Point { x: 255.0 }).length() < 0.001
+}
+
 test "two shards that make a whole cap don't pass while the third is set aside" {
-  var bench = solved(star)
+  var bench = solved(Find { model: :daisy })
   cap = bench.restoration() else panic("it's solved")
-  whole = Shard { arcs: cap.rings.map(spots => shard.Arc { spots }) }
-  bench.pieces[0].shard = Frozen.of(whole)
   bench.pieces[2].pose.center = Point { x: 900.0 }
-  expect restore(bench.as_placed(), 5) == cap and bench.restoration() is none
+  expect restore(bench.as_placed(), 6) == cap and bench.restoration() is none
 }
 
 test "a pinned shard swings, comes off when it's pulled away, and goes back if that's canceled" {

@@ -1,5 +1,5 @@
 // One drag. A loose shard slides, and a pinned one swings round the pin until it's pulled off.
-import ./bench { Bench, Index }
+import ./bench { Bench, Index, moves_only }
 import ./grid { Tick, hole_radius, point_at, rim_radius, tick_toward, wrapped }
 import ./point { Point }
 import ./pose { Pose }
@@ -14,6 +14,12 @@ pub type Grip { index: Index, before: Pose, motion: Motion }
 
 // Picks up the top shard at this point, if there is one.
 pub fn grab(edit bench: Bench, point: Point) -> Grip? {
+  claim bench.find == old bench.find and bench.count == old bench.count
+  claim identical(bench.pieces, old bench.pieces)
+  claim if result is some(grip) {
+    grip.index == bench.in_hand and identical(grip.before, bench.pieces[grip.index].pose)
+  }
+
   index = try bench.piece_at(point)
   bench.in_hand = index
   pose = bench.pieces[index].pose
@@ -27,6 +33,9 @@ pub fn grab(edit bench: Bench, point: Point) -> Grip? {
 }
 
 pub fn Grip.drag(edit self, edit bench: Bench, point: Point, room: Room) {
+  claim moves_only(old bench, bench, @index)
+  claim @index == old @index and identical(@before, old @before)
+
   if @motion is :swinging(radius, tick) and point.length() > pull_off_radius {
     @motion = :sliding(point_at(radius, tick + bench.pieces[@index].pose.turn))
   }
@@ -43,4 +52,8 @@ pub fn Grip.drag(edit self, edit bench: Bench, point: Point, room: Room) {
 }
 
 // Puts the shard back where it was picked up.
-pub fn Grip.cancel(self, edit bench: Bench) { bench.pieces[@index].pose = @before }
+pub fn Grip.cancel(self, edit bench: Bench) {
+  claim moves_only(old bench, bench, @index) and identical(bench.pieces[@index].pose, @before)
+
+  bench.set_pose(@index, @before)
+}

@@ -6,10 +6,16 @@ import ./shard { Shard }
 // In ticks, which makes it about two and a half degrees.
 pub const catch_reach = 17
 
+pub spec fn is_within_catch(a: Tick, b: Tick) -> Bool {
+  wrapped(a - b) <= catch_reach or wrapped(b - a) <= catch_reach
+}
+
 // The turn near this one at which `shard` locks with the most of `others`, if it locks with any.
 // Of two that don't agree it prefers the earlier, or a pair could stick together just short of the
 // third.
 pub fn catch_near(shard: Shard, turn: Tick, others: [Shard], count: Count) -> Tick? {
+  claim if result is some(caught) { is_within_catch(caught, turn) }
+
   var best: Tick? = none, strongest = 0
   for step in 0..=2 * catch_reach {
     // The nearest turns are tried first, so they win a tie.

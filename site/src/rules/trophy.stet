@@ -20,7 +20,7 @@ pub fn Trophy.new(bench: Bench) -> Trophy {
 pub fn Trophy.laid_out(self, room: Room) -> Bench {
   var bench = Bench(@find, room)
   bench.count = @count
-  for index, turn in @turns { bench.pieces[index].pose = Pose { turn } }
+  for index, turn in @turns { bench.set_pose(index, Pose { turn }) }
   bench
 }
 

@@ -6,7 +6,7 @@ const daisy = Find { model: :daisy, edition: 3 }
 test "a saved trophy gives the same cap again" {
   var bench = solved(daisy)
   for index in 0..3 {
-    bench.pieces[index].pose.turn = 77 + index * grid.repeat_width(bench.count)
+    bench.set_pose(index, Pose { turn: 77 + index * grid.repeat_width(bench.count) })
   }
 
   saved = json.decode<Collection>(json.encode(Collection { trophies: [Trophy(bench)] }))
