@@ -7,7 +7,7 @@ import ./latch { catch_near, is_within_catch, locks }
 import ./outline { Outline, bounds }
 import ./overlay { restore }
 import ./point { Point }
-import ./pose { Pose, placed }
+import ./pose { Pose, is_view_of, placed }
 import ./room { Room }
 import ./shard { Shard }
 import ./spot { nothing }
@@ -175,6 +175,9 @@ pub fn Bench.move_room(edit self, from: Room, to: Room) {
 
 // The shards as they lie. The ghosts and the verdict are worked out from these and the count alone.
 pub fn Bench.as_placed(self) -> List<Shard> {
+  claim result.size == 3
+  claim every index, piece in @pieces { is_view_of(result[index], piece.shard.value, piece.pose) }
+
   @pieces.map(piece => placed(piece.shard.value, piece.outline.value, piece.pose))
 }
 

@@ -4,7 +4,7 @@ import ./grid {
 }
 import ./outline { Outline }
 import ./point { Point }
-import ./shard { Arc, Shard }
+import ./shard { Arc, Shard, has_spot, is_turned }
 import ./spot { Spot, nothing }
 
 // `center` is where the center of the shard's lost cap would be.
@@ -17,13 +17,34 @@ pub fn Pose.place(self, point: Point) -> Point { @center + point.rotated(point_a
 
 // What a shard in this pose has at a point of the bench.
 pub fn Pose.spot_under(self, shard: Shard, point: Point) -> Spot {
+  claim result == nothing or has_spot(shard, result)
+
   own = point - @center
   ring = ring_at(own.length()) else return nothing
   shard.spot_at(ring, wrapped(tick_toward(own.x, own.y) - @turn))
 }
 
+// Whether each spot of `seen` is what the shard, in this pose, has over that place on the grid.
+pub spec fn is_view_of(seen: Shard, shard: Shard, pose: Pose) -> Bool {
+  if pose.is_pinned() { return is_turned(seen, shard, pose.turn) }
+  every ring, arc in seen.arcs { is_ring_of(arc, ring, shard, pose) }
+}
+
+pub spec fn is_ring_of(arc: Arc, ring: Int, shard: Shard, pose: Pose) -> Bool {
+  arc.spots.size <= full_turn and every i, spot in arc.spots {
+    spot == pose.spot_under(shard, point_at(1.0, wrapped(arc.start + i)) * radius_of(ring))
+  }
+}
+
 // The shard as it's seen from the pin. Whatever hangs over the turntable's edge is left out.
 pub fn placed(shard: Shard, outline: Outline, pose: Pose) -> Shard {
+  claim is_view_of(result, shard, pose)
+
+  // However the geometry rounds, no spot is made up.
+  claim every arc in result.arcs {
+    every spot in arc.spots { spot == nothing or has_spot(shard, spot) }
+  }
+
   if pose.is_pinned() { return shard.turned(pose.turn) }
 
   middle = pose.place(outline.middle)

@@ -24,3 +24,26 @@ test "a pose turns a shard clockwise, and then moves it" {
   expect pose.spot_under(shard, Point { x: 30.0, y: 90.5 }) == 85
   expect pose.spot_under(shard, Point { x: 30.0, y: -110.5 }) == nothing
 }
+
+type Offset = Int where -400 <= it <= 400
+
+test "a loose shard's spots are found where it's drawn, and none is left off the grid" (
+  find: Find,
+  turn: Tick,
+  x: Offset,
+  y: Offset,
+) {
+  set_time_limit(2m)
+  pose = Pose { center: Point { x: F64(x) + 0.25, y: F64(y) }, turn }
+  directions = List.filled_by(full_turn, tick => point_at(1.0, tick))
+  for shard in find.shards() {
+    seen = placed(shard, Outline(shard), pose)
+    for ring in turn % 16..ring_count by 16 {
+      for tick, direction in directions {
+        point = direction * radius_of(ring)
+        expect pose.spot_under(shard, pose.place(point)) == shard.spot_at(ring, tick)
+        expect seen.spot_at(ring, tick) == pose.spot_under(shard, point)
+      }
+    }
+  }
+}

@@ -7,6 +7,9 @@ import ./shard { Shard }
 pub data Reading { gap: Int = 0, single: Int = 0, agreed: Int = 0, clash: Int = 0 }
 
 pub fn bands_of(shards: [Shard], count: Count) -> List<Band> {
+  claim result.size == ring_count
+  claim every ring, band in result { band == Band(shards, ring, repeat_width(count)) }
+
   List.filled_by(ring_count, ring => Band(shards, ring, repeat_width(count)))
 }
 

@@ -11,6 +11,10 @@ pub data Shard { arcs: List<Arc> } where arcs.size == ring_count
 
 pub fn Shard.spot_at(self, ring: Ring, tick: Tick) -> Spot { @arcs[ring].spot_at(tick) }
 
+pub spec fn has_spot(shard: Shard, spot: Spot) -> Bool {
+  any arc in shard.arcs { arc.spots.has(spot) }
+}
+
 // Whether `turned` has just the metal of `shard`, with each arc moved clockwise by `turn`.
 pub spec fn is_turned(turned: Shard, shard: Shard, turn: Tick) -> Bool {
   every ring in 0..ring_count {
