@@ -47,6 +47,8 @@ pub spec fn keeps_choices(before: Bench, after: Bench) -> Bool {
 }
 
 pub fn Bench.new(find: Find, room: Room) -> Bench {
+  claim never panics
+  claim terminates
   claim result.find == find and result.count != find.story().count
 
   var rng = random.stream(find.seed(), 2)
@@ -183,6 +185,8 @@ pub fn Bench.as_placed(self) -> List<Shard> {
 
 // A shard that's left off the pin hasn't had its say, so the other two can't pass without it.
 pub fn Bench.restoration(self) -> Cap? {
+  claim never panics
+  claim terminates
   claim if @pieces.all(piece => piece.pose.is_pinned()) {
     result == restore(@pieces.map(piece => piece.shard.value.turned(piece.pose.turn)), @count)
   } else {

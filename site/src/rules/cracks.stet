@@ -14,8 +14,13 @@ pub data Share { weight: u16, before: u16, after: u16 }
 // A shard narrows to its tip over this many rings.
 const taper = 75.0
 
+// Every shard has a good part of this ring, whatever its reach.
+pub const middle_ring = ring_count / 2
+
 // One shard's share of each ring, where a repeat is `width` ticks wide.
 pub fn shares(reach: Reach, width: Int, edit rng: Rng) -> List<Share> {
+  claim result.size == ring_count and 400 <= result[middle_ring].weight <= 1000
+
   (low, high) = tips(reach, shift: rng.float() * 16.0)
 
   // At the hub, a shard and its margins stay under two repeats, so half the true count leaves a

@@ -2,7 +2,7 @@
 import random
 import ./cap { Cap }
 import ./catalog { Model }
-import ./cracks { Reach }
+import ./cracks { Reach, middle_ring }
 import ./grid { Count, Tick, fewest_repeats, full_turn, most_repeats }
 import ./press { press }
 import ./shard { Shard }
@@ -57,9 +57,12 @@ pub fn Find.original(self) -> Cap {
 }
 
 pub fn Find.shards(self) -> List<Shard> {
+  claim never panics
+  claim terminates
   claim result.size == 3
   claim any from: Tick { show_repeat(result, @original(), from) }
   claim every shard in result { is_part_of(shard, @original()) }
+  claim every shard in result { not shard.arcs[middle_ring].spots.is_empty() }
 
   var rng = random.stream(@seed(), 1)
   shatter(@original(), @story().reaches, rng.below(full_turn), @seed())

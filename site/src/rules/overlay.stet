@@ -32,6 +32,8 @@ pub spec fn settles_on(shards: [Shard], count: Count, ring: Ring, tick: Int, spo
 
 // The cap that the copies make, or none if they clash or leave a gap anywhere.
 pub fn restore(shards: [Shard], count: Count) -> Cap? {
+  claim never panics
+  claim terminates
   claim if result is some(cap) {
     cap.count == count and every ring in 0..ring_count {
       every tick in 0..full_turn {

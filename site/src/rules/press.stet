@@ -10,6 +10,13 @@ const shadow_reach = 7.0
 // One repeat of one ring, while it's being pressed. `heights` are measured from the dish.
 data Blank { slopes: List<F64>, heights: List<F64>, finishes: List<Finish>, shadows: List<F64> }
 
+fn has_width(blank: Blank, width: Int) -> Bool {
+  blank.slopes.size == width
+    and blank.heights.size == width
+    and blank.finishes.size == width
+    and blank.shadows.size == width
+}
+
 pub fn press(design: Design, count: Count) -> Cap {
   claim result.count == count
 
@@ -21,6 +28,8 @@ pub fn press(design: Design, count: Count) -> Cap {
 }
 
 fn pressed_ring(design: Design, count: Count, radius: F64) -> Blank {
+  claim has_width(result, repeat_width(count))
+
   var blank = turned_ring(design.zones, radius, repeat_width(count))
   for stamp in design.stamps {
     if stamp.span.0 - shadow_reach < radius < stamp.span.1 + shadow_reach {
@@ -78,6 +87,7 @@ fn Blank.strike(edit self, stamp: Stamp, count: Count, radius: F64) {
 
 // Works out which way each cell of a ring faces, from the heights around it.
 fn spots_of(blanks: [Blank], ring: Int, width: Size) -> List<Spot> {
+  require blanks.all(blank => has_width(blank, width))
   claim result.size == width and not result.has(nothing)
 
   blank = blanks[ring]

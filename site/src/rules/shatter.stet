@@ -1,7 +1,7 @@
 // Breaks three shards from a cap.
 import random
 import ./cap { Cap }
-import ./cracks { Reach, Share, shares }
+import ./cracks { Reach, Share, middle_ring, shares }
 import ./grid { Ring, Tick, repeat_width, ring_count, wrapped }
 import ./shard { Arc, Shard }
 
@@ -29,6 +29,7 @@ pub fn shatter(cap: Cap, reaches: (Reach, Reach, Reach), from: Tick, seed: Int) 
   claim result.size == 3
   claim show_repeat(result, cap, from)
   claim every shard in result { is_part_of(shard, cap) }
+  claim every shard in result { not shard.arcs[middle_ring].spots.is_empty() }
 
   var rng = random.new(seed)
   width = repeat_width(cap.count)
@@ -57,6 +58,10 @@ fn split(cap: Cap, ring: Ring, from: Tick, parts: (Share, Share, Share)) -> (Arc
   claim is_cut_from(result.0, cap, ring)
     and is_cut_from(result.1, cap, ring)
     and is_cut_from(result.2, cap, ring)
+
+  claim if every part in [parts.0, parts.1, parts.2] { 400 <= part.weight <= 1000 } {
+    result.0.spots.size > 0 and result.1.spots.size > 0 and result.2.spots.size > 0
+  }
 
   (first, second, third) = parts
   width = repeat_width(cap.count)
