@@ -1,10 +1,23 @@
 import widgets/tooltips
+import ./collection
 import ./dashboard { Dashboard }
 import ./fence { Fence }
 import ./keys
 import ./labels { Certificate, Tag }
+import ./picture/polish { CapRaster }
+import ./picture/raster
+import ./rules/find { Find }
+import ./rules/press
+import ./sounds
 import ./stage { Stage }
 import ./workshop
+
+// A cap is hung or drawn only by way of a function that takes a passing verdict.
+claim never uses Storage.set except [collection.hang, sounds.toggle]
+claim never uses raster.of_cap except [CapRaster.new]
+
+// The original is only ever made to be broken, so no picture can be copied from it.
+claim never uses press.press except [Find.shards]
 
 view Page() {
   <div class="page dark" on.keydown={keys.press(event)}>

@@ -1,14 +1,14 @@
 // The restorations that this browser has saved, and their pictures for the fence.
 import storage
 import worker
-import ./picture/layer { Layer }
-import ./picture/raster { Raster }
+import ./picture/polish { CapLayer, CapRaster }
 import ./rules/catalog { Model }
+import ./rules/restoration { Restoration, judge }
 import ./rules/room { desk }
 import ./rules/trophy { Collection, Trophy }
 
 // `layer` is none if the trophy doesn't pass, as when its save has been edited.
-data Portrait { trophy: Trophy, layer: Layer? }
+data Portrait { trophy: Trophy, layer: CapLayer? }
 
 live saved = storage.slot("hubcap-fence", Collection {})
 var portraits = Map<Model, Portrait>()
@@ -21,19 +21,19 @@ live unpainted = Model.all.filter_map(trophy_of)
 
 pub fn trophy_of(model: Model) -> Trophy? { @saved.value.get(model) }
 
-pub fn picture_of(model: Model) -> Layer? {
+pub fn picture_of(model: Model) -> CapLayer? {
   if trophy_of(model) is none { none } else { @portraits.get(model)?.layer }
 }
 
-pub fn hang(trophy: Trophy) { @saved.change(it => it.hang(trophy)) }
+pub fn hang(passed: Restoration) { @saved.change(it => it.hang(passed.trophy)) }
 
 task paint_portraits {
   loop {
     await until @unpainted is not none
     trophy = @unpainted else continue
     picture = await worker.run(() => paint(trophy)) else paint(trophy)
-    @portraits[trophy.find.model] = Portrait { trophy, layer: picture.map(it => Layer(it)) }
+    @portraits[trophy.find.model] = Portrait { trophy, layer: picture.map(it => CapLayer(it)) }
   }
 }
 
-fn paint(trophy: Trophy) -> Raster? { raster.of_cap(try trophy.laid_out(desk).restoration(), 1.0) }
+fn paint(trophy: Trophy) -> CapRaster? { CapRaster(try judge(trophy.laid_out(desk)), 1.0) }

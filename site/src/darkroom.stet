@@ -3,6 +3,7 @@
 import worker
 import ./picture/ghosts { Ghosts }
 import ./picture/layer { Layer }
+import ./picture/polish { CapLayer, CapRaster }
 import ./picture/props { Sprite }
 import ./picture/raster
 import ./rules/bench { Bench, Index }
@@ -15,8 +16,11 @@ const fine_scale = 2.0
 
 pub var sprites: List<Sprite?> = [none, none, none]
 pub var ghost_layer: Layer? = none
-pub var cap_layer: Layer? = none
+pub var cap_layer: CapLayer? = none
 pub var reading = Reading {}
+
+// A cap that passed earlier never stays on another bench.
+tested claim if @cap_layer is some(shown) { workshop.restored?.trophy == shown.trophy }
 
 // What the ghosts and the reading were made from.
 var drafted: Bench? = none
@@ -74,8 +78,7 @@ task polish_cap {
   restart on workshop.restored
 
   @cap_layer = none
-  cap = workshop.restored else return
-  picture = await worker.run(() => raster.of_cap(cap.value, fine_scale))
-    else raster.of_cap(cap.value, fine_scale)
-  @cap_layer = Layer(picture)
+  passed = workshop.restored else return
+  picture = await worker.run(() => CapRaster(passed, fine_scale)) else CapRaster(passed, fine_scale)
+  @cap_layer = CapLayer(picture)
 }

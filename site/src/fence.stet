@@ -3,7 +3,7 @@ import browser
 import ./collection
 import ./darkroom
 import ./motion
-import ./picture/layer { Layer }
+import ./picture/polish { CapLayer }
 import ./picture/props
 import ./rules/catalog { Model }
 import ./rules/grid { rim_radius }
@@ -11,7 +11,7 @@ import ./workshop
 
 live hung_count = Model.all.count(model => hanging(model) is not none)
 
-fn hanging(model: Model) -> Layer? {
+fn hanging(model: Model) -> CapLayer? {
   if motion.arriving == model { none } else { collection.picture_of(model) }
 }
 
@@ -70,7 +70,7 @@ view FlyingCap() {
   }
 }
 
-view Portrait(layer: Layer) {
+view Portrait(layer: CapLayer) {
   var canvas: HTMLCanvasElement? = none
 
   task repaint {

@@ -3,6 +3,7 @@ import test_tabs { BrowserTab, css, open_tab, wait }
 import ./player { Player, sit_down }
 import ./rules/catalog { Model }
 import ./rules/find { Find }
+import ./rules/pose { Pose }
 import ./rules/trophy { Collection, Trophy }
 
 with test_tabs
@@ -70,6 +71,34 @@ test "a cap from the fence can be looked at, and Next find goes to the first emp
   expect tab.is_visible("It repeats 5 times. The gold seams mark your three shards.")
   tab.click("Next find")
   expect tab.is_visible("1955 Crosstown Spinner") and not tab.is_visible("Restored!")
+}
+
+test "each cap that's taken down replaces the last on the turntable, and broken ones clear it" {
+  set_time_limit(2m)
+  player = Player(with_trophies(2), Find { model: :desert_star })
+
+  // This is on the Desert Star's red enamel, and on a turquoise petal of the Daisy Deluxe.
+  point = grid.point_at(118.0, 770)
+  expect player.color_at(point).r > 2 * player.color_at(point).g
+  player.tab.click("Daisy Deluxe, restored")
+  wait(1s)
+  expect player.color_at(point).g > player.color_at(point).r + 40
+  player.tab.click("Sunburst Imperial, in pieces")
+  wait(1s)
+  expect player.color_at(point).g < player.color_at(point).r + 20
+}
+
+test "nothing is saved for a match that's only held, and then canceled" {
+  set_time_limit(2m)
+  var player = sit_down()
+  player.nearly_restore()
+  player.carry(2, Pose { turn: player.bench.pieces[1].pose.turn })
+  expect player.gauges() == ["100%", "100%"]
+  player.tab.press("escape")
+  player.tab.pointer_up()
+  wait(1s)
+  expect player.tab.stored(:local, "hubcap-fence") is none
+    and not player.tab.is_visible("Restored!")
 }
 
 test "a cap is kept even if the player moves on before it has flown to the fence" {

@@ -50,13 +50,15 @@ fn strike(pitch: F64, seconds: F64) {
   }
 }
 
+fn toggle() { @setting.set(not @setting.value) }
+
 pub view SoundSwitch() {
   <button
     class="icon"
     aria-label="Sound"
     data-tip="Sound"
     aria-pressed={@setting.value}
-    on.click={@setting.set(not @setting.value)}
+    on.click={toggle()}
   >
     <Icon name={if @setting.value { icons.volume_2 } else { icons.volume_x }}/>
   </button>

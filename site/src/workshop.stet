@@ -1,14 +1,13 @@
 // The bench's state, and what the player can do to it.
 import ./collection
 import ./rules/bench { Bench }
-import ./rules/cap { Cap }
 import ./rules/catalog { Model }
 import ./rules/find { Find }
 import ./rules/grid { Count }
 import ./rules/grip { Grip, grab }
 import ./rules/point { Point }
+import ./rules/restoration { Restoration, judge }
 import ./rules/room { Room, desk }
-import ./rules/trophy { Trophy }
 
 // Only the pointer that picked a shard up can move it or let it go.
 data Hold { pointer: Int, grip: Grip }
@@ -26,11 +25,7 @@ var shelf = Map<Model, (Bench, Room)>()
 pub live is_holding = @hold is not none
 
 // The verdict waits until the shard is let go. A cap that has passed can't be disturbed.
-pub live restored: Frozen<Cap>? = if @is_holding {
-  none
-} else {
-  @bench.restoration().map(cap => Frozen.of(cap))
-}
+pub live restored: Restoration? = if @is_holding { none } else { judge(@bench) }
 
 pub live is_restored = @restored is not none
 live is_free = not @is_holding and not @is_restored
@@ -38,8 +33,8 @@ live is_free = not @is_holding and not @is_restored
 task hang_up {
   restart on @restored
 
-  @is_fresh = @is_restored and collection.trophy_of(@bench.find.model) != Trophy(@bench)
-  if @is_fresh { collection.hang(Trophy(@bench)) }
+  @is_fresh = @is_restored and collection.trophy_of(@bench.find.model) != @restored?.trophy
+  if @is_fresh and @restored is some(passed) { collection.hang(passed) }
 }
 
 fn laid_out(model: Model) -> Bench {

@@ -8,6 +8,7 @@ import ../rules/point { Point }
 import ../rules/room { Room }
 import ./chalk
 import ./layer { Layer }
+import ./polish { CapLayer }
 import ./props { Sprite }
 
 type Pen = CanvasRenderingContext2D
@@ -21,7 +22,7 @@ pub data Scene {
   room: Room,
   sprites: List<Sprite?>,
   ghosts: Layer?,
-  cap: Layer?,
+  cap: CapLayer?,
   hint: Hint?,
   whirl: F64,
   fill: F64,
@@ -105,7 +106,7 @@ fn Scene.draw_shards(self, pen: Pen) {
 }
 
 // The cap fills in from the pin outward, behind a ring of sparks, and then takes a spin.
-fn Scene.draw_cap(self, pen: Pen, cap: Layer) {
+fn Scene.draw_cap(self, pen: Pen, cap: CapLayer) {
   pen.save()
   props.trace_circle(pen, Point {}, @fill * rim_radius)
   pen.clip()

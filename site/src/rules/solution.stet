@@ -1,4 +1,5 @@
 // Proves that what `shatter` breaks, `restore` can mend. Nothing here runs.
+import ./bench { Bench }
 import ./cap { Cap }
 import ./find { Find }
 import ./grid { Count, Ring, Tick, full_turn, repeat_width, ring_count, wrapped }
@@ -30,6 +31,20 @@ spec fn lie_in_step(placed: [Shard], shards: [Shard], turns: [Tick], count: Coun
   shards.size == 3 and placed.size == 3 and turns.size == 3 and every index, shard in shards {
     is_turned(placed[index], shard, turns[index]) and are_in_step(turns[index], turns[1], count)
   }
+}
+
+// Any bench passes once its shards are pinned and in step at the original's count.
+pub proof fn passes_in_step(bench: Bench) {
+  require bench.find.shards() returns _  // It does, unless memory runs out.
+  require bench.count == bench.find.story().count
+  require every piece in bench.pieces {
+    piece.pose.is_pinned() and are_in_step(piece.pose.turn, bench.pieces[1].pose.turn, bench.count)
+  }
+
+  spec original = bench.find.original()
+  claim bench.restoration() is some(cap) and is_original(cap, original, bench.pieces[1].pose.turn)
+
+  restores_in_step(bench.find, bench.as_placed(), bench.pieces.map(piece => piece.pose.turn))
 }
 
 // At its own count, any find passes with its shards in step, whichever repeats they lie in.

@@ -13,15 +13,47 @@ pub data Trophy { find: Find, count: Count, turns: List<Tick> } where turns.size
 pub data Collection { trophies: List<Trophy> = [] }
 pub Collection is Json
 
+pub spec fn records(trophy: Trophy, bench: Bench) -> Bool {
+  trophy.find == bench.find
+    and trophy.count == bench.count
+    and every index, piece in bench.pieces { trophy.turns[index] == piece.pose.turn }
+}
+
 pub fn Trophy.new(bench: Bench) -> Trophy {
+  claim records(result, bench)
+
   Trophy { find: bench.find, count: bench.count, turns: bench.pieces.map(piece => piece.pose.turn) }
 }
 
 pub fn Trophy.laid_out(self, room: Room) -> Bench {
+  claim records(self, result) and result.pieces.all(piece => piece.pose.is_pinned())
+
   var bench = Bench(@find, room)
   bench.count = @count
   for index, turn in @turns { bench.set_pose(index, Pose { turn }) }
   bench
+}
+
+// The cap that's built again for the fence is the one that passed.
+pub proof fn gives_the_same_cap(bench: Bench, room: Room) {
+  require bench.find.shards() returns _  // It does, unless memory runs out.
+
+  spec again = Trophy(bench).laid_out(room)
+  claim if bench.restoration() is some(cap) { again.restoration() == cap }
+
+  prove identical(again.find, bench.find) and again.count == bench.count
+  spec shards = bench.find.shards()
+  prove every index in 0..3 { bench.pieces[index].shard.value == shards[index] }
+  prove every index in 0..3 { again.pieces[index].shard.value == shards[index] }
+  prove every index in 0..3 {
+    identical(again.pieces[index].shard.value, bench.pieces[index].shard.value)
+      and again.pieces[index].pose.turn == bench.pieces[index].pose.turn
+  }
+
+  prove identical(
+    again.pieces.map(piece => piece.shard.value.turned(piece.pose.turn)),
+    bench.pieces.map(piece => piece.shard.value.turned(piece.pose.turn)),
+  )
 }
 
 pub fn Collection.get(self, model: Model) -> Trophy? {
@@ -31,6 +63,7 @@ pub fn Collection.get(self, model: Model) -> Trophy? {
 // Each model has one nail, which holds its latest restoration.
 pub fn Collection.hang(edit self, trophy: Trophy) {
   claim @get(trophy.find.model) == trophy
+  claim every other in @trophies { other == trophy or (old @trophies).has(other) }
   claim every other in old @trophies {
     other.find.model == trophy.find.model or @trophies.has(other)
   }
