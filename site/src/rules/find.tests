@@ -1,4 +1,6 @@
+import ./latch { locks }
 import ./overlay { restore }
+import ./search { has_one_answer }
 
 test "each find's shards make its original, and pass at no other count" {
   set_time_limit(2m)
@@ -10,4 +12,24 @@ test "each find's shards make its original, and pass at no other count" {
   for count in fewest_repeats..=most_repeats {
     expect restore(shards, count) == if count == story.count { some(original) } else { none }
   }
+}
+
+// slow/every_find.stet checks the same of every edition.
+test "each count and break of a model passes only in step at its own count, and catches there" {
+  set_time_limit(2m)
+  model = Model.all[each(0..9)]
+  var tried = Set<(Int, (Reach, Reach, Reach))>()
+  for edition in 0..1000 {
+    find = Find { model, edition: u16(edition) }
+    story = find.story()
+    if tried.has((story.count, story.reaches)) { continue }
+    tried.add((story.count, story.reaches))
+
+    shards = find.shards()
+    expect has_one_answer(shards, story.count)
+    expect [0, 2].all(index => locks(shards[index], 0, shards[1], story.count))
+  }
+
+  // Three counts have two breaks, and five have five.
+  expect tried.size == 31
 }

@@ -174,7 +174,7 @@ proof fn has_metal(shards: [Shard], cap: Cap, from: Tick, ring: Ring, tick: Int)
   prove cap.spot_at(ring, wrapped(tick)) != nothing
 }
 
-proof fn repeats(cap: Cap, ring: Ring, a: Int, b: Int) {
+pub proof fn repeats(cap: Cap, ring: Ring, a: Int, b: Int) {
   require are_in_step(a, b, cap.count)
   claim cap.spot_at(ring, a.floor_mod(full_turn)) == cap.spot_at(ring, b.floor_mod(full_turn))
 }
