@@ -101,6 +101,25 @@ test "nothing is saved for a match that's only held, and then canceled" {
     and not player.tab.is_visible("Restored!")
 }
 
+test "a bench that comes right while a shard is held isn't lost by opening another" {
+  set_time_limit(2m)
+  var player = sit_down()
+  player.nearly_restore()
+  player.choose(3)
+  for index in [0, 2] { player.swing(index, 0) }
+
+  // One finger rests on a shard, which holds up the verdict, while the other hand moves on.
+  held = player.on_screen(player.middle(2))
+  player.tab.finger_down(css("#stage"), held.x, held.y)
+  player.choose(5)
+  expect player.gauges() == ["100%", "100%"] and not player.tab.is_visible("Restored!")
+  player.tab.click("Jetstream, in pieces")
+  player.tab.finger_up()
+  player.tab.click(css("#nail-desert_star"))
+  wait(5s)
+  expect player.tally() == "1 of 9 on the fence"
+}
+
 test "a cap is kept even if the player moves on before it has flown to the fence" {
   set_time_limit(2m)
   var player = sit_down()

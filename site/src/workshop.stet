@@ -43,8 +43,11 @@ fn laid_out(model: Model) -> Bench {
 
 pub fn open(model: Model) {
   if model == @bench.find.model { return }
+
+  // A bench that passes only once its drag is canceled hasn't been hung, so it's shelved too.
+  was_restored = @is_restored
   cancel_drag()
-  if not @is_restored { @shelf[@bench.find.model] = (@bench, @room) }
+  if not was_restored { @shelf[@bench.find.model] = (@bench, @room) }
   if @shelf.swap_remove(model) is some((unfinished, its_room)) {
     @bench = unfinished
     @bench.move_room(its_room, @room)
