@@ -1,7 +1,7 @@
 // Keeps the pictures up with the bench. They're made on other cores, so a drag never waits for one.
 // If a worker can't be loaded, its job is done here instead.
 import worker
-import ./picture/ghosts { Ghosts }
+import ./picture/ghosts
 import ./picture/layer { Layer }
 import ./picture/polish { CapLayer, CapRaster }
 import ./picture/props { Sprite }
@@ -68,8 +68,7 @@ task refine_ghosts {
 }
 
 fn develop(take bench: Bench, scale: F64) {
-  made = await worker.run(() => Ghosts(bench.as_placed(), bench.count, scale))
-    else Ghosts(bench.as_placed(), bench.count, scale)
+  made = await worker.run(() => ghosts.of_bench(bench, scale)) else ghosts.of_bench(bench, scale)
   @ghost_layer = Layer(made.picture)
   @reading = made.reading
 }

@@ -1,5 +1,6 @@
 // The picture of the copies, which is sharp where they agree and smeared where they clash.
 import ../rules/band { Band }
+import ../rules/bench { Bench }
 import ../rules/grid { Count }
 import ../rules/reading { Reading, bands_of }
 import ../rules/shard { Shard }
@@ -18,7 +19,13 @@ const fade = 24
 
 pub data Ghosts { picture: Raster, reading: Reading }
 
-pub fn Ghosts.new(shards: [Shard], count: Count, scale: F64) -> Ghosts {
+pub fn of_bench(bench: Bench, scale: F64) -> Ghosts {
+  claim before bands_of(shards, count) { shards == bench.as_placed() and count == bench.count }
+
+  Ghosts(bench.as_placed(), bench.count, scale)
+}
+
+fn Ghosts.new(shards: [Shard], count: Count, scale: F64) -> Ghosts {
   bands = bands_of(shards, count)
   smears = bands.map(smear_along)
 

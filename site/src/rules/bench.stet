@@ -113,7 +113,13 @@ pub fn Bench.swing(edit self, index: Index, turn: Tick) {
 
 // Moves the shard in hand by one step. If it's pinned, right is clockwise.
 pub fn Bench.nudge(edit self, direction: Point, room: Room) {
+  spec was = (old @pieces)[old @in_hand].pose
   claim moves_only(old self, self, @in_hand)
+  claim if was.is_pinned() {
+    @pieces[@in_hand].pose.is_pinned()
+  } else {
+    @pieces[@in_hand].pose.turn == was.turn
+  }
 
   pose = @pieces[@in_hand].pose
   if not pose.is_pinned() {

@@ -33,13 +33,17 @@ spec fn lie_in_step(placed: [Shard], shards: [Shard], turns: [Tick], count: Coun
   }
 }
 
-// Any bench passes once its shards are pinned and in step at the original's count.
-pub proof fn passes_in_step(bench: Bench) {
-  require bench.find.shards() returns _  // It does, unless memory runs out.
-  require bench.count == bench.find.story().count
-  require every piece in bench.pieces {
+// Whether the shards are pinned and in step, at the original's count.
+pub spec fn is_solved(bench: Bench) -> Bool {
+  bench.count == bench.find.story().count and every piece in bench.pieces {
     piece.pose.is_pinned() and are_in_step(piece.pose.turn, bench.pieces[1].pose.turn, bench.count)
   }
+}
+
+// Any find can be restored, and the result is its original.
+pub proof fn passes_in_step(bench: Bench) {
+  require bench.find.shards() returns _  // It does, unless memory runs out.
+  require is_solved(bench)
 
   spec original = bench.find.original()
   claim bench.restoration() is some(cap) and is_original(cap, original, bench.pieces[1].pose.turn)
@@ -48,7 +52,7 @@ pub proof fn passes_in_step(bench: Bench) {
 }
 
 // At its own count, any find passes with its shards in step, whichever repeats they lie in.
-pub proof fn restores_in_step(find: Find, placed: [Shard], turns: [Tick]) {
+proof fn restores_in_step(find: Find, placed: [Shard], turns: [Tick]) {
   require lie_in_step(placed, find.shards(), turns, find.story().count)
 
   spec original = find.original()
