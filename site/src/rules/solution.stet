@@ -100,8 +100,6 @@ proof fn restores_what_settles(placed: [Shard], original: Cap, turn: Tick) {
 proof fn settles_once(placed: [Shard], count: Count, ring: Ring, tick: Tick, a: Spot, b: Spot) {
   require settles_on(placed, count, ring, tick, a) and settles_on(placed, count, ring, tick, b)
   claim a == b
-
-  prove lands(placed, count, ring, tick, a)
 }
 
 proof fn settles_in_step(
@@ -147,9 +145,6 @@ proof fn settles_in_step(
   } by {
     repeat_spans(shards, cap, from, ring, source)
   }
-
-  prove spot != nothing
-  prove lands(placed, cap.count, ring, tick, spot)
 }
 
 // Whether some part of the arc is in step with `source`.

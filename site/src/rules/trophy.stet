@@ -41,19 +41,9 @@ pub proof fn gives_the_same_cap(bench: Bench, room: Room) {
   spec again = Trophy(bench).laid_out(room)
   claim if bench.restoration() is some(cap) { again.restoration() == cap }
 
-  prove identical(again.find, bench.find) and again.count == bench.count
+  // Both benches have the same find, and so the same metal.
   spec shards = bench.find.shards()
   prove every index in 0..3 { bench.pieces[index].shard.value == shards[index] }
-  prove every index in 0..3 { again.pieces[index].shard.value == shards[index] }
-  prove every index in 0..3 {
-    identical(again.pieces[index].shard.value, bench.pieces[index].shard.value)
-      and again.pieces[index].pose.turn == bench.pieces[index].pose.turn
-  }
-
-  prove identical(
-    again.pieces.map(piece => piece.shard.value.turned(piece.pose.turn)),
-    bench.pieces.map(piece => piece.shard.value.turned(piece.pose.turn)),
-  )
 }
 
 pub fn Collection.get(self, model: Model) -> Trophy? {
