@@ -1,36 +1,37 @@
-// Checks that each of the 589,824 finds has just one answer, and that its shards catch there.
+// Tries all 589,824 finds, to check that digging passes over few of them, and never many in a row.
 // It takes about half an hour on four cores. Run it after changing a drawing or how a cap breaks:
 //
 //     stet build slow/every_find.stet && tmp/every_find
 import parallel
+import /site/src/rules/bench { Bench }
 import /site/src/rules/catalog { Model }
+import /site/src/rules/dig { is_fair }
 import /site/src/rules/find { Find }
-import /site/src/rules/latch { locks }
-import /site/src/rules/search { has_one_answer }
+import /site/src/rules/room { desk }
 
 const edition_count = Int(u16.max_value()) + 1
+const most_skipped = edition_count / 100
 
-type Flaw = another_answer | no_catch
-
-fn flaw_in(find: Find) -> Flaw? {
-  (shards, count) = (find.shards(), find.story().count)
-  if not has_one_answer(shards, count) { return :another_answer }
-  if [0, 2].all(index => locks(shards[index], 0, shards[1], count)) { none } else { :no_catch }
-}
+// The player waits while each one is pressed, broken and searched.
+const most_in_a_row = 3
 
 fn main() -> u8 {
-  var flawed = 0
+  var is_sound = true
   for model in Model.all {
-    flaws =
-      parallel.filled_by(edition_count, edition => flaw_in(Find { model, edition: u16(edition) }))
-    for edition, found in flaws {
-      flaw = found else continue
-      Console.print("{model.name} {edition}: {flaw.name}")
-      flawed += 1
+    verdicts = parallel.filled_by(
+      edition_count,
+      edition => is_fair(Bench(Find { model, edition: u16(edition) }, desk)),
+    )
+    var run = 0, longest = 0
+    for is_offered in verdicts {
+      run = if is_offered { 0 } else { run + 1 }
+      longest = max(longest, run)
     }
 
-    Log.line("Tried {flaws.size} editions of {model.name}. {flawed} finds are flawed so far.")
+    skipped = verdicts.count(is_offered => not is_offered)
+    Console.print("{model.name}: {skipped} passed over, and at most {longest} in a row")
+    if skipped > most_skipped or longest > most_in_a_row { is_sound = false }
   }
 
-  if flawed == 0 { 0 } else { 1 }
+  if is_sound { 0 } else { 1 }
 }

@@ -144,3 +144,20 @@ test "with a full fence, another edition takes its model's nail only once it's r
   expect saved.get(:desert_star)?.find == player.bench.find
     and player.tally() == "9 of 9 on the fence"
 }
+
+test "digging passes over an edition that has two answers" {
+  set_time_limit(2m)
+  find = Find { model: :daisy, edition: 506 }
+  tab = open_tab("/")
+  tab.set_reduced_motion(true)
+  trophies: List<Trophy> = [Trophy { find, count: find.story().count, turns: [0, 0, 0] }]
+  tab.store(:local, "hubcap-fence", json.encode(Collection { trophies }))
+  tab.reload()
+  wait(500ms)
+  tab.click("Daisy Deluxe, restored")
+  tab.click("Dig up another like it")
+  var player = Player(tab, Find { ..find, edition: 508 })
+  player.restore()
+  saved = json.decode<Collection>(player.tab.stored(:local, "hubcap-fence") else "")
+  expect saved.get(:daisy)?.find == player.bench.find
+}

@@ -2,6 +2,7 @@
 import ./collection
 import ./rules/bench { Bench }
 import ./rules/catalog { Model }
+import ./rules/dig
 import ./rules/find { Find }
 import ./rules/grid { Count }
 import ./rules/grip { Grip, grab }
@@ -56,9 +57,7 @@ pub fn open(model: Model) {
   }
 }
 
-pub fn open_next_edition() {
-  @bench = Bench(Find { ..@bench.find, edition: @bench.find.edition +% 1 }, @room)
-}
+pub fn open_next_edition() { @bench = dig.next_edition(@bench.find, @room) }
 
 pub fn resize(width: F64, height: F64) {
   cancel_drag()

@@ -14,7 +14,6 @@ test "each find's shards make its original, and pass at no other count" {
   }
 }
 
-// slow/every_find.stet checks the same of every edition.
 test "each count and break of a model passes only in step at its own count, and catches there" {
   set_time_limit(2m)
   model = Model.all[each(0..9)]

@@ -1,6 +1,5 @@
-// Searches every way that three shards can lie on the pin. The page doesn't use this. It's how the
-// tests know that a find has just one answer, since there are too many ways to ask the judge of
-// each.
+// Searches every way that three shards can lie on the pin, to see whether they have just one
+// answer. There are too many ways to ask the judge about each.
 import ./cap { Cap }
 import ./grid {
   Count, Ring, Tick, fewest_repeats, full_turn, most_repeats, repeat_width, ring_count, wrapped,
@@ -31,6 +30,15 @@ pub fn leads_of(turns: [Tick], count: Count) -> Leads {
 
 // Whether the shards can pass only at this count, and only in step.
 pub fn has_one_answer(shards: [Shard], answer: Count) -> Bool {
+  require shards.size == 3
+  claim every count: Count {
+    every leads: Leads {
+      if result and fits(shards, leads, count) {
+        count == answer and leads.first == 0 and leads.last == 0
+      }
+    }
+  }
+
   for count in fewest_repeats..=most_repeats {
     expected: List<Leads> = if count == answer { [Leads { first: 0, last: 0 }] } else { [] }
     if possible_leads(shards, count) != expected { return false }
@@ -47,6 +55,25 @@ pub proof fn misses_nothing(shards: [Shard], placed: [Shard], turns: [Tick], cou
   }
 
   if restore(placed, count) is some(cap) { passing_fits(shards, placed, turns, cap) }
+}
+
+pub proof fn passes_only_at_answer(
+  shards: [Shard],
+  answer: Count,
+  placed: [Shard],
+  turns: [Tick],
+  count: Count,
+) {
+  require lie_at(placed, shards, turns)
+  require has_one_answer(shards, answer)
+  claim if restore(placed, count) is not none {
+    count == answer and every turn in turns { are_in_step(turn, turns[1], count) }
+  }
+
+  if restore(placed, count) is some(cap) {
+    passing_fits(shards, placed, turns, cap)
+    no_lead_is_in_step(turns, count)
+  }
 }
 
 pub spec fn lie_at(placed: [Shard], shards: [Shard], turns: [Tick]) -> Bool {

@@ -166,3 +166,11 @@ proof fn is_gap(shards: [Shard], leads: Leads, count: Count, ring: Ring, tick: T
   require shards.size == 3 and not is_covered(shards, leads, count, ring, tick)
   claim not fill(shards, leads, count)
 }
+
+proof fn no_lead_is_in_step(turns: [Tick], count: Count) {
+  require turns.size == 3
+  require leads_of(turns, count).first == 0 and leads_of(turns, count).last == 0
+  claim are_in_step(turns[0], turns[1], count) and are_in_step(turns[2], turns[1], count) by {
+    cases count
+  }
+}
