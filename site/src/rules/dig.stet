@@ -34,12 +34,6 @@ pub proof fn passes_only_when_solved(start: Bench, played: Bench) {
   require played.find == start.find
   claim if played.restoration() returns some(_) { is_solved(played) }
 
-  spec shards = start.find.shards()
-  prove every index in 0..3 {
-    start.pieces[index].shard.value == shards[index]
-      and played.pieces[index].shard.value == shards[index]
-  }
-
   if played.restoration() returns some(_) {
     passes_only_at_answer(
       metal_of(start),

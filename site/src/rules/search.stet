@@ -70,10 +70,7 @@ pub proof fn passes_only_at_answer(
     count == answer and every turn in turns { are_in_step(turn, turns[1], count) }
   }
 
-  if restore(placed, count) is some(cap) {
-    passing_fits(shards, placed, turns, cap)
-    no_lead_is_in_step(turns, count)
-  }
+  if restore(placed, count) is some(cap) { passing_fits(shards, placed, turns, cap) }
 }
 
 pub spec fn lie_at(placed: [Shard], shards: [Shard], turns: [Tick]) -> Bool {
@@ -94,10 +91,6 @@ pub fn possible_leads(shards: [Shard], count: Count) -> List<Leads> {
   last_leads = agreeing_leads(shards[2], shards[1], count)
   var found = List<Leads>()
   for row, first in first_leads {
-    invariant every done: Leads {
-      if fits(shards, done, count) and first_leads[..row].has(done.first) { found.has(done) }
-    }
-
     for column, last in last_leads {
       invariant every done: Leads {
         is_done = first_leads[..row].has(done.first)

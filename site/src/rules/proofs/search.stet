@@ -36,7 +36,7 @@ proof fn leads_are_in_step(turns: [Tick], count: Count) {
   claim leads.first < repeat_width(count) and leads.last < repeat_width(count)
   claim are_in_step(leads.first, turns[0] - turns[1], count)
   claim are_in_step(leads.last, turns[2] - turns[1], count)
-  claim are_in_step(leads.first - leads.last, turns[0] - turns[2], count) by { cases count }
+  claim are_in_step(leads.first - leads.last, turns[0] - turns[2], count)
 }
 
 // Two shards agree with each other, since each agrees with the cap.
@@ -89,10 +89,7 @@ proof fn is_in_cap(placed: [Shard], cap: Cap, index: Size, ring: Ring, i: Size) 
   spec tick = (arc.start + i).floor_mod(full_turn)
   claim arc.spots[i] == nothing or arc.spots[i] == cap.spot_at(ring, tick)
 
-  copies_reach(arc.start + i, cap.count, tick)
-  prove reaches(arc.start + i, cap.count, tick)
   prove arc.spots[i] == nothing or lands(placed, cap.count, ring, tick, arc.spots[i])
-  prove settles_on(placed, cap.count, ring, tick, cap.spot_at(ring, tick))
 }
 
 proof fn face_each_other(
@@ -106,7 +103,7 @@ proof fn face_each_other(
   count: Count,
 ) {
   require are_in_step(lead, a_turn - b_turn, count) and are_in_step(j - i, a + lead - b, count)
-  claim are_in_step(wrapped(a + a_turn) + i, wrapped(b + b_turn) + j, count) by { cases count }
+  claim are_in_step(wrapped(a + a_turn) + i, wrapped(b + b_turn) + j, count)
 }
 
 proof fn passing_covers(
@@ -123,8 +120,6 @@ proof fn passing_covers(
   claim is_covered(shards, leads, cap.count, ring, tick)
 
   spec place = wrapped(tick + turns[1])
-  leads_are_in_step(turns, cap.count)
-  prove settles_on(placed, cap.count, ring, place, cap.spot_at(ring, place))
   prove lands(placed, cap.count, ring, place, cap.spot_at(ring, place))
   prove every index in 0..3 {
     every i in 0..placed[index].arcs[ring].spots.size {
@@ -158,19 +153,10 @@ proof fn reaching_covers(
   require reaches(wrapped(arc.start + turn) + i, count, wrapped(tick + anchor))
   claim covers(arc, lead, tick, count)
 
-  copies_reach(wrapped(arc.start + turn) + i, count, wrapped(tick + anchor))
-  prove are_in_step(tick - lead - arc.start, i, count) by { cases count }
+  prove are_in_step(tick - lead - arc.start, i, count)
 }
 
 proof fn is_gap(shards: [Shard], leads: Leads, count: Count, ring: Ring, tick: Tick) {
   require shards.size == 3 and not is_covered(shards, leads, count, ring, tick)
   claim not fill(shards, leads, count)
-}
-
-proof fn no_lead_is_in_step(turns: [Tick], count: Count) {
-  require turns.size == 3
-  require leads_of(turns, count).first == 0 and leads_of(turns, count).last == 0
-  claim are_in_step(turns[0], turns[1], count) and are_in_step(turns[2], turns[1], count) by {
-    cases count
-  }
 }
