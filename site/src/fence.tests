@@ -1,6 +1,6 @@
 import json
 import test_tabs { BrowserTab, css, open_tab, wait }
-import ./player { Player, sit_down }
+import ./player { Player, cap_box, sit_down }
 import ./rules/catalog { Model }
 import ./rules/find { Find }
 import ./rules/pose { Pose }
@@ -71,6 +71,14 @@ test "a cap from the fence can be looked at, and Next find goes to the first emp
   expect tab.is_visible("It repeats 5 times. The gold seams mark your three shards.")
   tab.click("Next find")
   expect tab.is_visible("1955 Crosstown Spinner") and not tab.is_visible("Restored!")
+}
+
+test "on a phone, the certificate doesn't hide the restored cap" {
+  set_time_limit(2m)
+  tab = with_trophies(1)
+  tab.resize(390, 664)
+  wait(500ms)
+  expect not tab.bounding_box(css(".certificate")).overlaps(cap_box(tab))
 }
 
 test "each cap that's taken down replaces the last on the turntable, and broken ones clear it" {

@@ -1,8 +1,8 @@
 // Plays the page with a mouse. It keeps a bench of its own, to know where the shards are.
-import test_tabs { BrowserTab, TestColor, css, open_tab, wait }
+import test_tabs { BoundingBox, BrowserTab, TestColor, css, open_tab, wait }
 import ./rules/bench { Bench, Index }
 import ./rules/find { Find }
-import ./rules/grid { repeat_width, wrapped }
+import ./rules/grid { repeat_width, rim_radius, wrapped }
 import ./rules/point { Point }
 import ./rules/pose { Pose }
 import ./rules/room { Room }
@@ -12,6 +12,15 @@ pub data Player { tab: BrowserTab, room: Room, bench: Bench }
 pub fn stage() -> Text { css("#stage") }
 
 pub fn sit_down() -> Player { Player(open_tab("/"), Find { model: :desert_star }) }
+
+// Where in the window a whole cap is drawn.
+pub fn cap_box(tab: BrowserTab) -> BoundingBox {
+  box = tab.bounding_box(stage())
+  room = Room(box.width, box.height)
+  corner = (Point { x: -rim_radius, y: -rim_radius } - room.low) * room.zoom
+  size = 2.0 * rim_radius * room.zoom
+  BoundingBox { x: box.x + corner.x, y: box.y + corner.y, width: size, height: size }
+}
 
 pub fn Player.new(take tab: BrowserTab, find: Find) -> Player {
   tab.set_frame_rate(10)
