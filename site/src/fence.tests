@@ -81,6 +81,29 @@ test "on a phone, the certificate doesn't hide the restored cap" {
   expect not tab.bounding_box(css(".certificate")).overlaps(cap_box(tab))
 }
 
+test "in a window of any shape, the certificate fits and hides neither the cap nor the tools" {
+  set_time_limit(3m)
+
+  // It has more to say once the fence is full.
+  tab = with_trophies(each(1, 9))
+  var spoiled = List<(Int, Int)>()
+  for width in [320, 375, 412, 480, 568, 620, 667, 768, 900, 1280] {
+    for height in [320, 568, 700, 1024] {
+      tab.resize(width, height)
+      wait(100ms)
+      paper = tab.bounding_box(css(".certificate"))
+      if paper.overlaps(cap_box(tab))
+          or paper.overlaps(tab.bounding_box(css(".tools")))
+          or tab.overflows_horizontally(css("html"))
+          or tab.overflows_horizontally(css(".certificate")) {
+        spoiled.push((width, height))
+      }
+    }
+  }
+
+  expect spoiled == []
+}
+
 test "each cap that's taken down replaces the last on the turntable, and broken ones clear it" {
   set_time_limit(2m)
   player = Player(with_trophies(2), Find { model: :desert_star })
