@@ -24,10 +24,11 @@ p { margin: 0; font-size: 0.85rem; line-height: 1.35 }
 .certificate {
   top: 50%;
   right: 2.5%;
+  z-index: 1;
   display: grid;
   gap: 0.6rem;
-  width: max(13.5rem, 20%);
-  padding: 1.2rem;
+  width: min(max(13.5rem, 20%), 97% - var(--cap-right));
+  padding: 1.2rem min(1.2rem, 2vw);
   translate: 0 -50%;
   outline: 3px double #a5803f;
   outline-offset: -8px;
@@ -35,25 +36,36 @@ p { margin: 0; font-size: 0.85rem; line-height: 1.35 }
   animation: appear 500ms;
 }
 
-.certificate h2 { color: #9c2a1c; font-size: 1.6rem }
-.certificate button { border: 1px solid #8a7350; background: none; color: inherit; font-size: 0.85rem }
+.certificate h2 { color: #9c2a1c; font-size: min(1.6rem, 3vw) }
+
+.certificate button {
+  border: 1px solid #8a7350;
+  background: none;
+  color: inherit;
+  font-size: 0.85rem;
+  white-space: normal;
+}
+
 .certificate button:hover { background: #0001 }
 .certificate button:focus-visible { outline-color: var(--ink) }
 .certificate button.next { border-color: #9c2a1c; background: #9c2a1c; color: #fff4dc }
 
-.certificate.tall {
-  inset: auto 0.75rem 0.5rem;
+/* It may run 7rem past the bench, over the advice and the idle counts, but not over the tools. */
+.certificate.below {
+  inset: max(var(--cap-bottom) + 0.2rem, 100% - 9rem) 0.75rem auto;
   display: flex;
   flex-wrap: wrap;
   justify-content: center;
   gap: 0.3rem 0.5rem;
   width: auto;
+  max-height: calc(100% - var(--cap-bottom) + 7rem);
   padding: 0.8rem 0.9rem 1rem;
+  overflow-y: auto;
   translate: none;
 }
 
-.certificate.tall h2 { font-size: 1.2rem }
-.certificate.tall p { width: 100% }
+.certificate.below h2 { font-size: 1.2rem }
+.certificate.below p { width: 100% }
 
 @keyframes appear {
   from { opacity: 0 }

@@ -1,7 +1,12 @@
 // The collector's paper labels, which lie on the bench.
 import icons { Icon }
 import ./collection
+import ./rules/grid { rim_radius }
+import ./rules/point { Point }
 import ./workshop
+
+// The pixels that the certificate needs beside the cap. With fewer, it goes below.
+const side_width = 180.0
 
 pub view Tag() {
   live model = workshop.bench.find.model
@@ -14,7 +19,16 @@ pub view Tag() {
 }
 
 pub view Certificate() {
-  <section class="certificate" class.tall={not workshop.room.is_wide} aria-label="Certificate">
+  live corner = workshop.room.pixel_over(Point { x: rim_radius, y: rim_radius })
+  live spare_width = workshop.room.pixel_over(workshop.room.high).x - @corner.x
+
+  <section
+    class="certificate"
+    class.below={not workshop.room.is_wide or @spare_width < side_width}
+    style.--cap-right="{@corner.x}px"
+    style.--cap-bottom="{@corner.y}px"
+    aria-label="Certificate"
+  >
     <h2>"Restored!"</h2>
     <p>"It repeats {workshop.bench.count} times. The gold seams mark your three shards."</p>
     if collection.first_missing is some(next) {

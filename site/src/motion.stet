@@ -54,7 +54,7 @@ fn plan_flight() -> Flight? {
   Window.scroll_into_view(nail)
   stage = try page.rect("#stage")
   room = workshop.room
-  corner = (Point { x: -rim_radius, y: -rim_radius } - room.low) * room.zoom
+  corner = room.pixel_over(Point { x: -rim_radius, y: -rim_radius })
   size = 2.0 * rim_radius * room.zoom
   Flight {
     from: Rect { x: stage.x + corner.x, y: stage.y + corner.y, width: size, height: size },

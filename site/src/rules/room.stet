@@ -20,6 +20,8 @@ pub fn Room.new(width: F64, height: F64) -> Room {
 
 pub fn Room.point_under(self, x: F64, y: F64) -> Point { @low + Point { x, y } / @zoom }
 
+pub fn Room.pixel_over(self, point: Point) -> Point { (point - @low) * @zoom }
+
 // Where the middle of each shard starts. One is on the turntable, so there are ghosts from the
 // first.
 pub fn Room.home(self, index: Int) -> Point {
@@ -39,3 +41,4 @@ pub fn Room.within_reach(self, point: Point) -> Point {
 
 expect Room(1040.0, 590.0).point_under(520.0, 295.0) == Point {}
 expect Room(295.0, 410.0).point_under(0.0, 0.0) == Point { x: -295.0, y: -295.0 }
+expect Room(295.0, 410.0).pixel_over(Point { x: 5.0, y: 105.0 }) == Point { x: 150.0, y: 200.0 }
