@@ -50,19 +50,35 @@ test "a saved cap is judged again, so an edited save hangs nothing" {
   expect tab.texts(css("#tally")) == ["{hung} of 9 on the fence"]
 }
 
-// A tab that shows the Desert Star, with the first few models on its fence.
-fn with_trophies(hung: Int) -> BrowserTab {
-  trophies = Model.all[..hung].map(model => {
-    Trophy { find: Find { model }, count: Find { model }.story().count, turns: [0, 0, 0] }
-  })
+fn earned(model: Model) -> Trophy {
+  Trophy { find: Find { model }, count: Find { model }.story().count, turns: [0, 0, 0] }
+}
 
+fn with_save(trophies: [Trophy]) -> BrowserTab {
   tab = open_tab("/")
   tab.set_reduced_motion(true)
   tab.store(:local, "hubcap-fence", json.encode(Collection { trophies }))
   tab.reload()
   wait(500ms)
+  tab
+}
+
+// A tab that shows the Desert Star, with the first few models on its fence.
+fn with_trophies(hung: Int) -> BrowserTab {
+  tab = with_save(Model.all[..hung].map(earned))
   tab.click("Desert Star, restored")
   tab
+}
+
+test "the fence isn't called full while a saved cap doesn't pass" {
+  set_time_limit(2m)
+  var trophies = Model.all.map(earned)
+  trophies[2].turns[2] = 9
+  tab = with_save(trophies)
+  expect tab.texts(css("#tally")) == ["8 of 9 on the fence"]
+  expect not tab.is_visible("The fence is full, and the collector thanks you kindly.")
+  tab.click("Next find")
+  expect tab.is_visible("1955 Crosstown Spinner")
 }
 
 test "a cap from the fence can be looked at, and Next find goes to the first empty nail" {
@@ -179,12 +195,7 @@ test "with a full fence, another edition takes its model's nail only once it's r
 test "digging passes over an edition that has two answers" {
   set_time_limit(2m)
   find = Find { model: :daisy, edition: 506 }
-  tab = open_tab("/")
-  tab.set_reduced_motion(true)
-  trophies: List<Trophy> = [Trophy { find, count: find.story().count, turns: [0, 0, 0] }]
-  tab.store(:local, "hubcap-fence", json.encode(Collection { trophies }))
-  tab.reload()
-  wait(500ms)
+  tab = with_save([Trophy { find, count: find.story().count, turns: [0, 0, 0] }])
   tab.click("Daisy Deluxe, restored")
   tab.click("Dig up another like it")
   var player = Player(tab, Find { ..find, edition: 508 })
