@@ -19,6 +19,13 @@ pub live first_missing = @saved.value.first_missing()
 live unpainted = Model.all.filter_map(trophy_of)
   .first_where(trophy => { @portraits.get(trophy.find.model)?.trophy != trophy })
 
+// Once the saved caps have been judged, a nail counts as taken just if a cap hangs on it.
+tested claim if @unpainted is none {
+  @first_missing == Model.all.first_where(model => picture_of(model) is none)
+    and @is_empty == Model.all.all(model => picture_of(model) is none)
+    and Model.all.all(model => trophy_of(model) == picture_of(model)?.trophy)
+}
+
 pub fn trophy_of(model: Model) -> Trophy? { @saved.value.get(model) }
 
 pub fn picture_of(model: Model) -> CapLayer? {

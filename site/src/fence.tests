@@ -81,6 +81,32 @@ test "the fence isn't called full while a saved cap doesn't pass" {
   expect tab.is_visible("1955 Crosstown Spinner")
 }
 
+// What's on show at the Daisy Deluxe, and then at the next find.
+fn tour(tab: BrowserTab) -> List<Text> {
+  var screens = List<Text>()
+  for target in ["Daisy Deluxe, restored", "Next find"] {
+    tab.click(target)
+    wait(500ms)
+    screens.push(tab.screen())
+  }
+
+  screens
+}
+
+test "a saved cap that doesn't pass counts for no more than one that was never saved" {
+  set_time_limit(3m)
+  (hung, spoiled) = each(
+    (2, Trophy { ..earned(:crosstown), turns: [1, 0, 0] }),
+    (4, Trophy { ..earned(:desert_star), count: 10 }),
+    (9, Trophy { ..earned(:desert_star), find: Find { model: :desert_star, edition: 1 } }),
+  )
+  others = Model.all[..hung].filter(model => model != spoiled.find.model).map(earned)
+  without = with_save(others)
+  expected = tour(without)
+  without.close()
+  expect tour(with_save(others + [spoiled])) == expected
+}
+
 test "a cap from the fence can be looked at, and Next find goes to the first empty nail" {
   set_time_limit(2m)
   tab = with_trophies(2)
