@@ -13,11 +13,16 @@ data Portrait { trophy: Trophy, layer: CapLayer? }
 live saved = storage.slot("hubcap-fence", Collection {})
 var portraits = Map<Model, Portrait>()
 
-pub live is_empty = @saved.value.trophies.is_empty()
-pub live first_missing = @saved.value.first_missing()
+live on_record = Model.all.filter_map(model => @saved.value.get(model))
 
-live unpainted = Model.all.filter_map(trophy_of)
-  .first_where(trophy => { @portraits.get(trophy.find.model)?.trophy != trophy })
+// Judging takes a moment, so a saved trophy counts until it has been refused.
+live standing = Collection { trophies: @on_record.filter(trophy => not is_refused(trophy)) }
+
+pub live is_empty = @standing.trophies.is_empty()
+pub live first_missing = @standing.first_missing()
+
+live unpainted =
+  @on_record.first_where(trophy => @portraits.get(trophy.find.model)?.trophy != trophy)
 
 // Once the saved caps have been judged, a nail counts as taken just if a cap hangs on it.
 tested claim if @unpainted is none {
@@ -26,7 +31,12 @@ tested claim if @unpainted is none {
     and Model.all.all(model => trophy_of(model) == picture_of(model)?.trophy)
 }
 
-pub fn trophy_of(model: Model) -> Trophy? { @saved.value.get(model) }
+fn is_refused(trophy: Trophy) -> Bool {
+  portrait = @portraits.get(trophy.find.model) else return false
+  portrait.trophy == trophy and portrait.layer is none
+}
+
+pub fn trophy_of(model: Model) -> Trophy? { @standing.get(model) }
 
 pub fn picture_of(model: Model) -> CapLayer? {
   if trophy_of(model) is none { none } else { @portraits.get(model)?.layer }
