@@ -1,0 +1,43 @@
+import test_tabs { BoundingBox, BrowserTab, becomes_true, css }
+import ./player { Player, sit_down }
+import ./rules/find { Find }
+
+with test_tabs
+
+// A window in which the Desert Star has just passed, and is being filled in.
+fn just_restored(width: Int, height: Int) -> BrowserTab {
+  tab = sit_down().tab
+  tab.resize(width, height)
+  var player = Player(tab, Find { model: :desert_star })
+  player.nearly_restore()
+  player.swing(2, 1)
+  player.tab
+}
+
+// Waits for the flight, and gives its two ends. They're read from the style, since the browser
+// plays a CSS animation by the real clock.
+fn flight_of(tab: BrowserTab) -> (BoundingBox, BoundingBox) {
+  expect becomes_true(5s, () => tab.is_visible(css(".flying")))
+  style = tab.attribute(css(".flying"), "style") else ""
+  numbers = style.replace("px", "").replace(";", "").words().list().filter_map(it => it.to_float())
+  [x, y, size, across, down, scale] = numbers else panic("a flight's style has six numbers")
+  (
+    BoundingBox { x, y, width: size, height: size },
+    BoundingBox { x: x + across, y: y + down, width: size * scale, height: size * scale },
+  )
+}
+
+fn is_near(a: BoundingBox, b: BoundingBox) -> Bool {
+  a.x.is_near(b.x, 1.0) and a.y.is_near(b.y, 1.0) and a.width.is_near(b.width, 1.0)
+}
+
+fn nail_box(tab: BrowserTab) -> BoundingBox { tab.bounding_box(css("#nail-desert_star > div")) }
+
+test "a cap flies to its nail though the fence has been scrolled away from it" {
+  set_time_limit(2m)
+  tab = just_restored(390, 664)
+  tab.scroll_by(css(".nails"), 400.0, 0.0)
+  expect nail_box(tab).x < 0.0
+  (_, to) = flight_of(tab)
+  expect is_near(to, nail_box(tab))
+}
