@@ -1,5 +1,5 @@
 import test_tabs { BoundingBox, BrowserTab, becomes_true, css }
-import ./player { Player, sit_down }
+import ./player { Player, cap_box, sit_down, stage }
 import ./rules/find { Find }
 
 with test_tabs
@@ -40,4 +40,18 @@ test "a cap flies to its nail though the fence has been scrolled away from it" {
   expect nail_box(tab).x < 0.0
   (_, to) = flight_of(tab)
   expect is_near(to, nail_box(tab))
+}
+
+test "however the page is scrolled, a flight starts on the cap and ends on its nail, in view" {
+  set_time_limit(3m)
+
+  // These all have the small sign. In a test, `page.rect` ignores `text-transform`, which makes the
+  // large one too narrow.
+  (width, height) = each((320, 568), (667, 320), (1280, 520))
+  tab = just_restored(width, height)
+  tab.scroll_by(css(".nails"), 900.0, 0.0)
+  tab.scroll_by(stage(), 0.0, 900.0)
+  (from, to) = flight_of(tab)
+  expect is_near(from, cap_box(tab)) and is_near(to, nail_box(tab))
+  expect to.x > -1.0 and to.y > -1.0
 }
