@@ -41,7 +41,7 @@ task celebrate {
   await play(900ms, progress => @fill = progress)
   await play(1600ms, progress => @spin = progress)
   if workshop.is_fresh {
-    @flight = plan_flight()
+    @flight = await plan_flight()
     await play(700ms, _ => {})
   }
 
@@ -52,6 +52,9 @@ task celebrate {
 fn plan_flight() -> Flight? {
   nail = "nail-{workshop.bench.find.model.name}"
   Window.scroll_into_view(nail)
+
+  // Nothing scrolls until the page is next drawn.
+  await next_draw()
   stage = try page.rect("#stage")
   room = workshop.room
   corner = room.pixel_over(Point { x: -rim_radius, y: -rim_radius })
