@@ -1,5 +1,7 @@
-import test_tabs
+import test_tabs { wait }
 import ./player { Player, sit_down }
+import ./rules/bench { Index }
+import ./rules/point { Point }
 import ./rules/pose { Pose }
 
 with test_tabs
@@ -8,6 +10,26 @@ fn press_times(player: Player, times: F64, forward: Str, back: Str) {
   for _ in 0..times.abs().round().to_int_clamped() {
     player.tab.press(if times > 0.0 { forward } else { back })
   }
+}
+
+// Slides the shard in hand as near to `center` as the keys' steps go.
+fn steer(edit player: Player, index: Index, center: Point) {
+  pose = player.bench.pieces[index].pose
+  way = (center - pose.center) / 16.0
+  press_times(player, way.x, "right", "left")
+  press_times(player, way.y, "down", "up")
+  expect player.has_pinned(0)
+  steps = Point { x: way.x.round(), y: way.y.round() }
+  player.bench.set_pose(index, Pose { ..pose, center: pose.center + steps * 16.0 })
+}
+
+test "the pin glows when the keys bring a shard's center near" {
+  set_time_limit(2m)
+  var player = sit_down()
+  player.tab.press("s")
+  steer(edit player, 2, Point { x: -32.0 })
+  wait(500ms)
+  expect player.color_at(Point { x: 24.0 }).r > 100
 }
 
 test "a cap can be restored with the keyboard alone" {
