@@ -32,6 +32,34 @@ test "the pin glows when the keys bring a shard's center near" {
   expect player.color_at(Point { x: 24.0 }).r > 100
 }
 
+test "wherever a loose shard lies, the keys are shown just what a pointer that holds it is" {
+  set_time_limit(3m)
+  var player = sit_down()
+  player.tab.set_reduced_motion(true)
+
+  // The first hint's chalk goes once another shard is picked up.
+  for _ in 0..3 { player.tab.press("s") }
+  turns: List<Index> = [1, 2, 0]
+  for index in turns {
+    piece = copy player.bench.pieces[index]
+    toward = Pose { turn: piece.pose.turn }.place(piece.outline.middle)
+    outward = toward / toward.length()
+
+    // A held shard casts a longer shadow, so these are on the far side of the pin.
+    probes = [20.0, 35.0, 50.0].map(distance => outward * -distance)
+    for distance in [130.0, 80.0, 40.0] {
+      steer(edit player, index, outward * distance)
+      by_key = (player.gauges(), probes.map(point => player.color_at(point)))
+      player.point_at(player.middle(index))
+      player.tab.pointer_down()
+      expect (player.gauges(), probes.map(point => player.color_at(point))) == by_key
+      player.tab.pointer_up()
+    }
+
+    player.tab.press("s")
+  }
+}
+
 test "a cap can be restored with the keyboard alone" {
   set_time_limit(3m)
   player = sit_down()
