@@ -13,7 +13,7 @@ import ./props { Sprite }
 
 type Pen = CanvasRenderingContext2D
 
-// The pin starts to glow when a held shard's center is this near.
+// The pin starts to glow when the center of the shard in hand is this near.
 const glow_reach = 110.0
 
 // `whirl`, `fill` and `spin` are how far each animation has got, from 0 to 1.
@@ -39,9 +39,9 @@ pub fn Scene.draw(self, canvas: HTMLCanvasElement) {
   }
 
   if @cap is some(cap) { @draw_cap(pen, cap) }
-  if @is_holding {
-    distance = @bench.pieces[@bench.in_hand].pose.center.length()
-    props.glow(pen, part(distance, glow_reach, 0.0))
+  pose = @bench.pieces[@bench.in_hand].pose
+  if @is_holding or not pose.is_pinned() {
+    props.glow(pen, part(pose.center.length(), glow_reach, 0.0))
   }
 
   props.pin(pen)
