@@ -8,6 +8,8 @@ pub type Restoration { bench: Bench, pub readonly trophy: Trophy, pub readonly c
   claim @bench.restoration() == @cap.value and records(@trophy, @bench)
 
 pub fn judge(bench: Bench) -> Restoration? {
+  claim never panics
+  claim terminates
   claim if result is some(passed) {
     identical(passed.bench, bench)
   } else {
