@@ -1,14 +1,10 @@
 // Metal rings when a shard finds its place.
-import browser
 import icons { Icon }
 import storage
+import ./speaker { Speaker }
 import ./workshop
 
-// A struck disc's overtones aren't whole multiples of its note, which is why it sounds like metal.
-const overtones = [1.0, 2.76, 5.4]
-
 live setting = storage.slot("hubcap-sound", true)
-var audio: AudioContext? = none
 
 live pinned = workshop.bench.pinned_count()
 live locked = workshop.bench.pile().count(index => workshop.bench.is_locked(index))
@@ -34,20 +30,10 @@ task ring_for_restoration {
 }
 
 fn strike(pitch: F64, seconds: F64) {
+  claim before Speaker.ring(_, _) { @setting.value }
+
   if not @setting.value { return }
-  if @audio is none and window.supports("AudioContext") { @audio = AudioContext() }
-  context = @audio else return
-  now = context.current_time
-  for overtone in overtones {
-    tone = OscillatorNode(context, frequency: pitch * overtone)
-    volume = GainNode(context)
-    volume.gain.set_value_at_time(0.09 / overtone, now)
-    volume.gain.exponential_ramp_to_value_at_time(0.0005, now + seconds / overtone.sqrt())
-    tone.connect(volume)
-    volume.connect(context.destination)
-    tone.start(now)
-    tone.stop(now + seconds)
-  }
+  Speaker.ring(pitch, seconds)
 }
 
 fn toggle() { @setting.set(not @setting.value) }
