@@ -1,14 +1,16 @@
-import test_tabs { BrowserTab, open_blank_tab, wait }
+import test_tabs { BrowserTab, css, open_blank_tab, wait }
 import ./player { Player }
 import ./rules/find { Find }
 
 with test_tabs
 
 const daisy = `{"find":{"model":"daisy"},"count":6,"turns":[0,0,0]}`
+const jetstream = `{"find":{"model":"jetstream"},"count":8,"turns":[0,0,0]}`
+const star = `{"find":{"model":"desert_star"},"count":5,"turns":[0,0,0]}`
 const bad_star = `{"find":{"model":"desert_star"},"count":60,"turns":[0,0,0]}`
 const notice = "Some saved caps couldn’t be read."
 
-fn save_of(entries: [Str]) -> Text { `{"trophies":[` + entries.join(",") + "]}" }
+fn save_of(entries: [Text]) -> Text { `{"trophies":[` + entries.join(",") + "]}" }
 
 fn loaded_with(save: Str) -> BrowserTab {
   tab = open_blank_tab()
@@ -32,4 +34,42 @@ test "a good cap hangs beside an unreadable one, and stays when the next is hung
   wait(1s)
   expect player.tally() == "2 of 9 on the fence" and not player.tab.is_visible(notice)
   expect player.tab.stored(:local, "hubcap-fence.unread") == save
+}
+
+fn hung_caps(tab: BrowserTab) -> List<Text> { tab.texts(css("button:has(.hung) small")) }
+
+test "however an entry is damaged, and wherever it is, the others hang and the player is told" {
+  set_time_limit(3m)
+  place = each(0..3)
+  tab = loaded_with(save_of([daisy, jetstream]))
+  expect hung_caps(tab) == ["Daisy Deluxe", "Jetstream"] and not tab.is_visible(notice)
+
+  for damaged in [
+    bad_star,
+    star.replace("desert_star", "moon_disc"),
+    star.replace("[0,0,0]", "[0,0]"),
+    star.replace(`"count":5,`, ""),
+    star.replace("5", "5x"),
+    star.first_bytes(20),
+    star + "}",
+    daisy.replace("6", `"6"`),
+    "null",
+  ] {
+    var entries: List<Text> = [daisy, jetstream]
+    entries.insert(place, damaged)
+    tab.store(:local, "hubcap-fence", save_of(entries))
+    tab.reload()
+    wait(500ms)
+    expect (damaged, hung_caps(tab)) == (damaged, ["Daisy Deluxe", "Jetstream"])
+    expect tab.is_visible(notice)
+  }
+}
+
+test "an entry that doesn't pass doesn't hide a good one of the same model" {
+  set_time_limit(2m)
+  failing = star.replace("[0,0,0]", "[0,0,9]")
+  tab = loaded_with(each(save_of([failing, star]), save_of([star, failing])))
+  expect hung_caps(tab) == ["Desert Star"]
+  tab.click("Desert Star, restored")
+  expect tab.is_visible("Restored!")
 }
