@@ -2,27 +2,44 @@
 import storage
 import worker
 import ./picture/polish { CapLayer, CapRaster }
+import ./rules/bench { Bench }
 import ./rules/catalog { Model }
 import ./rules/restoration { Restoration, judge }
-import ./rules/room { desk }
-import ./rules/trophy { Collection, Trophy }
+import ./rules/room { Room, desk }
+import ./rules/trophy { Collection, Trophy, salvage }
 
-// `layer` is none if the trophy doesn't pass, as when its save has been edited.
-data Portrait { trophy: Trophy, layer: CapLayer? }
+const key = "hubcap-fence"
 
-live saved = storage.slot("hubcap-fence", Collection {})
-var portraits = Map<Model, Portrait>()
+// Before this writes over a text that it can't read, it copies that to "hubcap-fence.unread".
+live saved = storage.slot(key, Collection {})
 
-live on_record = Model.all.filter_map(model => @saved.value.get(model))
+// The same text, read an entry at a time. This one never writes.
+live salvaged = storage.slot(key, Collection {}, from_text: read_leniently)
+
+var portraits = Map<Model, CapLayer>()
+
+// The trophies that don't pass, as when a save has been edited.
+var refused = Set<Trophy>()
+
+pub live is_damaged = @saved.is_unreadable
+
+// If the damage came while the page was open, `saved` still has the fence from before it. If its
+// last save failed, it has the fence that it was trying to save.
+live on_record = if @is_damaged and not @saved.has_failed {
+  @salvaged.value.filled_from(@saved.value)
+} else {
+  @saved.value
+}
 
 // Judging takes a moment, so a saved trophy counts until it has been refused.
-live standing = Collection { trophies: @on_record.filter(trophy => not is_refused(trophy)) }
+live standing = Collection { trophies: @on_record.trophies.filter(it => not @refused.has(it)) }
 
 pub live is_empty = @standing.trophies.is_empty()
 pub live first_missing = @standing.first_missing()
 
-live unpainted =
-  @on_record.first_where(trophy => @portraits.get(trophy.find.model)?.trophy != trophy)
+live unpainted = Model.all
+  .filter_map(model => trophy_of(model))
+  .first_where(trophy => @portraits.get(trophy.find.model)?.trophy != trophy)
 
 // Once the saved caps have been judged, a nail counts as taken just if a cap hangs on it.
 tested claim if @unpainted is none {
@@ -31,25 +48,40 @@ tested claim if @unpainted is none {
     and Model.all.all(model => trophy_of(model) == picture_of(model)?.trophy)
 }
 
-fn is_refused(trophy: Trophy) -> Bool {
-  portrait = @portraits.get(trophy.find.model) else return false
-  portrait.trophy == trophy and portrait.layer is none
-}
+fn read_leniently(text: Str) -> Collection? { salvage(text) }
 
 pub fn trophy_of(model: Model) -> Trophy? { @standing.get(model) }
 
 pub fn picture_of(model: Model) -> CapLayer? {
-  if trophy_of(model) is none { none } else { @portraits.get(model)?.layer }
+  if trophy_of(model) is none { none } else { @portraits.get(model) }
 }
 
-pub fn hang(passed: Restoration) { @saved.change(it => it.hang(passed.trophy)) }
+// The bench of a model's hung cap. Its trophy is judged here, since the fence may not have yet.
+pub fn take_down(model: Model, room: Room) -> Bench? {
+  for trophy in @standing.trophies.filter(it => it.find.model == model) {
+    bench = trophy.laid_out(room)
+    if bench.restoration() is not none { return bench }
+  }
+
+  none
+}
+
+pub fn hang(passed: Restoration) {
+  @saved.read_again()
+  @salvaged.read_again()
+  var fence = copy @on_record
+  fence.hang(passed.trophy)
+  @saved.set(fence)
+}
 
 task paint_portraits {
   loop {
     await until @unpainted is not none
     trophy = @unpainted else continue
-    picture = await worker.run(() => paint(trophy)) else paint(trophy)
-    @portraits[trophy.find.model] = Portrait { trophy, layer: picture.map(it => CapLayer(it)) }
+    match await worker.run(() => paint(trophy)) else paint(trophy) {
+      some(picture) => @portraits[trophy.find.model] = CapLayer(picture)
+      none => @refused.add(trophy)
+    }
   }
 }
 

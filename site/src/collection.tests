@@ -51,7 +51,7 @@ test "however an entry is damaged, and wherever it is, the others hang and the p
     star.replace(`"count":5,`, ""),
     star.replace("5", "5x"),
     star.first_bytes(20),
-    star + "}",
+    bad_star + "}",
     daisy.replace("6", `"6"`),
     "null",
   ] {
@@ -59,7 +59,7 @@ test "however an entry is damaged, and wherever it is, the others hang and the p
     entries.insert(place, damaged)
     tab.store(:local, "hubcap-fence", save_of(entries))
     tab.reload()
-    wait(500ms)
+    wait(100ms)
     expect (damaged, hung_caps(tab)) == (damaged, ["Daisy Deluxe", "Jetstream"])
     expect tab.is_visible(notice)
   }
@@ -72,4 +72,48 @@ test "an entry that doesn't pass doesn't hide a good one of the same model" {
   expect hung_caps(tab) == ["Desert Star"]
   tab.click("Desert Star, restored")
   expect tab.is_visible("Restored!")
+}
+
+test "when none of the save can be read, a notice that hides no control says so until dismissed" {
+  set_time_limit(2m)
+  tab = loaded_with("not a save")
+  expect hung_caps(tab) == [] and tab.is_visible(notice)
+  for (width, height) in [(320, 568), (667, 320), (1280, 800)] {
+    tab.resize(width, height)
+    paper = tab.bounding_box(css(".notice"))
+    controls = tab.bounding_boxes(css(".nails button, #stage, .dashboard button"))
+    expect controls.size == 21 and not controls.any(box => box.overlaps(paper))
+    expect not tab.overflows_horizontally(css("html"))
+  }
+
+  tab.click("Dismiss")
+  expect not tab.is_visible(notice) and tab.stored(:local, "hubcap-fence") == "not a save"
+}
+
+test "damage that comes while the page is open costs no more, even if the page misses it" {
+  set_time_limit(2m)
+  var player = Player(loaded_with(save_of([daisy])), Find { model: :desert_star })
+  player.nearly_restore()
+  save = save_of([daisy.replace("6", "60"), jetstream])
+  is_heard = each(true, false)
+  player.tab.store(:local, "hubcap-fence", save, is_heard: is_heard)
+  expect player.tab.is_visible(notice) == is_heard
+  if is_heard { player.tab.click("Dismiss") }
+  player.swing(2, 1)
+  wait(1s)
+  expect hung_caps(player.tab) == ["Desert Star", "Daisy Deluxe", "Jetstream"]
+  expect player.tab.stored(:local, "hubcap-fence.unread") == save
+}
+
+test "with no room to copy a damaged save, it isn't written over, and the caps hang all the same" {
+  set_time_limit(2m)
+  save = save_of([daisy, bad_star, bad_star, bad_star])
+  var player = Player(loaded_with(save), Find { model: :desert_star })
+  player.tab.set_storage_full(true)
+  player.restore()
+  player.tab.click("Next find")
+  var next = Player(player.tab, Find { model: :crosstown })
+  next.restore()
+  expect hung_caps(player.tab) == ["Desert Star", "Daisy Deluxe", "Crosstown Spinner"]
+  expect player.tab.stored(:local, "hubcap-fence") == save
 }

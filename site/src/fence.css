@@ -77,6 +77,20 @@ small {
 .hung { box-shadow: 2px 5px 7px #000b; transform-origin: 50% 12% }
 canvas { display: block; width: 100%; height: 100% }
 
+.notice {
+  display: flex;
+  align-items: center;
+  justify-content: center;
+  padding-left: 0.75rem;
+  background: var(--paper);
+  color: var(--ink);
+  font-size: 0.85rem;
+}
+
+.notice p { margin: 0 }
+.notice button { flex: none; padding: 0.6rem 0.75rem }
+.notice button:focus-visible { outline-color: var(--ink); outline-offset: -4px }
+
 .flying { position: fixed; z-index: 5; transform-origin: 0 0; pointer-events: none }
 
 @media (prefers-reduced-motion: no-preference) {

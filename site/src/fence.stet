@@ -1,5 +1,6 @@
 // The collector's fence, with a nail for each model.
 import browser
+import icons { Icon }
 import ./collection
 import ./darkroom
 import ./motion
@@ -33,7 +34,28 @@ pub view Fence() {
       for model in Model.all { <Nail model={model}/> }
     </div>
   </header>
+  <DamageNotice/>
   <FlyingCap/>
+}
+
+// It has a row of its own, so it hides nothing. It stays after the next cap has mended the save.
+view DamageNotice() {
+  var is_up = collection.is_damaged
+
+  task put_up {
+    run while collection.is_damaged
+
+    @is_up = true
+  }
+
+  if @is_up {
+    <div class="notice">
+      <p role="alert">"Some saved caps couldn’t be read."</p>
+      <button class="plain" aria-label="Dismiss" on.click={@is_up = false}>
+        <Icon name={icons.x}/>
+      </button>
+    </div>
+  }
 }
 
 view Nail(model: Model) {

@@ -39,10 +39,7 @@ task hang_up {
 }
 
 fn laid_out(model: Model) -> Bench {
-  // The fence may not have judged its trophy yet.
-  saved = collection.trophy_of(model)?.laid_out(@room)
-  if saved is some(hung) and hung.restoration() is not none { return hung }
-  Bench(Find { model }, @room)
+  collection.take_down(model, @room) else Bench(Find { model }, @room)
 }
 
 pub fn open(model: Model) {

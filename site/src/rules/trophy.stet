@@ -11,6 +11,7 @@ import ./room { Room }
 pub data Trophy { find: Find, count: Count, turns: List<Tick> } where turns.size == 3
 
 pub data Collection { trophies: List<Trophy> = [] }
+pub Trophy is Json
 pub Collection is Json
 
 pub spec fn records(trophy: Trophy, bench: Bench) -> Bool {
@@ -46,6 +47,20 @@ pub proof fn gives_the_same_cap(bench: Bench, room: Room) {
   prove every index in 0..3 { bench.pieces[index].shard.value == shards[index] }
 }
 
+// Every trophy that can be read in a damaged save. Each pair of braces is tried by itself, so the
+// text around it needn't even be JSON.
+pub fn salvage(text: Str) -> Collection {
+  var trophies = List<Trophy>(), starts = List<Int>()
+  for at, byte in text.bytes {
+    if byte == '{' { starts.push(at) }
+    if byte == '}' and starts.pop() is some(start) {
+      if json.try_decode<Trophy>(text[start..at + 1]) is some(trophy) { trophies.push(trophy) }
+    }
+  }
+
+  Collection { trophies }
+}
+
 pub fn Collection.get(self, model: Model) -> Trophy? {
   @trophies.first_where(trophy => trophy.find.model == model)
 }
@@ -60,6 +75,13 @@ pub fn Collection.hang(edit self, trophy: Trophy) {
 
   @trophies.retain(other => other.find.model != trophy.find.model)
   @trophies.push(trophy)
+}
+
+// With the other's trophies on the nails that are empty.
+pub fn Collection.filled_from(self, other: Collection) -> Collection {
+  claim every model: Model { result.get(model) == (@get(model) else other.get(model)) }
+
+  Collection { trophies: @trophies + other.trophies.filter(it => @get(it.find.model) is none) }
 }
 
 pub fn Collection.first_missing(self) -> Model? {

@@ -21,3 +21,20 @@ test "a new edition takes its model's nail, and leaves the others" {
   expect collection.trophies.map(it => it.find) == [star.find, daisy]
   expect collection.first_missing() == :crosstown
 }
+
+test "whatever text lies between them, each whole trophy is salvaged" (
+  entries: List<(Text, Trophy)>,
+  ending: Text,
+) {
+  text = entries.map(((junk, trophy)) => junk + json.encode(trophy)).join("") + ending
+  expect salvage(text).trophies == entries.map(((_, trophy)) => trophy)
+}
+
+test "a save that's cut short anywhere loses just the trophies that were cut" {
+  trophies = List.filled_by(3, turn => Trophy { find: daisy, count: 5, turns: [0, 0, turn] })
+  text = json.encode(Collection { trophies })
+  for size in 0..=text.size {
+    left = text.first_bytes(size)
+    expect salvage(left).trophies == trophies.filter(it => left.contains(json.encode(it)))
+  }
+}
