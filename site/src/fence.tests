@@ -229,3 +229,15 @@ test "digging passes over an edition that has two answers" {
   saved = json.decode<Collection>(player.tab.stored(:local, "hubcap-fence") else "")
   expect saved.get(:daisy)?.find == player.bench.find
 }
+
+test "the fence keeps its cap while the replacement is filled in" {
+  set_time_limit(2m)
+  tab = with_trophies(1)
+  tab.set_reduced_motion(false)
+  tab.click("Dig up another like it")
+  var player = Player(tab, Find { model: :desert_star, edition: 1 })
+  player.nearly_restore()
+  player.swing(2, 1)
+  wait(1s)
+  expect player.tab.is_visible("Restored!") and player.tally() == "1 of 9 on the fence"
+}
