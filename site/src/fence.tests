@@ -241,3 +241,33 @@ test "the fence keeps its cap while the replacement is filled in" {
   wait(1s)
   expect player.tab.is_visible("Restored!") and player.tally() == "1 of 9 on the fence"
 }
+
+test "whatever follows a dig's restoration, its nail shows the old cap and then the new one" {
+  set_time_limit(3m)
+  next = each("", "Next find", "Dig up another like it")
+  tab = with_trophies(1)
+  tab.click("Dig up another like it")
+  var player = Player(tab, Find { model: :desert_star, edition: 1 })
+  player.nearly_restore()
+  player.tab.set_reduced_motion(false)
+  player.swing(2, 1)
+  saved = json.decode<Collection>(player.tab.stored(:local, "hubcap-fence") else "")
+  expect saved.get(:desert_star)?.find == player.bench.find
+
+  // It lands when its flight ends, or when the player moves on.
+  var has_flown = false, has_landed = false
+  for step in 0..60 {
+    is_flying = player.tab.is_visible(css(".flying"))
+    has_landed = has_landed or (has_flown and not is_flying)
+    has_flown = has_flown or is_flying
+    expect player.tally() == "1 of 9 on the fence" and player.has_red_star() != has_landed
+    if has_landed { break }
+    wait(200ms)
+    if step == 3 and next != "" {
+      player.tab.click(next)
+      has_landed = true
+    }
+  }
+
+  expect has_landed
+}

@@ -95,6 +95,17 @@ pub fn Player.restore(edit self) {
 
 pub fn Player.tally(self) -> Text { @tab.texts(css("#tally"))[0] }
 
+// Whether the cap on the Desert Star's nail has red enamel, as its first edition does.
+pub fn Player.has_red_star(self) -> Bool {
+  cap = css("#nail-desert_star canvas")
+  half = @tab.bounding_box(cap).width / 2.0
+  [0, 168, 336].any(tick => {
+    point = grid.point_at(half * 0.46, tick)
+    color = @tab.color_at(cap, half + point.x, half + point.y)
+    color.r > 2 * color.g
+  })
+}
+
 pub fn Player.has_pinned(self, count: Int) -> Bool {
   @tab.attribute(stage(), "aria-label") == "The turntable, with {count} of 3 shards on the pin"
 }
