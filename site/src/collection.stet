@@ -18,6 +18,9 @@ live salvaged = storage.slot(key, Collection {}, from_text: read_leniently)
 
 var portraits = Map<Model, CapLayer>()
 
+// The cap that the last one to be hung replaced, which the fence shows until the new one lands.
+pub var outgoing: CapLayer? = none
+
 // The trophies that don't pass, as when a save has been edited.
 var refused = Set<Trophy>()
 
@@ -67,6 +70,7 @@ pub fn take_down(model: Model, room: Room) -> Bench? {
 }
 
 pub fn hang(passed: Restoration) {
+  @outgoing = picture_of(passed.trophy.find.model)
   @saved.read_again()
   @salvaged.read_again()
   var fence = copy @on_record

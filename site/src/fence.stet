@@ -13,7 +13,7 @@ import ./workshop
 live hung_count = Model.all.count(model => hanging(model) is not none)
 
 fn hanging(model: Model) -> CapLayer? {
-  if motion.arriving == model { none } else { collection.picture_of(model) }
+  if motion.arriving == model { collection.outgoing } else { collection.picture_of(model) }
 }
 
 pub view Fence() {
@@ -69,7 +69,8 @@ view Nail(model: Model) {
     on.click={workshop.open(model)}
   >
     if @picture is some(layer) {
-      <div class="hung"><Portrait layer={layer}/></div>
+      // A new cap sways as it lands.
+      <div class="hung" key={layer.trophy}><Portrait layer={layer}/></div>
     } else {
       <div class="wanted">"{model.year}"</div>
     }

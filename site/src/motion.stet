@@ -14,7 +14,7 @@ pub var spin = 0.0
 pub var flight: Flight? = none
 var has_landed = false
 
-// This model is saved, but the fence doesn't show it until it has flown there.
+// This model's new cap is saved, but the fence doesn't show it until it has flown there.
 pub live arriving = if workshop.is_fresh and not @has_landed {
   some(workshop.bench.find.model)
 } else {
