@@ -93,6 +93,26 @@ pub fn Player.restore(edit self) {
   wait(5s)
 }
 
+// Restores a bench whose shards are all on the pin.
+pub fn Player.finish(edit self) {
+  @choose(@bench.find.story().count)
+  @swing(0, -1)
+  @swing(2, 1)
+  wait(1s)
+}
+
+// The gauges, and the colors at each shard's middle and round the turntable, once they're still.
+pub fn Player.sight(self) -> (List<Text>, List<TestColor>) {
+  wait(1500ms)
+  probes = List.filled_by(3, index => @middle(index))
+    + List.filled_by(6, step => grid.point_at(140.0, step * 420))
+  (@gauges(), probes.map(point => @color_at(point)))
+}
+
+pub fn Player.has_chosen(self, count: Int) -> Bool {
+  @tab.attribute("{count} repeats", "aria-pressed") == "true"
+}
+
 pub fn Player.tally(self) -> Text { @tab.texts(css("#tally"))[0] }
 
 // Whether the cap on the Desert Star's nail has red enamel, as its first edition does.

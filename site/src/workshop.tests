@@ -1,0 +1,43 @@
+import test_tabs { wait }
+import ./player { Player, sit_down }
+
+with test_tabs
+
+const star = Find { model: :desert_star }
+
+// The Desert Star is hung, and its next edition is on the bench, with one shard pinned and 9
+// chosen.
+fn digging() -> Player {
+  var first = sit_down()
+  first.tab.set_reduced_motion(true)
+  first.restore()
+  first.tab.click("Dig up another like it")
+  var player = Player(first.tab, Find { model: :desert_star, edition: 1 })
+  player.pin(1)
+  player.choose(9)
+  player
+}
+
+fn shows_red_cap(player: Player) -> Bool {
+  wait(1s)
+  color = player.color_at(grid.point_at(118.0, Bench(star, desk).pieces[1].pose.turn + 252))
+  color.r > 2 * color.g
+    and player.tab.is_visible("It repeats 5 times. The gold seams mark your three shards.")
+}
+
+test "a nail opens its cap during a dig, and the certificate leads back to the dig" {
+  set_time_limit(2m)
+  var player = digging()
+  before = player.sight()
+  player.tab.click("Desert Star, restored")
+  expect shows_red_cap(player) and not player.tab.is_visible("Dig up another like it")
+  expect player.tab.is_visible("A restored dig takes this cap’s nail for good.")
+  player.tab.click("Back to the dig")
+  expect player.has_pinned(1) and player.has_chosen(9) and player.sight() == before
+
+  for index in [0, 2] { player.pin(index) }
+  player.finish()
+  expect player.tally() == "1 of 9 on the fence" and not player.has_red_star()
+  expect player.tab.is_visible("Dig up another like it")
+    and not player.tab.is_visible("Back to the dig")
+}
