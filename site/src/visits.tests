@@ -1,0 +1,93 @@
+// Plays at random, and compares the page with a plain account of what the player has done.
+import random
+import test_tabs { css, open_blank_tab, wait }
+import ./player { Player }
+import ./rules/bench { Bench }
+import ./rules/catalog { Model }
+import ./rules/find { Find }
+
+with test_tabs
+
+type Step = nail(Model) | dig | pin | choose | restore
+
+// The test's player has the bench that's on show, unless that's a hung cap.
+data Account {
+  hung: Map<Model, Find>,
+  unfinished: Map<Model, Bench> = Map(),
+  model: Model = :daisy,
+  shows_cap: Bool = false,
+}
+
+fn Account.possible_steps(self) -> List<Step> {
+  nails: List<Step> = [:nail(:desert_star), :nail(:daisy)]
+  if @shows_cap { nails + [:dig, :dig] } else { nails + [:pin, :choose, :restore] }
+}
+
+fn Account.open(edit self, model: Model) { (@model, @shows_cap) = (model, @hung.has(model)) }
+
+fn pin_next(edit player: Player) {
+  order = [1, 0, 2]
+  if order.get(player.bench.pinned_count()) is some(index) { player.pin(index) }
+}
+
+fn Account.take_step(edit self, edit player: Player, step: Step) {
+  match step {
+    :nail(model) => {
+      player.tab.click(css("#nail-{model.name}"))
+      @open(model)
+      player.bench = @unfinished.get(model) else Bench(Find { model }, player.room)
+      return
+    }
+    :dig => {
+      player.tab.click(
+        if @unfinished.has(@model) { "Back to the dig" } else { "Dig up another like it" }
+      )
+      next = Find { model: @model, edition: @hung[@model].edition + 1 }
+      player.bench = @unfinished.get(@model) else Bench(next, player.room)
+      @shows_cap = false
+    }
+    :pin => pin_next(edit player)
+    :choose => player.choose(if player.bench.count == 9 { 4 } else { 9 })
+    :restore => {
+      for _ in 0..3 { pin_next(edit player) }
+      player.finish()
+      @hung[@model] = player.bench.find
+      _ = @unfinished.swap_remove(@model)
+      @shows_cap = true
+      return
+    }
+  }
+
+  @unfinished[@model] = player.bench
+}
+
+fn Account.compare(self, player: Player) {
+  wait(100ms)
+  expect player.tab.is_visible("{@model.year} {@model.title}")
+  expect player.tally() == "{@hung.size} of 9 on the fence"
+  expect player.tab.is_visible("Restored!") == @shows_cap
+  if @shows_cap {
+    expect player.has_chosen(@hung[@model].story().count)
+    expect player.tab.is_visible("Back to the dig") == @unfinished.has(@model)
+  } else {
+    expect player.has_pinned(player.bench.pinned_count()) and player.has_chosen(player.bench.count)
+  }
+}
+
+test "wherever the player goes, every cap and every unfinished bench stays in reach" {
+  set_time_limit(4m)
+  var rng = random.new(each(1, 2, 3))
+  tab = open_blank_tab()
+  tab.set_reduced_motion(true)
+  star = `{"find":{"model":"desert_star"},"count":5,"turns":[0,0,0]}`
+  tab.store(:local, "hubcap-fence", `{"trophies":[` + star + "]}")
+  tab.visit("/")
+
+  var player = Player(tab, Find { model: :daisy })
+  var account = Account { hung: Map.of([Model.desert_star], model => (model, Find { model })) }
+  for _ in 0..24 {
+    steps = account.possible_steps()
+    account.take_step(edit player, steps[rng.below(steps.size)])
+    account.compare(player)
+  }
+}
