@@ -123,7 +123,7 @@ test "on a phone, the certificate doesn't hide the restored cap" {
   expect not tab.bounding_box(css(".certificate")).overlaps(cap_box(tab))
 }
 
-test "in a window of any shape, the certificate fits and hides neither the cap nor the tools" {
+test "in a window of any shape, the certificate fits and hides no cap, nail or tool" {
   set_time_limit(3m)
 
   // It has more to say once the fence is full.
@@ -135,6 +135,8 @@ test "in a window of any shape, the certificate fits and hides neither the cap n
       wait(100ms)
       paper = tab.bounding_box(css(".certificate"))
       if paper.overlaps(cap_box(tab))
+          or paper.y < tab.bounding_box(css("#stage")).y - 1.0
+          or tab.bounding_box(css(".caveat")).y > tab.bounding_box("Dig up another like it").y
           or paper.overlaps(tab.bounding_box(css(".tools")))
           or tab.overflows_horizontally(css("html"))
           or tab.overflows_horizontally(css(".certificate")) {

@@ -29,7 +29,7 @@ p { margin: 0; font-size: 0.85rem; line-height: 1.35 }
   gap: 0.6rem;
   width: min(max(13.5rem, 20%), 97% - var(--cap-right));
   padding: 1.2rem min(1.2rem, 2vw);
-  translate: 0 -50%;
+  translate: 0 max(-50%, -7rem);  /* It never rises past the shortest bench, onto the fence. */
   outline: 3px double #a5803f;
   outline-offset: -8px;
   text-align: center;
@@ -37,6 +37,8 @@ p { margin: 0; font-size: 0.85rem; line-height: 1.35 }
 }
 
 .certificate h2 { color: #9c2a1c; font-size: min(1.6rem, 3vw) }
+
+.certificate .caveat { font-size: 0.75rem }
 
 .certificate button {
   border: 1px solid #8a7350;
@@ -66,6 +68,7 @@ p { margin: 0; font-size: 0.85rem; line-height: 1.35 }
 
 .certificate.below h2 { font-size: 1.2rem }
 .certificate.below p { width: 100% }
+.certificate.below button { order: 1 }
 
 @keyframes appear {
   from { opacity: 0 }

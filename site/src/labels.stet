@@ -39,9 +39,10 @@ pub view Certificate() {
     } else {
       <p><b>"The fence is full, and the collector thanks you kindly."</b></p>
     }
-    <button on.click={workshop.open_next_edition()}>
+    <p class="caveat">"A restored dig takes this cap’s nail for good."</p>
+    <button on.click={workshop.open_dig()}>
       <Icon name={icons.shovel}/>
-      "Dig up another like it"
+      if workshop.has_dig { "Back to the dig" } else { "Dig up another like it" }
     </button>
   </section>
 }

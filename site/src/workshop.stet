@@ -9,6 +9,7 @@ import ./rules/grip { Grip, grab }
 import ./rules/point { Point }
 import ./rules/restoration { Restoration, judge }
 import ./rules/room { Room, desk }
+import ./rules/trophy { Trophy }
 
 // Only the pointer that picked a shard up can move it or let it go.
 data Hold { pointer: Int, grip: Grip }
@@ -29,6 +30,7 @@ pub live is_holding = @hold is not none
 pub live restored: Restoration? = if @is_holding { none } else { judge(@bench) }
 
 pub live is_restored = @restored is not none
+pub live has_dig = @is_restored and @shelf.has(@bench.find.model)
 live is_free = not @is_holding and not @is_restored
 
 task hang_up {
@@ -42,22 +44,28 @@ fn laid_out(model: Model) -> Bench {
   collection.take_down(model, @room) else Bench(Find { model }, @room)
 }
 
+// A nail opens its cap if it has one, and otherwise its shards.
 pub fn open(model: Model) {
-  if model == @bench.find.model { return }
+  hung = collection.take_down(model, @room)
+  if model == @bench.find.model and hung.map(it => Trophy(it)) == @restored?.trophy { return }
 
   // A bench that passes only once its drag is canceled hasn't been hung, so it's shelved too.
   was_restored = @is_restored
   cancel_drag()
   if not was_restored { @shelf[@bench.find.model] = (@bench, @room) }
-  if @shelf.swap_remove(model) is some((unfinished, its_room)) {
-    @bench = unfinished
-    @bench.move_room(its_room, @room)
-  } else {
-    @bench = laid_out(model)
-  }
+  @bench = hung else (unshelve(model) else Bench(Find { model }, @room))
 }
 
-pub fn open_next_edition() { @bench = dig.next_edition(@bench.find, @room) }
+// Goes back to this model's dig, or starts one.
+pub fn open_dig() {
+  @bench = unshelve(@bench.find.model) else dig.next_edition(@bench.find, @room)
+}
+
+fn unshelve(model: Model) -> Bench? {
+  var (unfinished, its_room) = try @shelf.swap_remove(model)
+  unfinished.move_room(its_room, @room)
+  unfinished
+}
 
 pub fn resize(width: F64, height: F64) {
   cancel_drag()
