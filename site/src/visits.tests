@@ -8,7 +8,7 @@ import ./rules/find { Find }
 
 with test_tabs
 
-type Step = nail(Model) | dig | pin | choose | restore
+type Step = nail(Model) | dig | pin | choose | restore | reload
 
 // The test's player has the bench that's on show, unless that's a hung cap.
 data Account {
@@ -19,11 +19,14 @@ data Account {
 }
 
 fn Account.possible_steps(self) -> List<Step> {
-  nails: List<Step> = [:nail(:desert_star), :nail(:daisy)]
-  if @shows_cap { nails + [:dig, :dig] } else { nails + [:pin, :choose, :restore] }
+  anywhere: List<Step> = [:nail(:desert_star), :nail(:daisy), :reload]
+  anywhere + if @shows_cap { [:dig, :dig] } else { [:pin, :choose, :restore] }
 }
 
-fn Account.open(edit self, model: Model) { (@model, @shows_cap) = (model, @hung.has(model)) }
+fn Account.open(edit self, edit player: Player, model: Model) {
+  (@model, @shows_cap) = (model, @hung.has(model))
+  player.bench = @unfinished.get(model) else Bench(Find { model }, player.room)
+}
 
 fn pin_next(edit player: Player) {
   order = [1, 0, 2]
@@ -34,8 +37,12 @@ fn Account.take_step(edit self, edit player: Player, step: Step) {
   match step {
     :nail(model) => {
       player.tab.click(css("#nail-{model.name}"))
-      @open(model)
-      player.bench = @unfinished.get(model) else Bench(Find { model }, player.room)
+      return @open(edit player, model)
+    }
+    :reload => {
+      player.tab.reload()
+      first_missing = Model.all.first_where(model => not @hung.has(model))
+      if @shows_cap { @open(edit player, first_missing else Model.desert_star) }
       return
     }
     :dig => {
