@@ -1,0 +1,55 @@
+// What's kept of an unfinished bench. Like a trophy, it holds no metal and no verdict.
+import json { Json }
+import ./bench { Bench, Index }
+import ./dig { is_fair }
+import ./find { Find }
+import ./grid { Count }
+import ./pose { Pose }
+import ./room { Room }
+
+// `room` is the one that the shards were laid in.
+pub data Draft { find: Find, count: Count, poses: List<Pose>, in_hand: Index, room: Room }
+  where poses.size == 3 and poses.all(pose => pose.center.length().is_finite())
+
+pub Draft is Json { is_saved = true }
+
+pub spec fn describes(draft: Draft, bench: Bench) -> Bool {
+  draft.find == bench.find
+    and draft.count == bench.count
+    and draft.in_hand == bench.in_hand
+    and every index, piece in bench.pieces { identical(draft.poses[index], piece.pose) }
+}
+
+pub fn Draft.new(bench: Bench, room: Room) -> Draft {
+  claim describes(result, bench) and identical(result.room, room)
+
+  poses = bench.pieces.map(piece => piece.pose)
+  Draft { find: bench.find, count: bench.count, poses, in_hand: bench.in_hand, room }
+}
+
+// The bench in its own room, or none if digging would pass over its edition.
+pub fn Draft.laid_out(self) -> Bench? {
+  claim if result is some(bench) { describes(self, bench) }
+  claim (result is not none) == is_fair(Bench(@find, @room))
+
+  var bench = Bench(@find, @room)
+  if not is_fair(bench) { return none }
+  bench.count = @count
+  bench.in_hand = @in_hand
+  for index, pose in @poses { bench.set_pose(index, pose) }
+  bench
+}
+
+// The bench that comes back has the metal and the verdict of the one that was left.
+pub proof fn gives_the_same_verdict(bench: Bench, room: Room) {
+  require bench.find.shards() returns _  // It does, unless memory runs out.
+
+  claim if Draft(bench, room).laid_out() returns some(again) {
+    again.restoration() == bench.restoration() and every index in 0..3 {
+      again.pieces[index].shard.value == bench.pieces[index].shard.value
+    }
+  }
+
+  spec shards = bench.find.shards()
+  prove every index in 0..3 { bench.pieces[index].shard.value == shards[index] }
+}
