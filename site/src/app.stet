@@ -8,6 +8,7 @@ import ./picture/polish { CapRaster }
 import ./picture/raster
 import ./rules/find { Find }
 import ./rules/press
+import ./shelf
 import ./sounds
 import ./speaker { Speaker, WebAudio }
 import ./stage { Stage }
@@ -15,8 +16,9 @@ import ./workshop
 
 with Speaker = WebAudio {}
 
-// A cap is hung or drawn only by way of a function that takes a passing verdict.
-claim never uses Storage.set except [collection.hang, sounds.toggle]
+// A cap is hung or drawn only by way of a function that takes a passing verdict. The shelf
+// writes only under keys of its own.
+claim never uses Storage.set except [collection.hang, sounds.toggle, shelf.write]
 claim never uses raster.of_cap except [CapRaster.new]
 
 // The original is only ever made to be broken, so no picture can be copied from it.

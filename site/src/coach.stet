@@ -2,12 +2,15 @@
 import ./collection
 import ./darkroom
 import ./rules/hint { Hint, next_step }
+import ./shelf
 import ./workshop
 
 live next = next_step(workshop.bench)
 
+live is_newcomer = collection.is_empty and shelf.get(workshop.bench.find.model) is none
+
 // A newcomer gets the first hint without asking.
-pub var shown: Hint? = if collection.is_empty { @next } else { none }
+pub var shown: Hint? = if @is_newcomer { @next } else { none }
 
 pub fn ask() { @shown = @next }
 

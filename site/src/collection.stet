@@ -69,13 +69,16 @@ pub fn take_down(model: Model, room: Room) -> Bench? {
   none
 }
 
-pub fn hang(passed: Restoration) {
-  @outgoing = picture_of(passed.trophy.find.model)
+// Returns whether the cap was saved. If it wasn't, it hangs until the page is closed.
+pub fn hang(passed: Restoration) -> Bool {
+  model = passed.trophy.find.model
+  @outgoing = picture_of(model) else paint_at_once(model)
   @saved.read_again()
   @salvaged.read_again()
   var fence = copy @on_record
   fence.hang(passed.trophy)
   @saved.set(fence)
+  not @saved.has_failed
 }
 
 task paint_portraits {
@@ -88,5 +91,8 @@ task paint_portraits {
     }
   }
 }
+
+// A saved bench may pass as the page opens, before the cap that it replaces has been painted.
+fn paint_at_once(model: Model) -> CapLayer? { CapLayer(try paint(try trophy_of(model))) }
 
 fn paint(trophy: Trophy) -> CapRaster? { CapRaster(try judge(trophy.laid_out(desk)), 1.0) }

@@ -1,4 +1,4 @@
-import test_tabs { open_blank_tab, wait }
+import test_tabs { css, open_blank_tab, wait }
 import ./player { Player, sit_down }
 import ./rules/find { Find }
 import ./rules/point { Point }
@@ -66,4 +66,59 @@ test "a page that's reloaded after every kind of move looks like one that never 
     expect (move, reloaded.sight()) == (move, steady.sight())
     expect reloaded.tab.screen() == steady.tab.screen()
   }
+}
+
+test "each model keeps its bench, and the last on show comes back fitted to a phone" {
+  set_time_limit(2m)
+  var star = sit_down()
+  star.pin(1)
+  star.choose(9)
+  star.tab.click("Jetstream, in pieces")
+  var jet = Player(star.tab, Find { model: :jetstream })
+  for index in [1, 0] { jet.pin(index) }
+  jet.choose(4)
+  jet.tab.close()
+
+  tab = open_blank_tab()
+  tab.resize(390, 800)
+  tab.visit("/")
+  var player = Player(tab, Find { model: :jetstream })
+  expect player.tab.attribute("Jetstream, in pieces", "aria-current") == "true"
+  expect player.has_pinned(2) and player.has_chosen(4)
+  player.pin(2)
+  expect player.has_pinned(3)
+  player.tab.click("Desert Star, in pieces")
+  expect player.has_pinned(1) and player.has_chosen(9)
+}
+
+test "a drag that's still held isn't saved, though a count that's chosen meanwhile is" {
+  set_time_limit(2m)
+  var player = sit_down()
+  player.tab.set_reduced_motion(true)
+  player.nearly_restore()
+
+  // This takes the last shard in hand, so that the drag changes only where it lies.
+  player.point_at(player.middle(2))
+  player.tab.pointer_down()
+  player.tab.pointer_up()
+  before = player.sight()
+  pose = player.bench.pieces[2].pose
+  player.carry(2, Pose { turn: player.bench.pieces[1].pose.turn })
+  if each(false, true) {
+    for key in ["m", "f"] { player.tab.press(key) }
+  }
+
+  expect player.gauges() == ["100%", "100%"]
+  player.tab.reload()
+  player.bench.set_pose(2, pose)
+  expect player.sight() == before and player.tally() == "0 of 9 on the fence"
+}
+
+test "a reload gives a newcomer no hint beyond the first" {
+  set_time_limit(2m)
+  var player = sit_down()
+  for index in [1, 0, 2] { player.pin(index) }
+  player.tab.reload()
+  wait(1s)
+  expect player.tab.texts(css(".advice"))[0].starts_with("Smears")
 }

@@ -3,26 +3,30 @@ import ./collection
 import ./rules/bench { Bench }
 import ./rules/catalog { Model }
 import ./rules/dig
+import ./rules/draft { Draft }
 import ./rules/find { Find }
 import ./rules/grid { Count }
 import ./rules/grip { Grip, grab }
 import ./rules/point { Point }
 import ./rules/restoration { Restoration, judge }
 import ./rules/room { Room, desk }
-import ./rules/trophy { Trophy }
+import ./shelf
 
 // Only the pointer that picked a shard up can move it or let it go.
 data Hold { pointer: Int, grip: Grip }
 
-pub var room = desk
-pub var bench = laid_out(collection.first_missing else Model.desert_star)
+// A bench as it's brought out, with the room that it was laid in.
+data Start { bench: Bench, room: Room, is_from_fence: Bool = false }
+
+var start = first_start()
+
+// Until the stage is measured, this is the first bench's room, so that it's fitted only once.
+pub var room = @start.room
+pub var bench = @start.bench
 var hold: Hold? = none
 
 // Whether the cap on the bench was restored just now, and wasn't taken down to be looked at.
 pub var is_fresh = false
-
-// Unfinished work that has been set aside, with the room that it was in.
-var shelf = Map<Model, (Bench, Room)>()
 
 pub live is_holding = @hold is not none
 
@@ -30,41 +34,67 @@ pub live is_holding = @hold is not none
 pub live restored: Restoration? = if @is_holding { none } else { judge(@bench) }
 
 pub live is_restored = @restored is not none
-pub live has_dig = @is_restored and @shelf.has(@bench.find.model)
+pub live has_dig = @is_restored and from_shelf(@bench.find.model) is not none
 live is_free = not @is_holding and not @is_restored
 
 task hang_up {
-  restart on @restored
+  restart on @restored, @start.is_from_fence
 
-  @is_fresh = @is_restored and collection.trophy_of(@bench.find.model) != @restored?.trophy
-  if @is_fresh and @restored is some(passed) { collection.hang(passed) }
+  @is_fresh = @is_restored and not @start.is_from_fence
+  if @is_fresh and @restored is some(passed) {
+    shelf.clear(passed.trophy.find.model, collection.hang(passed))
+  }
 }
 
-fn laid_out(model: Model) -> Bench {
-  collection.take_down(model, @room) else Bench(Find { model }, @room)
+fn first_start() -> Start {
+  if shelf.last_on_show() is some(model) {
+    last = from_shelf(model) else from_nail(model)
+    if not last.is_from_fence { return last }
+  }
+
+  from_nail(collection.first_missing else Model.desert_star)
+}
+
+fn from_shelf(model: Model) -> Start? {
+  draft = try shelf.get(model)
+  Start { bench: try draft.laid_out(), room: draft.room }
 }
 
 // A nail opens its cap if it has one, and otherwise its shards.
-pub fn open(model: Model) {
-  hung = collection.take_down(model, @room)
-  if model == @bench.find.model and hung.map(it => Trophy(it)) == @restored?.trophy { return }
+fn from_nail(model: Model) -> Start {
+  if collection.take_down(model, desk) is some(hung) {
+    return Start { bench: hung, room: desk, is_from_fence: true }
+  }
 
-  // A bench that passes only once its drag is canceled hasn't been hung, so it's shelved too.
-  was_restored = @is_restored
+  from_shelf(model) else Start { bench: Bench(Find { model }, desk), room: desk }
+}
+
+fn bring_out(next: Start) {
   cancel_drag()
-  if not was_restored { @shelf[@bench.find.model] = (@bench, @room) }
-  @bench = hung else (unshelve(model) else Bench(Find { model }, @room))
+  @start = next
+  @bench = next.bench
+  @bench.move_room(next.room, @room)
+  shelf.mark_on_show(if next.is_from_fence { none } else { next.bench.find.model })
+}
+
+pub fn open(model: Model) {
+  if model != @bench.find.model or collection.trophy_of(model) != @restored?.trophy {
+    bring_out(from_nail(model))
+  }
 }
 
 // Goes back to this model's dig, or starts one.
 pub fn open_dig() {
-  @bench = unshelve(@bench.find.model) else dig.next_edition(@bench.find, @room)
+  if from_shelf(@bench.find.model) is some(unfinished) { return bring_out(unfinished) }
+  bring_out(Start { bench: dig.next_edition(@bench.find, @room), room: @room })
+  end_move()
 }
 
-fn unshelve(model: Model) -> Bench? {
-  var (unfinished, its_room) = try @shelf.swap_remove(model)
-  unfinished.move_room(its_room, @room)
-  unfinished
+// The count can change during a drag, so a shard that's still held is saved where it was picked up.
+fn end_move() {
+  var settled = copy @bench
+  if @hold is some(held) { held.grip.cancel(edit settled) }
+  shelf.keep(Draft(settled, @room))
 }
 
 pub fn resize(width: F64, height: F64) {
@@ -75,19 +105,27 @@ pub fn resize(width: F64, height: F64) {
 }
 
 pub fn set_count(count: Count) {
-  if not @is_restored { @bench.count = count }
+  if @is_restored { return }
+  @bench.count = count
+  end_move()
 }
 
 pub fn pick_next() {
-  if @is_free { @bench.in_hand = (@bench.in_hand + 1) % 3 }
+  if not @is_free { return }
+  @bench.in_hand = (@bench.in_hand + 1) % 3
+  end_move()
 }
 
 pub fn nudge(direction: Point) {
-  if @is_free { @bench.nudge(direction, @room) }
+  if not @is_free { return }
+  @bench.nudge(direction, @room)
+  end_move()
 }
 
 pub fn put_back() {
-  if @is_free { @bench.send_home(@bench.in_hand, @room) }
+  if not @is_free { return }
+  @bench.send_home(@bench.in_hand, @room)
+  end_move()
 }
 
 pub fn press(event: PointerEvent) {
@@ -105,6 +143,7 @@ pub fn drag(event: PointerEvent) {
 pub fn release(event: PointerEvent) {
   if @hold?.pointer != event.id { return }
   @hold = none
+  end_move()
 }
 
 pub fn interrupt(event: PointerEvent) {
@@ -112,5 +151,7 @@ pub fn interrupt(event: PointerEvent) {
 }
 
 pub fn cancel_drag() {
-  if @hold.take() is some(held) { held.grip.cancel(edit @bench) }
+  held = @hold.take() else return
+  held.grip.cancel(edit @bench)
+  end_move()
 }

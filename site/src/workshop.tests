@@ -34,6 +34,8 @@ test "a nail opens its cap during a dig, and the certificate leads back to the d
   expect player.tab.is_visible("A restored dig takes this cap’s nail for good.")
   player.tab.click("Back to the dig")
   expect player.has_pinned(1) and player.has_chosen(9) and player.sight() == before
+  player.tab.reload()
+  expect player.has_pinned(1) and player.has_chosen(9) and player.sight() == before
 
   for index in [0, 2] { player.pin(index) }
   player.finish()
