@@ -5,7 +5,7 @@ import ./picture/polish { CapLayer, CapRaster }
 import ./rules/bench { Bench }
 import ./rules/catalog { Model }
 import ./rules/restoration { Restoration, judge }
-import ./rules/room { Room, desk }
+import ./rules/room { desk }
 import ./rules/trophy { Collection, Trophy, salvage }
 
 const key = "hubcap-fence"
@@ -18,7 +18,7 @@ live salvaged = storage.slot(key, Collection {}, from_text: read_leniently)
 
 var portraits = Map<Model, CapLayer>()
 
-// The cap that the last one to be hung replaced, which the fence shows until the new one lands.
+// The cap that was last replaced, which the fence shows until the new one lands.
 pub var outgoing: CapLayer? = none
 
 // The trophies that don't pass, as when a save has been edited.
@@ -59,10 +59,10 @@ pub fn picture_of(model: Model) -> CapLayer? {
   if trophy_of(model) is none { none } else { @portraits.get(model) }
 }
 
-// The bench of a model's hung cap. Its trophy is judged here, since the fence may not have yet.
-pub fn take_down(model: Model, room: Room) -> Bench? {
+// A model's hung cap, laid out on a desk. It's judged here, since the fence may not have yet.
+pub fn take_down(model: Model) -> Bench? {
   for trophy in @standing.trophies.filter(it => it.find.model == model) {
-    bench = trophy.laid_out(room)
+    bench = trophy.laid_out(desk)
     if bench.restoration() is not none { return bench }
   }
 

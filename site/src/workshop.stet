@@ -42,7 +42,8 @@ task hang_up {
 
   @is_fresh = @is_restored and not @start.is_from_fence
   if @is_fresh and @restored is some(passed) {
-    shelf.clear(passed.trophy.find.model, collection.hang(passed))
+    is_cap_saved = collection.hang(passed)
+    shelf.clear(passed.trophy.find.model, is_cap_saved)
   }
 }
 
@@ -62,7 +63,7 @@ fn from_shelf(model: Model) -> Start? {
 
 // A nail opens its cap if it has one, and otherwise its shards.
 fn from_nail(model: Model) -> Start {
-  if collection.take_down(model, desk) is some(hung) {
+  if collection.take_down(model) is some(hung) {
     return Start { bench: hung, room: desk, is_from_fence: true }
   }
 
