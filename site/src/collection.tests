@@ -117,3 +117,10 @@ test "with no room to copy a damaged save, it isn't written over, and the caps h
   expect hung_caps(player.tab) == ["Desert Star", "Daisy Deluxe", "Crosstown Spinner"]
   expect player.tab.stored(:local, "hubcap-fence") == save
 }
+
+test "a huge damaged save, long or deeply nested, doesn't hold the page up" {
+  set_time_limit(2m)
+  junk =
+    each((daisy + ",").repeat(40_000) + bad_star, `{"é":`.repeat(300_000) + "}".repeat(300_000))
+  expect hung_caps(loaded_with(save_of([junk, daisy]))) == ["Daisy Deluxe"]
+}

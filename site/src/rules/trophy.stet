@@ -47,13 +47,18 @@ pub proof fn gives_the_same_cap(bench: Bench, room: Room) {
   prove every index in 0..3 { bench.pieces[index].shard.value == shards[index] }
 }
 
+// A trophy's braces go two deep, and this leaves room for fields that a later version may add. With
+// no limit, deeply nested text would be read again for each level.
+const deepest_trophy = 8
+
 // Every trophy that can be read in a damaged save. Each pair of braces is tried by itself, so the
 // text around it needn't even be JSON.
 pub fn salvage(text: Str) -> Collection {
-  var trophies = List<Trophy>(), starts = List<Int>()
+  var trophies = List<Trophy>(), starts = Deque<Int>()
   for at, byte in text.bytes {
-    if byte == '{' { starts.push(at) }
-    if byte == '}' and starts.pop() is some(start) {
+    if byte == '{' { starts.push_back(at) }
+    if starts.size > deepest_trophy { _ = starts.pop_front() }
+    if byte == '}' and starts.pop_back() is some(start) {
       if json.try_decode<Trophy>(text[start..at + 1]) is some(trophy) { trophies.push(trophy) }
     }
   }
