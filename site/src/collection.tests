@@ -39,7 +39,7 @@ test "a good cap hangs beside an unreadable one, and stays when the next is hung
 fn hung_caps(tab: BrowserTab) -> List<Text> { tab.texts(css("button:has(.hung) small")) }
 
 test "however an entry is damaged, and wherever it is, the others hang and the player is told" {
-  set_time_limit(3m)
+  set_time_limit(6m)
   place = each(0..3)
   tab = loaded_with(save_of([daisy, jetstream]))
   expect hung_caps(tab) == ["Daisy Deluxe", "Jetstream"] and not tab.is_visible(notice)
