@@ -16,6 +16,7 @@ const fine_scale = 2.0
 
 pub var sprites: List<Sprite?> = [none, none, none]
 pub var ghost_layer: Layer? = none
+pub var smear_layer: Layer? = none
 pub var cap_layer: CapLayer? = none
 pub var reading = Reading {}
 
@@ -49,7 +50,7 @@ task light_shards {
 task draft_ghosts {
   restart on workshop.bench.find
 
-  @ghost_layer = none
+  (@ghost_layer, @smear_layer) = (none, none)
   @drafted = none
   loop {
     await until not @is_current
@@ -69,7 +70,8 @@ task refine_ghosts {
 
 fn develop(take bench: Bench, scale: F64) {
   made = await worker.run(() => ghosts.of_bench(bench, scale)) else ghosts.of_bench(bench, scale)
-  @ghost_layer = Layer(made.picture)
+  layer = some(Layer(made.picture))
+  (@ghost_layer, @smear_layer) = if bench.has_copies { (layer, none) } else { (none, layer) }
   @reading = made.reading
 }
 

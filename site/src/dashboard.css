@@ -16,7 +16,7 @@
   text-align: center;
 }
 
-.tools { display: flex; gap: 0.25rem }
+.tools, .fitting { display: flex; gap: 0.25rem }
 
 .caption {
   color: #c4b49a;

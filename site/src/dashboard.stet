@@ -10,6 +10,18 @@ import ./workshop
 pub view Dashboard() {
   <div class="dashboard">
     <p class="advice" role="status">{coach.advice}</p>
+    <div class="fitting" role="group" aria-label="Fitting">
+      <button
+        aria-pressed={workshop.bench.has_copies}
+        disabled={workshop.is_restored}
+        on.click={workshop.switch_copies()}
+      >
+        <Icon
+          name={if workshop.bench.has_copies { icons.toggle_right } else { icons.toggle_left }}
+        />
+        "Copies"
+      </button>
+    </div>
     <div class="counts" role="group" aria-label="Repeats">
       <span class="caption">"How many repeats?"</span>
       for count in fewest_repeats..=most_repeats {

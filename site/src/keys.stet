@@ -5,7 +5,18 @@ import ./rules/grid { Count }
 import ./rules/point { Point }
 import ./workshop
 
-pub type Action = next_shard | left | right | up | down | put_back | more | fewer | hint | cancel
+pub type Action =
+  | next_shard
+  | left
+  | right
+  | up
+  | down
+  | put_back
+  | copies
+  | more
+  | fewer
+  | hint
+  | cancel
 
 pub const commands: List<Command<Action>> = [
   Command { id: :next_shard, label: "Pick up the next shard", keys: "s" },
@@ -14,6 +25,7 @@ pub const commands: List<Command<Action>> = [
   Command { id: :up, label: "Slide up", keys: "up" },
   Command { id: :down, label: "Slide down", keys: "down" },
   Command { id: :put_back, label: "Put the shard back", keys: "b" },
+  Command { id: :copies, label: "Switch the copies off or on", keys: "c" },
   Command { id: :more, label: "More repeats", keys: "m" },
   Command { id: :fewer, label: "Fewer repeats", keys: "f" },
   Command { id: :hint, label: "Ask for a hint", keys: "h" },
@@ -30,6 +42,7 @@ pub fn press(event: KeyEvent) {
     :up => workshop.nudge(Point { y: -1.0 })
     :down => workshop.nudge(Point { y: 1.0 })
     :put_back => workshop.put_back()
+    :copies => workshop.switch_copies()
     :more => step_count(1)
     :fewer => step_count(-1)
     :hint => coach.ask()

@@ -25,7 +25,7 @@ live has_cap = darkroom.cap_layer is not none
 live has_sprites = darkroom.sprites.all(sprite => sprite is not none)
 
 task whirl_ghosts {
-  restart on workshop.bench.find, workshop.bench.count
+  restart on workshop.bench.find, workshop.bench.count, workshop.bench.has_copies
 
   @whirl = 0.0
   await until @has_sprites

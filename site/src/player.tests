@@ -1,11 +1,15 @@
 // Plays the page with a mouse. It keeps a bench of its own, to know where the shards are.
+import json
 import test_tabs { BoundingBox, BrowserTab, TestColor, css, open_tab, wait }
 import ./rules/bench { Bench, Index }
+import ./rules/catalog { Model }
+import ./rules/draft { Draft }
 import ./rules/find { Find }
 import ./rules/grid { repeat_width, rim_radius, wrapped }
 import ./rules/point { Point }
 import ./rules/pose { Pose }
 import ./rules/room { Room }
+import ./rules/spot { nothing }
 
 pub data Player { tab: BrowserTab, room: Room, bench: Bench }
 
@@ -78,6 +82,70 @@ pub fn Player.swing(edit self, index: Index, repeats: Int, miss: Int = 8) {
   turn = @bench.pieces[1].pose.turn + repeats * repeat_width(@bench.find.story().count)
   @carry(index, Pose { turn: wrapped(turn + miss) })
   @tab.pointer_up()
+}
+
+// A first edition with all three shards just pinned.
+pub fn all_pinned(model: Model = :desert_star) -> Player {
+  tab = open_tab("/")
+  tab.set_reduced_motion(true)
+  tab.click(css("#nail-{model.name}"))
+  var player = Player(tab, Find { model })
+  for index in [1, 0, 2] { player.pin(index) }
+  player
+}
+
+pub fn Player.saved(self) -> Draft {
+  json.decode<Draft>(@tab.stored(:local, "hubcap-bench/{@bench.find.model.name}") else "")
+}
+
+// How far a shard is clockwise from shard 1, as the page last saved them.
+pub fn Player.lead(self, index: Index) -> Int {
+  poses = @saved().poses
+  wrapped(poses[index].turn - poses[1].turn + 1260) - 1260
+}
+
+// Learns where the shards are from what the page last saved.
+pub fn Player.catch_up(edit self) {
+  for index, pose in @saved().poses { @bench.set_pose(index, pose) }
+}
+
+// Points of the turntable that these shards lie over, well inside their edges, and no other does.
+pub fn Player.points_under(self, shards: [Index]) -> List<Point> {
+  margin = List.filled_by(8, eighth => grid.point_at(7.0, eighth * 315))
+  List
+    .filled_by(20 * 120, step => grid.point_at(50.0 + F64(step / 120) * 10.0, step % 120 * 21))
+    .filter(point => margin.all(off => @shards_at(point + off) == shards))
+}
+
+fn Player.shards_at(self, point: Point) -> List<Index> {
+  all: List<Index> = [0, 1, 2]
+  all.filter(index => {
+    piece = @bench.pieces[index]
+    piece.pose.spot_under(piece.shard.value, point) != nothing
+  })
+}
+
+// Takes hold of a pinned shard where no other lies, and gives that point.
+pub fn Player.take_hold(self, index: Index) -> Point {
+  handle = @points_under([index]).last() else panic("the shard is hidden")
+  @point_at(handle)
+  @tab.pointer_down()
+  handle
+}
+
+pub fn Player.turn_by(edit self, index: Index, ticks: Int) {
+  @point_at(@take_hold(index).rotated(grid.point_at(1.0, ticks)))
+  @tab.pointer_up()
+  @catch_up()
+}
+
+pub fn Player.turn_to(edit self, index: Index, lead: Int) { @turn_by(index, lead - @lead(index)) }
+
+pub fn Player.has_copies(self) -> Bool { @tab.attribute("Copies", "aria-pressed") == "true" }
+
+pub fn Player.advice(self) -> Text {
+  wait(200ms)
+  @tab.texts(css(".advice"))[0]
 }
 
 // Leaves just shard 2 to be swung.

@@ -11,6 +11,7 @@ live scene = Scene {
   room: workshop.room,
   sprites: darkroom.sprites,
   ghosts: darkroom.ghost_layer,
+  smears: darkroom.smear_layer,
   cap: darkroom.cap_layer,
   hint: coach.shown,
   whirl: motion.whirl,

@@ -108,6 +108,13 @@ pub fn resize(width: F64, height: F64) {
 pub fn set_count(count: Count) {
   if @is_restored { return }
   @bench.count = count
+  @bench.has_copies = true
+  end_move()
+}
+
+pub fn switch_copies() {
+  if not @is_free { return }
+  @bench.has_copies = not @bench.has_copies
   end_move()
 }
 

@@ -1,8 +1,9 @@
-// The picture of the copies, which is sharp where they agree and smeared where they clash.
+// The picture of the copies, which is sharp where they agree and smeared where they clash. With the
+// copies off, it has just the smears where the shards themselves clash.
 import ../rules/band { Band }
 import ../rules/bench { Bench }
 import ../rules/grid { Count }
-import ../rules/reading { Reading, bands_of }
+import ../rules/reading { Reading, bands_alone, bands_of }
 import ../rules/shard { Shard }
 import ../rules/spot { Spot, clockwise_of, finish_of, nothing, outward_of, shadow_of }
 import ./light { Color, lit, rgb }
@@ -20,30 +21,68 @@ const fade = 24
 pub data Ghosts { picture: Raster, reading: Reading }
 
 pub fn of_bench(bench: Bench, scale: F64) -> Ghosts {
-  claim before bands_of(shards, count) { shards == bench.as_placed() and count == bench.count }
+  claim before bands_of(shards, count) {
+    bench.has_copies and shards == bench.as_placed() and count == bench.count
+  }
 
-  Ghosts(bench.as_placed(), bench.count, scale)
+  claim before bands_alone(shards) { not bench.has_copies and shards == bench.as_placed() }
+
+  shards = bench.as_placed()
+  if bench.has_copies { Ghosts(shards, bench.count, scale) } else { smears_of(shards, scale) }
 }
 
 fn Ghosts.new(shards: [Shard], count: Count, scale: F64) -> Ghosts {
   bands = bands_of(shards, count)
   smears = bands.map(smear_along)
-
-  // A rough picture has to keep up with a drag, so its smears get fewer strokes.
-  strokes = if scale < 1.0 { 2 } else { 4 }
+  strokes = strokes_at(scale)
   var picture = raster.disc(scale)
   picture.paint((ring, tick, cos, sin) => {
     band = bands[ring]
     cell = tick % band.first.size
     smear = smears[ring][cell]
     if smear == 0.0 { return sharp(band, cell, cos, sin) }
-
-    // Each ring's strokes are staggered, which leaves streaks as a brush would.
-    smeared(band, cell, smear, strokes, F64(ring * 37 % 60) / 60.0, cos, sin)
+    smeared(band, cell, smear, strokes, stagger_of(ring), cos, sin)
   })
 
   Ghosts { picture, reading: Reading(bands) }
 }
+
+// This is laid over the shards. It's solid, so it looks the same whichever of them is on top.
+fn smears_of(shards: [Shard], scale: F64) -> Ghosts {
+  bands = bands_alone(shards)
+  smears = bands.map(band => if has_clash(band) { smear_along(band) } else { List<F64>() })
+  strokes = strokes_at(scale)
+  var picture = raster.disc(scale)
+  picture.paint((ring, tick, cos, sin) => {
+    band = bands[ring]
+    if smears[ring].is_empty() or band.cover(tick) is :gap | :single { return none }
+    smear = smears[ring][tick]
+    if smear == 0.0 { return none }
+
+    // Where the strokes miss the metal, the two spots that lie here show through, mixed.
+    mixed = lit(band.first[tick], cos, sin).toward(lit(band.second[tick], cos, sin), 0.5)
+    brushed = try smeared(band, tick, smear, strokes, stagger_of(ring), cos, sin)
+    Pixel { color: mixed.toward(ember, 0.34).toward(brushed.color, brushed.opacity) }
+  })
+
+  Ghosts { picture, reading: Reading(bands) }
+}
+
+fn has_clash(band: Band) -> Bool {
+  for cell in 0..band.first.size {
+    if band.cover(cell) == :clash { return true }
+  }
+
+  false
+}
+
+// A rough picture has to keep up with a drag, so its smears get fewer strokes.
+fn strokes_at(scale: F64) -> Int {
+  if scale < 1.0 { 2 } else { 4 }
+}
+
+// Each ring's strokes are staggered, which leaves streaks as a brush would.
+fn stagger_of(ring: Int) -> F64 { F64(ring * 37 % 60) / 60.0 }
 
 // A lone copy is pale, and copies that agree are a little more solid.
 fn sharp(band: Band, cell: Int, cos: F64, sin: F64) -> Pixel? {

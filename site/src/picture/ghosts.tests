@@ -33,3 +33,13 @@ test "copies that clash are mixed, and smeared past their edges" {
 test "with no shards there's no picture" {
   expect Ghosts([], 5, 0.25).picture.bytes.all(byte => byte == 0)
 }
+
+test "alone, shards are smeared solidly just where they overlap and clash, and have no copies" {
+  agreeing = smears_of([plain(2420, 200, red), plain(0, 200, red)], 1.0)
+  expect agreeing.picture.bytes.all(byte => byte == 0)
+  clashing = smears_of([plain(2420, 200, red), plain(0, 200, blue)], 1.0)
+  opacities = [-50, -3, 3, 97, 103, 150, 554, 1310].map(tick => at_tick(clashing, tick)[3])
+  expect opacities == [0, 0, 255, 255, 0, 0, 0, 0]
+  expect (agreeing.reading.percent_agreed(), clashing.reading.percent_agreed()) == (100, 0)
+  expect clashing.reading.percent_covered() == 11
+}

@@ -17,7 +17,7 @@ pub const brass = "#e9b850"
 // A shard's picture, and the turn at which it was lit.
 pub data Sprite { layer: Layer, turn: Tick }
 
-pub fn turntable(pen: Pen, count: Count) {
+pub fn turntable(pen: Pen) {
   pen.save()
   cast_shadow(pen, 14.0)
   fill_circle(pen, rim_radius + 24.0, "#34302e")
@@ -30,8 +30,10 @@ pub fn turntable(pen: Pen, count: Count) {
 
   pen.line_width = 1
   for tick in 0..full_turn by 35 { ray(pen, tick, rim_radius + 8.0, rim_radius + 14.0) }
+}
 
-  // The turntable is marked out in as many slices as the player has chosen.
+// Marks the turntable out in as many slices as the player has chosen.
+pub fn slices(pen: Pen, count: Count) {
   for slice in 0..count {
     tick = slice * repeat_width(count) - full_turn / 4
     pen.stroke_style = "#ffffff1c"

@@ -22,6 +22,7 @@ pub data Scene {
   room: Room,
   sprites: List<Sprite?>,
   ghosts: Layer?,
+  smears: Layer?,
   cap: CapLayer?,
   hint: Hint?,
   whirl: F64,
@@ -32,10 +33,12 @@ pub data Scene {
 
 pub fn Scene.draw(self, canvas: HTMLCanvasElement) {
   pen = cleared(canvas, @room) else return
-  props.turntable(pen, @bench.count)
+  props.turntable(pen)
+  if @bench.has_copies { props.slices(pen, @bench.count) }
   if @fill < 1.0 {
-    @draw_ghosts(pen)
+    if @bench.has_copies { @draw_ghosts(pen) }
     @draw_shards(pen)
+    if not @bench.has_copies and @smears is some(layer) { layer.draw(pen) }
   }
 
   if @cap is some(cap) { @draw_cap(pen, cap) }

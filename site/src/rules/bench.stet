@@ -2,6 +2,7 @@
 import random
 import ./cap { Cap }
 import ./find { Find }
+import ./fit { fits }
 import ./grid { Count, Tick, full_turn, point_at, tick_toward, wrapped }
 import ./latch { catch_near, is_within_catch, locks }
 import ./outline { Outline, bounds }
@@ -21,6 +22,9 @@ const swing_step = 21
 
 pub type Index = Int where 0 <= it < 3
 
+// Shard 1's pairs come first, since it always overlaps both of the others.
+const pairs: List<(Index, Index)> = [(0, 1), (1, 2), (0, 2)]
+
 pub data Piece { shard: Frozen<Shard>, outline: Frozen<Outline>, pose: Pose }
 
 // The shard that's `in_hand` was touched last, and lies on top.
@@ -29,6 +33,7 @@ pub type Bench {
   pub readonly pieces: List<Piece>,
   pub count: Count,
   pub in_hand: Index = 1,
+  pub has_copies: Bool = true,
 } where pieces.size == 3
   // Whatever is done to a bench, it has just the metal that was found, and that metal's outlines.
   claim every index, shard in @find.shards() {
@@ -43,13 +48,16 @@ pub spec fn moves_only(before: Bench, after: Bench, moved: Index) -> Bool {
 }
 
 pub spec fn keeps_choices(before: Bench, after: Bench) -> Bool {
-  after.find == before.find and after.count == before.count and after.in_hand == before.in_hand
+  after.find == before.find
+    and after.count == before.count
+    and after.in_hand == before.in_hand
+    and after.has_copies == before.has_copies
 }
 
 pub fn Bench.new(find: Find, room: Room) -> Bench {
   claim never panics
   claim terminates
-  claim result.find == find and result.count != find.story().count
+  claim result.find == find and result.count != find.story().count and result.has_copies
 
   var rng = random.stream(find.seed(), 2)
   var pieces = List<Piece>()
@@ -107,8 +115,33 @@ pub fn Bench.swing(edit self, index: Index, turn: Tick) {
   claim identical(@pieces[index].pose.center, (old @pieces)[index].pose.center)
   claim is_within_catch(@pieces[index].pose.turn, turn)
 
-  caught = catch_near(@pieces[index].shard.value, turn, @pinned_others(index), @count)
+  caught = catch_near(turn, near => @pull(index, near))
   @pieces[index].pose.turn = caught else turn
+}
+
+// How strongly the others would hold a shard at this turn. With copies, an earlier pair pulls
+// harder, or two shards could stick together just short of the third. Without, all fits pull alike.
+fn Bench.pull(self, index: Index, turn: Tick) -> Int {
+  step = turn - @pieces[index].pose.turn
+  var pull = 0
+  for rank, (a, b) in pairs {
+    if a != index and b != index { continue }
+    if @catches(a, b, if a == index { step } else { -step }) { pull += pairs.size - rank }
+  }
+
+  if @has_copies { pull } else { min(pull, 1) }
+}
+
+// Whether two shards would catch on each other, if the first were swung by `step`.
+fn Bench.catches(self, a: Index, b: Index, step: Int) -> Bool {
+  (mine, theirs) = (@pieces[a], @pieces[b])
+  if not mine.pose.is_pinned() or not theirs.pose.is_pinned() { return false }
+  lead = wrapped(mine.pose.turn + step - theirs.pose.turn)
+  if @has_copies {
+    locks(mine.shard.value, lead, theirs.shard.value, @count)
+  } else {
+    fits(mine.shard.value, lead, theirs.shard.value)
+  }
 }
 
 // Moves the shard in hand by one step. If it's pinned, right is clockwise.
@@ -146,23 +179,7 @@ fn at_home(outline: Outline, turn: Tick, index: Int, room: Room) -> Pose {
 }
 
 pub fn Bench.is_locked(self, index: Index) -> Bool {
-  piece = @pieces[index]
-  piece.pose.is_pinned()
-    and @pinned_others(index).any(other => locks(piece.shard.value, piece.pose.turn, other, @count))
-}
-
-fn Bench.pinned_others(self, index: Index) -> List<Shard> {
-  var others = List<Shard>()
-
-  // Shard 1 comes first, since it always overlaps both of the others.
-  for other in [1, 0, 2] {
-    piece = @pieces[other]
-    if other != index and piece.pose.is_pinned() {
-      others.push(piece.shard.value.turned(piece.pose.turn))
-    }
-  }
-
-  others
+  pairs.any(((a, b)) => (a == index or b == index) and @catches(a, b, 0))
 }
 
 // Keeps the loose shards in reach when the window changes. One that's still at home stays at home.

@@ -122,3 +122,20 @@ test "a find can be finished by a hand that's two degrees out" {
   for index in [0, 2, 0] { bench.swing(index, wrapped(bench.pieces[1].pose.turn + 14)) }
   expect bench.restoration() is not none
 }
+
+test "with the copies off, a shard catches on a fit within reach, and not on a copy" {
+  var bench = solved(star)
+  (bench.count, bench.has_copies) = (each(5, 7), false)
+  (turn, caught) = each((17, 0), (-17, 0), (18, 18), (-18, -18), (-500, -500), (1010, 1010))
+  bench.swing(0, wrapped(turn))
+  expect bench.pieces[0].pose.turn == wrapped(caught) and bench.is_locked(0) == (caught == 0)
+}
+
+test "with the copies off, the nearer of two fits wins, whichever shard it's on" {
+  var bench = solved(star)
+  bench.has_copies = false
+  bench.set_pose(2, Pose { turn: 10 })
+  (turn, caught) = each((-3, 0), (4, 0), (6, 10), (20, 10))
+  bench.swing(1, wrapped(turn))
+  expect bench.pieces[1].pose.turn == caught
+}

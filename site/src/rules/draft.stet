@@ -8,8 +8,14 @@ import ./pose { Pose }
 import ./room { Room }
 
 // `room` is the one that the shards were laid in.
-pub data Draft { find: Find, count: Count, poses: List<Pose>, in_hand: Index, room: Room }
-  where poses.size == 3 and poses.all(pose => pose.center.length().is_finite())
+pub data Draft {
+  find: Find,
+  count: Count,
+  poses: List<Pose>,
+  in_hand: Index,
+  room: Room,
+  has_copies: Bool = true,
+} where poses.size == 3 and poses.all(pose => pose.center.length().is_finite())
 
 pub Draft is Json { is_saved = true }
 
@@ -17,14 +23,21 @@ pub spec fn describes(draft: Draft, bench: Bench) -> Bool {
   draft.find == bench.find
     and draft.count == bench.count
     and draft.in_hand == bench.in_hand
+    and draft.has_copies == bench.has_copies
     and every index, piece in bench.pieces { identical(draft.poses[index], piece.pose) }
 }
 
 pub fn Draft.new(bench: Bench, room: Room) -> Draft {
   claim describes(result, bench) and identical(result.room, room)
 
-  poses = bench.pieces.map(piece => piece.pose)
-  Draft { find: bench.find, count: bench.count, poses, in_hand: bench.in_hand, room }
+  Draft {
+    find: bench.find,
+    count: bench.count,
+    poses: bench.pieces.map(piece => piece.pose),
+    in_hand: bench.in_hand,
+    room,
+    has_copies: bench.has_copies,
+  }
 }
 
 // The bench in its own room, or none if digging would pass over its edition.
@@ -36,6 +49,7 @@ pub fn Draft.laid_out(self) -> Bench? {
   if not is_fair(bench) { return none }
   bench.count = @count
   bench.in_hand = @in_hand
+  bench.has_copies = @has_copies
   for index, pose in @poses { bench.set_pose(index, pose) }
   bench
 }

@@ -6,7 +6,7 @@ test "a draft that has been through JSON gives the same bench, to the last digit
   var bench = Bench(Find { model: :jetstream, edition: 2 }, Room(391.5, 507.25))
   bench.slide(0, Point {}, desk)
   bench.slide(1, Point { x: 100.0 / 3.0, y: -0.1 }, desk)
-  (bench.count, bench.in_hand) = (9, 2)
+  (bench.count, bench.in_hand, bench.has_copies) = (9, 2, false)
   expect json.decode<Draft>(json.encode(Draft(bench, desk))).laid_out() == bench
 }
 

@@ -1,5 +1,5 @@
 // No hand can place a shard to a seventh of a degree. So a swinging shard catches on a nearby turn
-// at which its copies match another shard's. That's found by comparing the shards as they lie.
+// at which it matches another. That's found by comparing the shards as they lie.
 import ./grid { Count, Tick, repeat_width, ring_count, wrapped }
 import ./shard { Shard }
 
@@ -10,28 +10,23 @@ pub spec fn is_within_catch(a: Tick, b: Tick) -> Bool {
   wrapped(a - b) <= catch_reach or wrapped(b - a) <= catch_reach
 }
 
-// The turn near this one at which `shard` locks with the most of `others`, if it locks with any.
-// Of two that don't agree it prefers the earlier, or a pair could stick together just short of the
-// third.
-pub fn catch_near(shard: Shard, turn: Tick, others: [Shard], count: Count) -> Tick? {
+// The turn near this one that pulls hardest, if any pulls at all.
+pub fn catch_near(turn: Tick, pull_at: fn(Tick) -> Int) -> Tick? {
   claim if result is some(caught) { is_within_catch(caught, turn) }
 
   var best: Tick? = none, strongest = 0
   for step in 0..=2 * catch_reach {
     // The nearest turns are tried first, so they win a tie.
     near = wrapped(turn + (if step % 2 == 0 { step / 2 } else { -(step + 1) / 2 }))
-    var pull = 0
-    for rank, other in others {
-      if locks(shard, near, other, count) { pull += others.size - rank }
-    }
-
+    pull = pull_at(near)
     if pull > strongest { (best, strongest) = (near, pull) }
   }
 
   best
 }
 
-// Shards that don't meet, or meet only on plain metal, match at many turns. That isn't a lock.
+// Whether a shard's copies match another's. Shards that don't meet, or meet only on plain metal,
+// match at many turns. That isn't a lock.
 pub fn locks(shard: Shard, turn: Tick, other: Shard, count: Count) -> Bool {
   not clashes(shard, turn, other, count)
     and clashes(shard, turn - 1, other, count)

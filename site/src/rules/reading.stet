@@ -1,6 +1,6 @@
 // How near the copies are to making a cap, for the gauges.
 import ./band { Band }
-import ./grid { Count, repeat_width, ring_count }
+import ./grid { Count, full_turn, repeat_width, ring_count }
 import ./shard { Shard }
 
 // The area of the turntable that has each kind of cover.
@@ -11,6 +11,14 @@ pub fn bands_of(shards: [Shard], count: Count) -> List<Band> {
   claim every ring, band in result { band == Band(shards, ring, repeat_width(count)) }
 
   List.filled_by(ring_count, ring => Band(shards, ring, repeat_width(count)))
+}
+
+// With no copies, a band goes all the way round.
+pub fn bands_alone(shards: [Shard]) -> List<Band> {
+  claim result.size == ring_count
+  claim every ring, band in result { band == Band(shards, ring, full_turn) }
+
+  List.filled_by(ring_count, ring => Band(shards, ring, full_turn))
 }
 
 pub fn Reading.new(bands: [Band]) -> Reading {

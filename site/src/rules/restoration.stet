@@ -7,15 +7,17 @@ import ./trophy { Trophy, records }
 pub type Restoration { bench: Bench, pub readonly trophy: Trophy, pub readonly cap: Frozen<Cap> }
   claim @bench.restoration() == @cap.value and records(@trophy, @bench)
 
+// The verdict waits while the copies are off.
 pub fn judge(bench: Bench) -> Restoration? {
   claim never panics
   claim terminates
   claim if result is some(passed) {
-    identical(passed.bench, bench)
+    bench.has_copies and identical(passed.bench, bench)
   } else {
-    bench.restoration() is none
+    not bench.has_copies or bench.restoration() is none
   }
 
+  if not bench.has_copies { return none }
   cap = try bench.restoration()
   Restoration { bench, trophy: Trophy(bench), cap: Frozen.of(cap) }
 }
