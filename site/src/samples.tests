@@ -1,8 +1,8 @@
 // Helpers that several files of tests share.
 import ./picture/raster { Raster }
-import ./rules/bench { Bench }
+import ./rules/bench { Bench, Index }
 import ./rules/find { Find }
-import ./rules/grid { ring_count }
+import ./rules/grid { ring_count, wrapped }
 import ./rules/pose { Pose }
 import ./rules/room { desk }
 import ./rules/shard { Arc, Shard }
@@ -23,6 +23,25 @@ pub fn pixel_of(raster: Raster, x: F64, y: F64) -> List<Int> {
   column = ((x - raster.corner.x) * raster.scale).to_int_clamped()
   row = ((y - raster.corner.y) * raster.scale).to_int_clamped()
   List.filled_by(4, part => Int(raster.bytes[(row * raster.width + column) * 4 + part]))
+}
+
+// The outer shards are pinned at these leads from the middle one, and the copies are off.
+pub fn at_leads(find: Find, left: Int, right: Int) -> Bench {
+  var bench = Bench(find, desk)
+  bench.has_copies = false
+  for index, lead in [left, 0, right] { bench.set_pose(index, Pose { turn: wrapped(100 + lead) }) }
+  bench
+}
+
+pub fn leads(bench: Bench) -> (Int, Int) {
+  turns = bench.pieces.map(piece => piece.pose.turn - bench.pieces[1].pose.turn)
+  (wrapped(turns[0] + 1260) - 1260, wrapped(turns[2] + 1260) - 1260)
+}
+
+pub fn soldered_by(take bench: Bench, in_hand: Index) -> Bench {
+  bench.in_hand = in_hand
+  bench.solder()
+  bench
 }
 
 // Every shard is where it was in the original.

@@ -11,6 +11,7 @@ import ./point { Point }
 import ./pose { Pose, is_view_of, placed }
 import ./room { Room }
 import ./shard { Shard }
+import ./solder { can_hold, have_fit, lead_of }
 import ./spot { nothing }
 
 // A shard drops onto the pin when its center comes this near.
@@ -22,28 +23,49 @@ const swing_step = 21
 
 pub type Index = Int where 0 <= it < 3
 
+const indexes: List<Index> = [0, 1, 2]
+
 // Shard 1's pairs come first, since it always overlaps both of the others.
 const pairs: List<(Index, Index)> = [(0, 1), (1, 2), (0, 2)]
 
 pub data Piece { shard: Frozen<Shard>, outline: Frozen<Outline>, pose: Pose }
 
-// The shard that's `in_hand` was touched last, and lies on top.
+// The shard that's `in_hand` was touched last, and lies on top. Those that are `soldered` are all
+// joined to each other, since three shards can't make two such groups.
 pub type Bench {
   pub readonly find: Find,
   pub readonly pieces: List<Piece>,
   pub count: Count,
   pub in_hand: Index = 1,
   pub has_copies: Bool = true,
+  pub readonly soldered: List<Index> = [],
 } where pieces.size == 3
   // Whatever is done to a bench, it has just the metal that was found, and that metal's outlines.
   claim every index, shard in @find.shards() {
     @pieces[index].shard.value == shard and identical(@pieces[index].outline.value, Outline(shard))
   }
 
-// Whether nothing has changed, except perhaps where the shard `moved` lies.
+  // Soldered shards are on the pin, and no two of them clash.
+  claim can_hold(@pieces, @soldered)
+
+// Whether nothing has changed, except perhaps where the shard `moved` lies, with whatever is
+// soldered to it.
 pub spec fn moves_only(before: Bench, after: Bench, moved: Index) -> Bool {
-  keeps_choices(before, after) and every index in 0..3 {
-    index == moved or identical(after.pieces[index].pose, before.pieces[index].pose)
+  keeps_choices(before, after) and keeps_joints(before, after) and every index in 0..3 {
+    index == moved
+      or (before.soldered.has(moved) and before.soldered.has(index))
+      or identical(after.pieces[index].pose, before.pieces[index].pose)
+  }
+}
+
+// Whether the shards that were soldered still are, on the pin and at the same turns from each
+// other.
+pub spec fn keeps_joints(before: Bench, after: Bench) -> Bool {
+  every a in before.soldered {
+    after.soldered.has(a) and after.pieces[a].pose.is_pinned() and every b in before.soldered {
+      wrapped(after.pieces[a].pose.turn - after.pieces[b].pose.turn)
+        == wrapped(before.pieces[a].pose.turn - before.pieces[b].pose.turn)
+    }
   }
 }
 
@@ -52,12 +74,14 @@ pub spec fn keeps_choices(before: Bench, after: Bench) -> Bool {
     and after.count == before.count
     and after.in_hand == before.in_hand
     and after.has_copies == before.has_copies
+    and after.soldered == before.soldered
 }
 
 pub fn Bench.new(find: Find, room: Room) -> Bench {
   claim never panics
   claim terminates
-  claim result.find == find and result.count != find.story().count and result.has_copies
+  claim result.find == find and result.count != find.story().count
+  claim result.has_copies and result.soldered.is_empty()
 
   var rng = random.stream(find.seed(), 2)
   var pieces = List<Piece>()
@@ -78,8 +102,14 @@ pub fn Bench.new(find: Find, room: Room) -> Bench {
 
 // The shards from the bottom of the pile to the top.
 pub fn Bench.pile(self) -> List<Index> {
-  all: List<Index> = [0, 1, 2]
-  all.sorted_by(index => index == @in_hand)
+  indexes.sorted_by(index => (@are_joined(index, @in_hand), index == @in_hand))
+}
+
+pub fn Bench.is_soldered(self, index: Index) -> Bool { @soldered.has(index) }
+
+// Whether two shards move as one, which a shard does with itself.
+pub fn Bench.are_joined(self, a: Index, b: Index) -> Bool {
+  a == b or (@is_soldered(a) and @is_soldered(b))
 }
 
 pub fn Bench.piece_at(self, point: Point) -> Index? {
@@ -91,32 +121,53 @@ pub fn Bench.piece_at(self, point: Point) -> Index? {
 
 pub fn Bench.pinned_count(self) -> Int { @pieces.count(piece => piece.pose.is_pinned()) }
 
-// Puts a shard exactly here, with no pull from the pin or from another shard.
+// Puts a shard exactly here, with no pull from the pin or from another shard. Whatever is soldered
+// to it turns with it.
 pub fn Bench.set_pose(edit self, index: Index, pose: Pose) {
+  require pose.is_pinned() or not @is_soldered(index)
   claim moves_only(old self, self, index) and identical(@pieces[index].pose, pose)
 
+  @turn_to(index, pose.turn)
   @pieces[index].pose = pose
 }
 
-// Moves a shard without turning it, as far as the room allows.
+fn Bench.turn_to(edit self, index: Index, turn: Tick) {
+  claim moves_only(old self, self, index) and @pieces[index].pose.turn == turn
+  claim every other, piece in old @pieces {
+    identical(@pieces[other].pose.center, piece.pose.center)
+  }
+
+  step = turn - @pieces[index].pose.turn
+  turns = indexes.map(other => @turn_after(other, index, step))
+  for other in 0..3 { @pieces[other].pose.turn = turns[other] }
+}
+
+// Where a shard would be turned to, if the shard `swung` were swung by `step`.
+fn Bench.turn_after(self, index: Index, swung: Index, step: Int) -> Tick {
+  turn = @pieces[index].pose.turn
+  if @are_joined(index, swung) { wrapped(turn + step) } else { turn }
+}
+
+// Moves a shard without turning it, as far as the room and any solder allow.
 pub fn Bench.slide(edit self, index: Index, center: Point, room: Room) {
   claim moves_only(old self, self, index)
   claim @pieces[index].pose.turn == (old @pieces)[index].pose.turn
 
+  if @is_soldered(index) { return }
   edit piece = @pieces[index]
   middle = Pose { center, turn: piece.pose.turn }.place(piece.outline.middle)
   allowed = center + (room.within_reach(middle) - middle)
   piece.pose.center = if allowed.length() <= pin_reach { Point {} } else { allowed }
 }
 
-// Turns a pinned shard, which may catch on another.
+// Turns a pinned shard, with whatever is soldered to it. Any of them may catch on another.
 pub fn Bench.swing(edit self, index: Index, turn: Tick) {
   claim moves_only(old self, self, index)
   claim identical(@pieces[index].pose.center, (old @pieces)[index].pose.center)
   claim is_within_catch(@pieces[index].pose.turn, turn)
 
   caught = catch_near(turn, near => @pull(index, near))
-  @pieces[index].pose.turn = caught else turn
+  @turn_to(index, caught else turn)
 }
 
 // How strongly the others would hold a shard at this turn. With copies, an earlier pair pulls
@@ -125,8 +176,10 @@ fn Bench.pull(self, index: Index, turn: Tick) -> Int {
   step = turn - @pieces[index].pose.turn
   var pull = 0
   for rank, (a, b) in pairs {
-    if a != index and b != index { continue }
-    if @catches(a, b, if a == index { step } else { -step }) { pull += pairs.size - rank }
+    if @are_joined(a, index) == @are_joined(b, index) { continue }
+    if @catches(a, b, if @are_joined(a, index) { step } else { -step }) {
+      pull += pairs.size - rank
+    }
   }
 
   if @has_copies { pull } else { min(pull, 1) }
@@ -136,7 +189,7 @@ fn Bench.pull(self, index: Index, turn: Tick) -> Int {
 fn Bench.catches(self, a: Index, b: Index, step: Int) -> Bool {
   (mine, theirs) = (@pieces[a], @pieces[b])
   if not mine.pose.is_pinned() or not theirs.pose.is_pinned() { return false }
-  lead = wrapped(mine.pose.turn + step - theirs.pose.turn)
+  lead = wrapped(lead_of(mine, theirs) + step)
   if @has_copies {
     locks(mine.shard.value, lead, theirs.shard.value, @count)
   } else {
@@ -166,6 +219,7 @@ pub fn Bench.send_home(edit self, index: Index, room: Room) {
   claim moves_only(old self, self, index)
   claim @pieces[index].pose.turn == (old @pieces)[index].pose.turn
 
+  if @is_soldered(index) { return }
   edit piece = @pieces[index]
   piece.pose = at_home(piece.outline.value, piece.pose.turn, index, room)
 }
@@ -180,6 +234,30 @@ fn at_home(outline: Outline, turn: Tick, index: Int, room: Room) -> Pose {
 
 pub fn Bench.is_locked(self, index: Index) -> Bool {
   pairs.any(((a, b)) => (a == index or b == index) and @catches(a, b, 0))
+}
+
+// The shards that Solder would make one piece of, or none if it can't be used.
+fn Bench.joinable(self) -> List<Index>? {
+  held = indexes.filter(index => @are_joined(index, @in_hand))
+  fitted = indexes.filter(
+    other => not held.has(other) and held.any(index => have_fit(@pieces, index, other))
+  )
+  group = indexes.filter(index => held.has(index) or fitted.any(other => @are_joined(index, other)))
+  if not fitted.is_empty() and can_hold(@pieces, group) { group } else { none }
+}
+
+pub fn Bench.can_solder(self) -> Bool { @joinable() is not none }
+
+pub fn Bench.solder(edit self) {
+  claim identical(self, Bench { ..old self, soldered: @soldered }) and keeps_joints(old self, self)
+
+  if @joinable() is some(group) { @soldered = group }
+}
+
+pub fn Bench.unsolder(edit self) {
+  claim identical(self, Bench { ..old self, soldered: [] })
+
+  @soldered = []
 }
 
 // Keeps the loose shards in reach when the window changes. One that's still at home stays at home.

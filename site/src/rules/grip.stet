@@ -1,4 +1,5 @@
-// One drag. A loose shard slides, and a pinned one swings round the pin until it's pulled off.
+// One drag. A loose shard slides, and a pinned one swings round the pin until it's pulled off,
+// which solder prevents.
 import ./bench { Bench, Index, moves_only }
 import ./grid { Tick, hole_radius, point_at, rim_radius, tick_toward, wrapped }
 import ./point { Point }
@@ -16,6 +17,7 @@ pub type Grip { index: Index, before: Pose, motion: Motion }
 pub fn grab(edit bench: Bench, point: Point) -> Grip? {
   claim bench.find == old bench.find and bench.count == old bench.count
   claim identical(bench.pieces, old bench.pieces)
+  claim bench.has_copies == old bench.has_copies and bench.soldered == old bench.soldered
   claim if result is some(grip) {
     grip.index == bench.in_hand and identical(grip.before, bench.pieces[grip.index].pose)
   }
@@ -36,7 +38,8 @@ pub fn Grip.drag(edit self, edit bench: Bench, point: Point, room: Room) {
   claim moves_only(old bench, bench, @index)
   claim @index == old @index and identical(@before, old @before)
 
-  if @motion is :swinging(radius, tick) and point.length() > pull_off_radius {
+  is_pulled_off = point.length() > pull_off_radius and not bench.is_soldered(@index)
+  if @motion is :swinging(radius, tick) and is_pulled_off {
     @motion = :sliding(point_at(radius, tick + bench.pieces[@index].pose.turn))
   }
 
@@ -51,7 +54,12 @@ pub fn Grip.drag(edit self, edit bench: Bench, point: Point, room: Room) {
   }
 }
 
-// Puts the shard back where it was picked up.
+// Whether a pointer here would pull the shard off the pin, but for its solder.
+pub fn Grip.strains_solder(self, bench: Bench, point: Point) -> Bool {
+  bench.is_soldered(@index) and point.length() > pull_off_radius
+}
+
+// Puts the shard back where it was picked up, with whatever is soldered to it.
 pub fn Grip.cancel(self, edit bench: Bench) {
   claim moves_only(old bench, bench, @index) and identical(bench.pieces[@index].pose, @before)
 
