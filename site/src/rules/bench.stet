@@ -254,6 +254,15 @@ pub fn Bench.solder(edit self) {
   if @joinable() is some(group) { @soldered = group }
 }
 
+// Brings back saved solder, unless it couldn't be made as the shards lie.
+pub fn Bench.resolder(edit self, group: [Index]) {
+  require @soldered.is_empty()
+  claim identical(self, Bench { ..old self, soldered: @soldered })
+  claim if can_hold(@pieces, group) { @soldered == group } else { @soldered.is_empty() }
+
+  if can_hold(@pieces, group) { @soldered = group }
+}
+
 pub fn Bench.unsolder(edit self) {
   claim identical(self, Bench { ..old self, soldered: [] })
 

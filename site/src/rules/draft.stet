@@ -7,7 +7,8 @@ import ./grid { Count }
 import ./pose { Pose }
 import ./room { Room }
 
-// `room` is the one that the shards were laid in.
+// `room` is the one that the shards were laid in. `soldered` holds any numbers, so that solder on
+// a shard that isn't there costs only the solder.
 pub data Draft {
   find: Find,
   count: Count,
@@ -15,10 +16,12 @@ pub data Draft {
   in_hand: Index,
   room: Room,
   has_copies: Bool = true,
+  soldered: List<Int> = [],
 } where poses.size == 3 and poses.all(pose => pose.center.length().is_finite())
 
 pub Draft is Json { is_saved = true }
 
+// This leaves out the solder, which may not hold.
 pub spec fn describes(draft: Draft, bench: Bench) -> Bool {
   draft.find == bench.find
     and draft.count == bench.count
@@ -29,6 +32,7 @@ pub spec fn describes(draft: Draft, bench: Bench) -> Bool {
 
 pub fn Draft.new(bench: Bench, room: Room) -> Draft {
   claim describes(result, bench) and identical(result.room, room)
+  claim result.soldered == bench.soldered.map(index => Int(index))
 
   Draft {
     find: bench.find,
@@ -37,6 +41,7 @@ pub fn Draft.new(bench: Bench, room: Room) -> Draft {
     in_hand: bench.in_hand,
     room,
     has_copies: bench.has_copies,
+    soldered: bench.soldered.map(index => Int(index)),
   }
 }
 
@@ -51,17 +56,20 @@ pub fn Draft.laid_out(self) -> Bench? {
   bench.in_hand = @in_hand
   bench.has_copies = @has_copies
   for index, pose in @poses { bench.set_pose(index, pose) }
+  if @soldered.all(index => 0 <= index < 3) { bench.resolder(@soldered.map(index => Index(index))) }
   bench
 }
 
-// The bench that comes back has the metal and the verdict of the one that was left.
+// The bench that comes back has the metal, the solder and the verdict of the one that was left.
 pub proof fn gives_the_same_verdict(bench: Bench, room: Room) {
   require bench.find.shards() returns _  // It does, unless memory runs out.
 
   claim if Draft(bench, room).laid_out() returns some(again) {
-    again.restoration() == bench.restoration() and every index in 0..3 {
-      again.pieces[index].shard.value == bench.pieces[index].shard.value
-    }
+    again.restoration() == bench.restoration()
+      and again.soldered == bench.soldered
+      and every index in 0..3 {
+        again.pieces[index].shard.value == bench.pieces[index].shard.value
+      }
   }
 
   spec shards = bench.find.shards()

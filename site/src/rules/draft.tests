@@ -1,4 +1,4 @@
-import ../samples { solved }
+import ../samples { at_leads, soldered_by, solved }
 import ./point { Point }
 import ./room { desk }
 
@@ -24,4 +24,30 @@ test "a draft whose shard is at no real place can't be read" {
   expect json.try_decode<Draft>(
     text.replace("77.5", each("NaN", `"NaN"`, `"Infinity"`, "1e999", "null"))
   ) is none
+}
+
+const star = Find { model: :desert_star }
+
+test "solder comes back, and doesn't spread to a shard that has since come to fit" {
+  var bench = soldered_by(at_leads(star, 0, 630), 0)
+  bench.swing(2, each(100, 730))
+  expect bench.soldered == [0, 1]
+  expect json.decode<Draft>(json.encode(Draft(bench, desk))).laid_out() == bench
+}
+
+test "saved solder that couldn't be made as the shards lie is dropped, and the bench is kept" {
+  var with_loose = at_leads(star, 0, 0)
+  with_loose.set_pose(0, Pose { center: Point { x: 50.0 }, turn: 100 })
+  (bench, soldered) = each(
+    (at_leads(star, 100, 630), [0, 1].list()),
+    (at_leads(star, -504, 630), [0, 1].list()),
+    (at_leads(star, 0, 630), [0, 1, 2].list()),
+    (at_leads(Find { model: :basket }, 360, 180), [0, 1, 2].list()),
+    (with_loose, [0, 1].list()),
+    (at_leads(star, 0, 0), [1].list()),
+    (at_leads(star, 0, 0), [1, 1].list()),
+    (at_leads(star, 0, 0), [0, 1, 3].list()),
+  )
+  text = json.encode(Draft { ..Draft(bench, desk), soldered })
+  expect json.decode<Draft>(text).laid_out() == bench
 }
