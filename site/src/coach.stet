@@ -12,7 +12,10 @@ live is_newcomer = collection.is_empty and shelf.get(workshop.bench.find.model) 
 // A newcomer gets the first hint without asking.
 pub var shown: Hint? = if @is_newcomer { @next } else { none }
 
-pub fn ask() { @shown = @next }
+pub fn ask() {
+  workshop.forget_attempt()
+  @shown = @next
+}
 
 task wipe_chalk {
   loop {
@@ -22,7 +25,13 @@ task wipe_chalk {
   }
 }
 
-pub live advice: Text = if @shown is some(step) { wording(step) } else { state_of_work() }
+pub live advice: Text = if workshop.is_held_by_solder {
+  "Soldered shards can’t leave the pin. Unsolder them first."
+} else if @shown is some(step) {
+  wording(step)
+} else {
+  state_of_work()
+}
 
 table wording(step: Hint) -> Str {
   :center(_) => "The chalk cross marks a shard’s lost center. Drag the shard until the cross is on the pin."

@@ -18,6 +18,9 @@
 
 .tools, .fitting { display: flex; gap: 0.25rem }
 
+/* Solder lights up as a shard catches on a fit. */
+.solder:enabled { background: var(--brass); color: var(--ink) }
+
 .caption {
   color: #c4b49a;
   font-size: 0.7rem;

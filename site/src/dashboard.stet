@@ -21,6 +21,12 @@ pub view Dashboard() {
         />
         "Copies"
       </button>
+      <button class="solder" disabled={not workshop.can_solder} on.click={workshop.solder()}>
+        <Icon name={icons.link}/>"Solder"
+      </button>
+      <button disabled={not workshop.can_unsolder} on.click={workshop.unsolder()}>
+        <Icon name={icons.unlink}/>"Unsolder"
+      </button>
     </div>
     <div class="counts" role="group" aria-label="Repeats">
       <span class="caption">"How many repeats?"</span>

@@ -13,6 +13,8 @@ pub type Action =
   | down
   | put_back
   | copies
+  | solder
+  | unsolder
   | more
   | fewer
   | hint
@@ -26,6 +28,8 @@ pub const commands: List<Command<Action>> = [
   Command { id: :down, label: "Slide down", keys: "down" },
   Command { id: :put_back, label: "Put the shard back", keys: "b" },
   Command { id: :copies, label: "Switch the copies off or on", keys: "c" },
+  Command { id: :solder, label: "Solder the shards that fit", keys: "j" },
+  Command { id: :unsolder, label: "Unsolder all the shards", keys: "u" },
   Command { id: :more, label: "More repeats", keys: "m" },
   Command { id: :fewer, label: "Fewer repeats", keys: "f" },
   Command { id: :hint, label: "Ask for a hint", keys: "h" },
@@ -43,6 +47,8 @@ pub fn press(event: KeyEvent) {
     :down => workshop.nudge(Point { y: 1.0 })
     :put_back => workshop.put_back()
     :copies => workshop.switch_copies()
+    :solder => workshop.solder()
+    :unsolder => workshop.unsolder()
     :more => step_count(1)
     :fewer => step_count(-1)
     :hint => coach.ask()

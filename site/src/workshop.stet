@@ -28,6 +28,9 @@ var hold: Hold? = none
 // Whether the cap on the bench was restored just now, and wasn't taken down to be looked at.
 pub var is_fresh = false
 
+// Whether the player has just tried to take a soldered shard off the pin.
+pub var is_held_by_solder = false
+
 pub live is_holding = @hold is not none
 
 // The verdict waits until the shard is let go. A cap that has passed can't be disturbed.
@@ -35,6 +38,8 @@ pub live restored: Restoration? = if @is_holding { none } else { judge(@bench) }
 
 pub live is_restored = @restored is not none
 pub live has_dig = @is_restored and from_shelf(@bench.find.model) is not none
+pub live can_solder = not @is_restored and @bench.can_solder()
+pub live can_unsolder = not @is_restored and not @bench.soldered.is_empty()
 live is_free = not @is_holding and not @is_restored
 
 task hang_up {
@@ -72,6 +77,7 @@ fn from_nail(model: Model) -> Start {
 
 fn bring_out(next: Start) {
   cancel_drag()
+  forget_attempt()
   @start = next
   @bench = next.bench
   @bench.move_room(next.room, @room)
@@ -91,8 +97,15 @@ pub fn open_dig() {
   end_move()
 }
 
-// The count can change during a drag, so a shard that's still held is saved where it was picked up.
+pub fn forget_attempt() { @is_held_by_solder = false }
+
 fn end_move() {
+  forget_attempt()
+  save()
+}
+
+// The count can change during a drag, so a shard that's still held is saved where it was picked up.
+fn save() {
   var settled = copy @bench
   if @hold is some(held) { held.grip.cancel(edit settled) }
   shelf.keep(Draft(settled, @room))
@@ -118,6 +131,18 @@ pub fn switch_copies() {
   end_move()
 }
 
+pub fn solder() {
+  if not @is_free or not @can_solder { return }
+  @bench.solder()
+  end_move()
+}
+
+pub fn unsolder() {
+  if not @is_free or not @can_unsolder { return }
+  @bench.unsolder()
+  end_move()
+}
+
 pub fn pick_next() {
   if not @is_free { return }
   @bench.in_hand = (@bench.in_hand + 1) % 3
@@ -132,6 +157,8 @@ pub fn nudge(direction: Point) {
 
 pub fn put_back() {
   if not @is_free { return }
+  @is_held_by_solder = @bench.is_soldered(@bench.in_hand)
+  if @is_held_by_solder { return }
   @bench.send_home(@bench.in_hand, @room)
   end_move()
 }
@@ -140,18 +167,21 @@ pub fn press(event: PointerEvent) {
   if event.button != 0 or not @is_free { return }
   grip = grab(edit @bench, @room.point_under(event.x, event.y)) else return
   @hold = Hold { pointer: event.id, grip }
+  forget_attempt()
 }
 
 pub fn drag(event: PointerEvent) {
   if edit @hold is some(held) and held.pointer == event.id {
-    held.grip.drag(edit @bench, @room.point_under(event.x, event.y), @room)
+    point = @room.point_under(event.x, event.y)
+    held.grip.drag(edit @bench, point, @room)
+    @is_held_by_solder = held.grip.strains_solder(@bench, point)
   }
 }
 
 pub fn release(event: PointerEvent) {
   if @hold?.pointer != event.id { return }
   @hold = none
-  end_move()
+  save()
 }
 
 pub fn interrupt(event: PointerEvent) {

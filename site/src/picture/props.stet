@@ -89,6 +89,39 @@ pub fn shard(pen: Pen, piece: Piece, sprite: Sprite, lift: F64, edge: Str) {
   pen.stroke()
 }
 
+// What lies under soldered shards. Their faces cover all of it but the edge that's round them all.
+pub fn backing(pen: Pen, pieces: [Piece], edge: Str) {
+  trace_together(pen, pieces)
+  pen.save()
+  cast_shadow(pen, 3.0)
+  pen.fill_style = "#55524f"
+  pen.fill()
+  pen.restore()
+  pen.stroke_style = "#15110e"
+  pen.line_width = 8
+  pen.stroke()
+  pen.stroke_style = edge
+  pen.line_width = 5
+  pen.stroke()
+}
+
+// Beads of solder, along the part of a shard's edge that lies on others.
+pub fn seam(pen: Pen, piece: Piece, beneath: [Piece]) {
+  pen.save()
+  trace_together(pen, beneath)
+  pen.clip()
+  trace_outline(pen, piece.outline.value, piece.pose)
+  pen.line_cap = :round
+  pen.set_line_dash([0.1, 5.5])
+  for (width, color) in [(8.0, "#3d4248"), (6.0, "#aeb6bf"), (2.5, "#ffffff")] {
+    pen.line_width = width
+    pen.stroke_style = color
+    pen.stroke()
+  }
+
+  pen.restore()
+}
+
 // The light lags a little behind a swinging shard, so its sprite is turned the rest of the way.
 pub fn face(pen: Pen, pose: Pose, sprite: Sprite) {
   pen.save()
@@ -116,9 +149,18 @@ pub fn weld(pen: Pen, radius: F64) {
 
 pub fn trace_outline(pen: Pen, outline: Outline, pose: Pose) {
   pen.begin_path()
-  for corner in outline.corners {
+  add_outline(pen, outline, pose)
+}
+
+fn trace_together(pen: Pen, pieces: [Piece]) {
+  pen.begin_path()
+  for piece in pieces { add_outline(pen, piece.outline.value, piece.pose) }
+}
+
+fn add_outline(pen: Pen, outline: Outline, pose: Pose) {
+  for at, corner in outline.corners {
     point = pose.place(corner)
-    pen.line_to(point.x, point.y)
+    if at == 0 { pen.move_to(point.x, point.y) } else { pen.line_to(point.x, point.y) }
   }
 
   pen.close_path()

@@ -1,7 +1,7 @@
 // Draws one frame of the bench.
 import browser
 import math { tau }
-import ../rules/bench { Bench }
+import ../rules/bench { Bench, Index }
 import ../rules/grid { rim_radius }
 import ../rules/hint { Hint }
 import ../rules/point { Point }
@@ -92,7 +92,14 @@ fn Scene.draw_ghosts(self, pen: Pen) {
 }
 
 fn Scene.draw_shards(self, pen: Pen) {
-  for index in @bench.pile() {
+  pile = @bench.pile()
+  soldered = pile.filter(index => @bench.is_soldered(index))
+  for index in pile {
+    if soldered.has(index) {
+      if soldered.first() == index { @draw_soldered(pen, soldered) }
+      continue
+    }
+
     sprite = @sprites[index] else continue
     piece = @bench.pieces[index]
     is_in_hand = index == @bench.in_hand
@@ -105,6 +112,18 @@ fn Scene.draw_shards(self, pen: Pen) {
     }
 
     props.shard(pen, piece, sprite, lift, edge_color(piece.pose.is_pinned(), is_in_hand))
+  }
+}
+
+// Soldered shards have one shadow and one edge round them all, and a seam where they cross.
+fn Scene.draw_soldered(self, pen: Pen, group: [Index]) {
+  sprites = group.filter_map(index => @sprites[index])
+  if sprites.size < group.size { return }
+  pieces = group.map(index => @bench.pieces[index])
+  props.backing(pen, pieces, edge_color(true, group.has(@bench.in_hand)))
+  for at, piece in pieces {
+    props.face(pen, piece.pose, sprites[at])
+    props.seam(pen, piece, pieces[..at])
   }
 }
 
