@@ -7,6 +7,8 @@ import ./workshop
 
 live next = next_step(workshop.bench)
 
+live is_one_piece = workshop.bench.soldered.size == 3
+
 live is_newcomer = collection.is_empty and shelf.get(workshop.bench.find.model) is none
 
 // A newcomer gets the first hint without asking.
@@ -28,13 +30,23 @@ task wipe_chalk {
 pub live advice: Text = if workshop.is_held_by_solder {
   "Soldered shards can’t leave the pin. Unsolder them first."
 } else if @shown is some(step) {
-  wording(step)
+  wording(step) + if step == :unsolder { "" } else { @solder_cue }
 } else {
-  state_of_work()
+  state_of_work() + @solder_cue
+}
+
+live solder_cue = cue(workshop.can_solder, workshop.is_holding)
+
+table cue(can_solder: Bool, is_holding: Bool) -> Str {
+  true  | false => " You can solder now."
+  true  | true  => " Let go to solder."
+  false | _     => ""
 }
 
 table wording(step: Hint) -> Str {
   :center(_) => "The chalk cross marks a shard’s lost center. Drag the shard until the cross is on the pin."
+  :unsolder  => "That solder holds a false fit. Unsolder the shards."
+  :copies    => "Switch the copies on, to see how the shards repeat."
   :more      => "This cap had more repeats than that."
   :fewer     => "This cap had fewer repeats than that."
   :swing(_)  => "That’s the right count. Now swing the shard into its chalk outline."
@@ -43,15 +55,42 @@ table wording(step: Hint) -> Str {
 fn state_of_work() -> Text {
   pinned = workshop.bench.pinned_count()
   if workshop.is_restored { return "Every copy agrees, and there isn’t a gap." }
+  if pinned < 3 and workshop.can_solder { return "{pinned} of 3 on the pin, and they fit." }
   if pinned < 3 {
     return "{pinned} of 3 on the pin. Drag a loose shard until its curves circle the pin, which glows as you get close."
   }
 
+  if workshop.bench.has_copies { state_of_copies() } else { state_of_shards() }
+}
+
+fn state_of_copies() -> Text {
   if darkroom.reading.clash > 0 {
-    "Smears are where copies clash. Try another count, or swing a shard around the pin."
+    "Smears are where copies clash. "
+      + if @is_one_piece {
+        "Try another count. If none works, a fit was false, so unsolder."
+      } else if workshop.can_solder {
+        "Try another count, or swing a shard around the pin."
+      } else {
+        "Switch the copies off to fit the shards, or try another count or swing."
+      }
   } else if darkroom.reading.gap > 0 {
-    "Nothing clashes, but there are gaps. Try more repeats, or swing a shard."
+    "Nothing clashes, but there are gaps. Try more repeats"
+      + if @is_one_piece { "." } else { ", or swing a shard." }
   } else {
     "That’s it. Let go!"
+  }
+}
+
+fn state_of_shards() -> Text {
+  if @is_one_piece {
+    "The shards are all one piece. Now choose how many repeats."
+  } else if workshop.can_solder {
+    "These shards fit."
+  } else if darkroom.reading.clash > 0 {
+    "Smears are where shards clash. Swing one until it catches, and every overlap is sharp."
+  } else if workshop.can_unsolder {
+    "Swing the last shard over the piece until it catches, or choose a count."
+  } else {
+    "Swing one shard over another until it catches, and their overlap is sharp."
   }
 }

@@ -1,5 +1,5 @@
 import test_tabs { css, wait }
-import ./player { Player, sit_down }
+import ./player { Player, all_pinned, sit_down }
 import ./rules/grid { wrapped }
 import ./rules/pose { Pose }
 
@@ -48,4 +48,80 @@ test "shards that agree at too low a count leave gaps, and don't pass" {
   expect says(player, "Nothing clashes, but there are gaps.") and player.gauges()[1] == "100%"
   player.choose(5)
   expect says(player, "Every copy agrees")
+}
+
+test "the advice teaches pinning, copies off, fitting, soldering and counting" {
+  set_time_limit(3m)
+  var player = all_pinned()
+  expect player.advice().contains("Switch the copies off")
+  player.tab.press("c")
+  expect says(player, "Swing one shard over another")
+  player.turn_to(0, 90)
+  expect says(player, "Smears are where shards clash.")
+  player.turn_to(0, 8)
+  expect player.advice() == "These shards fit. You can solder now."
+  player.tab.press("j")
+  expect says(player, "Swing the last shard")
+  player.turn_to(2, 8)
+  expect player.advice() == "These shards fit. You can solder now."
+  player.tab.press("j")
+  expect player.advice() == "The shards are all one piece. Now choose how many repeats."
+}
+
+test "the advice says when Solder can be used, with copies on, two shards pinned or a hint up" {
+  set_time_limit(3m)
+  var player = sit_down()
+  for index in [1, 0] { player.pin(index) }
+  player.choose(5)
+  player.turn_to(0, 8)
+  expect player.advice() == "2 of 3 on the pin, and they fit. You can solder now."
+  player.tab.press("h")
+  expect says(player, "The chalk cross") and player.advice().ends_with("You can solder now.")
+  player.tab.press("j")
+  expect not player.advice().contains("solder")
+
+  // Why a shard won't come off matters more than a hint, until that's asked for again.
+  player.tab.press("b")
+  expect says(player, "Soldered shards can’t leave the pin.")
+  player.tab.press("h")
+  expect says(player, "The chalk cross")
+}
+
+test "with everything right but the copies, only Hint tells, and says to switch them on" {
+  set_time_limit(3m)
+  var player = all_pinned()
+  player.choose(5)
+  player.tab.press("c")
+  for index in [0, 2] { player.turn_to(index, 8) }
+  player.tab.reload()
+  expect says(player, "These shards fit.") and player.tally() == "0 of 9 on the fence"
+  player.tab.click("Hint")
+  expect says(player, "Switch the copies on")
+  player.tab.click("Copies")
+  expect says(player, "Every copy agrees")
+}
+
+test "a false fit can be soldered but never passes, and the hints lead out of it" {
+  set_time_limit(4m)
+  var player = all_pinned(model: :basket)
+  player.tab.press("c")
+  player.turn_to(2, 186)
+  player.tab.click("Solder")
+  expect player.lead(2) == 180 and player.saved().soldered == [1, 2]
+  player.turn_to(0, 366)
+  expect player.lead(0) == 360 and player.tab.is_disabled("Solder")
+  player.turn_to(0, 6)
+  player.tab.click("Solder")
+  expect player.lead(0) == 0 and player.saved().soldered == [0, 1, 2]
+
+  player.choose(7)
+  expect player.gauges() == ["100%", "94%"] and player.tally() == "0 of 9 on the fence"
+  player.tab.click("Hint")
+  expect player.advice() == "That solder holds a false fit. Unsolder the shards."
+  player.tab.click("Unsolder")
+  player.tab.click("Hint")
+  expect says(player, "That’s the right count. Now swing")
+  player.turn_to(2, hint.matching_turn(player.bench, 2) - player.bench.pieces[1].pose.turn)
+  wait(1s)
+  expect player.tab.is_visible("Restored!") and player.tally() == "1 of 9 on the fence"
 }

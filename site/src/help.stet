@@ -15,18 +15,24 @@ pub view Help() {
       <p>"A hubcap repeats itself, so copies of a few shards can be spun into a whole one."</p>
       <ol>
         <li>
-          <b>"Find the center. "</b>
-          "Drag each shard until its curves circle the pin. The pin glows as you get close."
+          <b>"Pin each shard. "</b>
+          "Drag it until its curves circle the pin, which glows as you get close. To unpin it, pull it well off the turntable."
+        </li>
+        <li><b>"Switch the copies off, "</b>"to see the shards alone."</li>
+        <li>
+          <b>"Fit them together. "</b>
+          "Swing a shard over another until it catches. An overlap is sharp if they agree, and smeared if they clash."
+        </li>
+        <li>
+          <b>"Solder each fit. "</b>
+          "The piece swings as one, and stays on the pin. A fit can be a false one, and Unsolder parts them all."
         </li>
         <li>
           <b>"Count the repeats. "</b>
-          "Ghost copies are sharp where they agree, and smeared where they clash."
-        </li>
-        <li>
-          <b>"Swing the shards "</b>
-          "around the pin until there’s no smear and no gap. To unpin one, pull it well off the turntable."
+          "Choosing a count brings the ghost copies back. Find the one that leaves no smear and no gap."
         </li>
       </ol>
+      <p>"Or leave the copies on, and swing each shard until its copies match."</p>
       <details>
         <summary>"With a keyboard"</summary>
         <shortcuts.Sheet commands={keys.commands}/>

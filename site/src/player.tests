@@ -136,7 +136,9 @@ pub fn Player.take_hold(self, index: Index) -> Point {
 pub fn Player.turn_by(edit self, index: Index, ticks: Int) {
   @point_at(@take_hold(index).rotated(grid.point_at(1.0, ticks)))
   @tab.pointer_up()
-  @catch_up()
+
+  // A restored cap's bench is no longer saved.
+  if not @tab.is_visible("Restored!") { @catch_up() }
 }
 
 pub fn Player.turn_to(edit self, index: Index, lead: Int) { @turn_by(index, lead - @lead(index)) }

@@ -21,7 +21,7 @@ pub fn draw(pen: Pen, bench: Bench, shown: Hint) {
 
       stroke(pen, 3.0)
     }
-    :more | :fewer => {}
+    :unsolder | :copies | :more | :fewer => {}
   }
 
   pen.restore()

@@ -4,16 +4,35 @@ import ./bench { Bench, Index }
 import ./grid { Tick, repeat_width, wrapped }
 import ./solution { are_in_step, is_solved }
 
-pub type Hint = center(Index) | more | fewer | swing(Index)
+pub type Hint = center(Index) | unsolder | copies | more | fewer | swing(Index)
+
+spec fn holds_out_of_step(bench: Bench) -> Bool {
+  any a in bench.soldered {
+    any b in bench.soldered {
+      not are_in_step(
+        bench.pieces[a].pose.turn,
+        bench.pieces[b].pose.turn,
+        bench.find.story().count,
+      )
+    }
+  }
+}
 
 pub fn next_step(bench: Bench) -> Hint? {
-  claim (result is none) == is_solved(bench)
+  spec is_pinned = bench.pieces.all(piece => piece.pose.is_pinned())
+  claim (result is none) == (is_solved(bench) and bench.has_copies)
+  claim (result is some(:center(_))) == not is_pinned
+  claim (result == :unsolder) == (is_pinned and holds_out_of_step(bench))
+  claim (result == :copies) == (is_pinned and not holds_out_of_step(bench) and not bench.has_copies)
 
   if bench.pile().last_where(index => not bench.pieces[index].pose.is_pinned()) is some(loose) {
     return :center(loose)
   }
 
   answer = bench.find.story().count
+  offsets = bench.soldered.map(index => bench.pieces[index].pose.turn % repeat_width(answer))
+  if offsets.any(offset => offset != offsets[0]) { return :unsolder }
+  if not bench.has_copies { return :copies }
   if bench.count != answer {
     return if bench.count < answer { :more } else { :fewer }
   }
