@@ -34,3 +34,7 @@ main {
     url(./src/art/grain.svg),
     #59402d;
 }
+
+@media (height < 34rem) and (width >= 48rem) {
+  .bench { min-height: 13rem }
+}

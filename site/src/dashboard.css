@@ -3,7 +3,7 @@
   flex-wrap: wrap;
   align-items: end;
   justify-content: center;
-  gap: 0.6rem 2.5rem;
+  gap: 0.6rem 1.75rem;
   padding: 0.6rem 1rem 0.9rem;
 }
 
@@ -17,6 +17,17 @@
 }
 
 .tools, .fitting { display: flex; gap: 0.25rem }
+
+.lever {
+  flex: none;
+  width: 1.6rem;
+  height: 0.9rem;
+  border-radius: 1rem;
+  background: radial-gradient(circle, var(--paper) 0.3rem, #0000 0.35rem) 0 0 / 0.9rem no-repeat #6b5d50;
+  transition: background-position 120ms;
+}
+
+[aria-pressed="true"] .lever { background-color: #2f9e73; background-position: 100% 0 }
 
 /* Solder lights up as a shard catches on a fit. */
 .solder:enabled { background: var(--brass); color: var(--ink) }
@@ -32,7 +43,8 @@
 /* The counts are the push buttons of a car radio. */
 .counts {
   display: grid;
-  flex: 0 1 26rem;
+  flex: 1 1 20rem;
+  max-width: 26rem;
   grid-template-columns: repeat(8, 1fr);
   gap: 0.2rem;
 }
@@ -63,7 +75,7 @@
 
 .gauges {
   display: flex;
-  flex: 1 1 17rem;
+  flex: 1 1 16rem;
   max-width: 22rem;
   gap: 1.25rem;
 }
@@ -93,9 +105,30 @@
 @media (width < 62rem) {
   .dashboard { gap: 0.7rem 0.8rem; padding: 0.4rem 0.75rem 0.7rem }
   .advice { align-content: center; height: 2lh; font-size: 0.8rem; line-height: 1.3 }
+  .fitting button { font-size: 0.85rem }
   .gauges { flex: 1 1 8rem; gap: 0.7rem }
   .gauge { grid-template-columns: 1fr; gap: 0.1rem }
   .gauge b { font-size: 0.9rem }
   .caption { font-size: 0.62rem }
   .track { height: 0.35rem }
+}
+
+/* On a phone, each of the two rows of buttons has the whole width. */
+@media (width < 34rem) {
+  .dashboard { row-gap: 0.45rem; padding-block: 0.25rem 0.6rem }
+  .fitting, .counts { flex-basis: 100%; max-width: none }
+  .fitting button { flex: 1 }
+  .counts button { height: 2.4rem }
+}
+
+/* On a phone that's on its side, the controls share one row. */
+@media (height < 34rem) and (width >= 48rem) {
+  .dashboard { gap: 0.1rem 0.7rem; padding: 0.2rem 0.6rem 0.5rem }
+  .advice { height: 1lh; font-size: 0.8rem; line-height: 1.3 }
+  .fitting button { padding-inline: 0.45rem; font-size: 0.8rem }
+  .fitting :global(svg) { display: none }
+  .counts { flex-basis: 14rem; row-gap: 0 }
+  .counts button { height: 2rem }
+  .gauges { flex-basis: 7.5rem; gap: 0.5rem }
+  .gauge { grid-template-columns: 1fr; gap: 0 }
 }

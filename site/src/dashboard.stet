@@ -9,17 +9,14 @@ import ./workshop
 
 pub view Dashboard() {
   <div class="dashboard">
-    <p class="advice" role="status">{coach.advice}</p>
+    <p class="advice" role="status"><span>{coach.advice}</span></p>
     <div class="fitting" role="group" aria-label="Fitting">
       <button
         aria-pressed={workshop.bench.has_copies}
         disabled={workshop.is_restored}
         on.click={workshop.switch_copies()}
       >
-        <Icon
-          name={if workshop.bench.has_copies { icons.toggle_right } else { icons.toggle_left }}
-        />
-        "Copies"
+        <span class="lever"></span>"Copies"
       </button>
       <button class="solder" disabled={not workshop.can_solder} on.click={workshop.solder()}>
         <Icon name={icons.link}/>"Solder"

@@ -114,3 +114,12 @@ canvas { display: block; width: 100%; height: 100% }
   h1 { font-size: 1.1rem }
   .sign p { font-size: 0.65rem }
 }
+
+/* On a phone that's on its side, the fence gives up some height to the bench and its controls. */
+@media (height < 34rem) and (width >= 48rem) {
+  header { --cap: 2.5rem; --sky: 0.8rem }
+  .nails { padding-bottom: 0.2rem }
+  .nails button { gap: 0.15rem }
+  .sign { margin-top: 0.2rem; padding: 0.45rem 0.7rem }
+  .sign p { margin-top: 0.1rem }
+}

@@ -129,8 +129,8 @@ test "in a window of any shape, the certificate fits and hides no cap, nail or t
   // It has more to say once the fence is full.
   tab = with_trophies(each(1, 9))
   var spoiled = List<(Int, Int)>()
-  for width in [320, 375, 412, 480, 568, 620, 667, 768, 900, 1280] {
-    for height in [320, 568, 700, 1024] {
+  for width in [320, 375, 412, 480, 568, 620, 667, 768, 800, 900, 1280] {
+    for height in [320, 380, 568, 700, 1024] {
       tab.resize(width, height)
       wait(100ms)
       paper = tab.bounding_box(css(".certificate"))

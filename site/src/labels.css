@@ -70,6 +70,24 @@ p { margin: 0; font-size: 0.85rem; line-height: 1.35 }
 .certificate.below p { width: 100% }
 .certificate.below button { order: 1 }
 
+/* A short bench has the spare shards nearer its ends, and no height to spare. */
+@media (height < 34rem) and (width >= 48rem) {
+  .tag { top: 0.6rem; left: 0.6rem; max-width: 20%; padding: 0.4rem 0.5rem 0.4rem 1.8rem }
+  .tag h2 { font-size: 0.85rem }
+  .tag p { font-size: 0.7rem }
+
+  .certificate:not(.below) {
+    gap: 0.25rem;
+    width: min(17rem, 97% - var(--cap-right));
+    padding: 0.8rem 0.9rem;
+    translate: 0 -50%;
+  }
+
+  .certificate h2 { font-size: 1.1rem }
+  .certificate p { font-size: 0.75rem }
+  .certificate .caveat { font-size: 0.7rem }
+}
+
 @keyframes appear {
   from { opacity: 0 }
 }

@@ -91,7 +91,7 @@ pub fn Bench.new(find: Find, room: Room) -> Bench {
     // They face right, down and left, so they won't be in a heap once they're pinned.
     facing = rng.between(-170, 170) + index * full_turn / 4
     turn = wrapped(facing - tick_toward(outline.middle.x, outline.middle.y))
-    pose = at_home(outline, turn, index, room)
+    pose = at_home(outline, turn, room.home(index), room)
     pieces.push(Piece { shard: Frozen.of(shard), outline: Frozen.of(outline), pose })
   }
 
@@ -221,12 +221,12 @@ pub fn Bench.send_home(edit self, index: Index, room: Room) {
 
   if @is_soldered(index) { return }
   edit piece = @pieces[index]
-  piece.pose = at_home(piece.outline.value, piece.pose.turn, index, room)
+  piece.pose = at_home(piece.outline.value, piece.pose.turn, room.home(index), room)
 }
 
 // A long shard is pushed up until all of it shows.
-fn at_home(outline: Outline, turn: Tick, index: Int, room: Room) -> Pose {
-  center = room.home(index) - Pose { turn }.place(outline.middle)
+fn at_home(outline: Outline, turn: Tick, home: Point, room: Room) -> Pose {
+  center = home - Pose { turn }.place(outline.middle)
   (_, high) = bounds(outline.corners.map(corner => Pose { center, turn }.place(corner)))
   overhang = max(0.0, high.y + 10.0 - room.high.y)
   Pose { center: center - Point { y: overhang }, turn }
@@ -280,7 +280,9 @@ pub fn Bench.move_room(edit self, from: Room, to: Room) {
   for index in 0..3 {
     pose = @pieces[index].pose
     if pose.is_pinned() { continue }
-    is_home = pose == at_home(@pieces[index].outline.value, pose.turn, index, from)
+    homes = [from.home(index), from.former_home(index)]
+    is_home =
+      homes.any(home => pose == at_home(@pieces[index].outline.value, pose.turn, home, from))
     if is_home { @send_home(index, to) } else { @slide(index, pose.center, to) }
   }
 }

@@ -1,5 +1,6 @@
 import ../samples { solved }
 import ./catalog { Model }
+import ./grid { rim_radius }
 import ./grip { grab }
 import ./room { desk }
 
@@ -20,6 +21,26 @@ test "a find starts at a wrong count, with each shard loose and in reach" {
       middle = middle_of(bench, index)
       expect bench.pieces[index].pose.center.length() > 2.0 * pin_reach
       expect bench.piece_at(middle) == index and room.within_reach(middle) == middle
+    }
+  }
+}
+
+test "in any room, a first edition's spare shards start clear of the turntable and each other" {
+  set_time_limit(2m)
+  var bench = Bench(Find { model: Model.all[each(0..9)] }, desk), last = desk
+  for (width, height) in [
+    (730.0, 910.0), (390.0, 480.0), (320.0, 900.0), (900.0, 910.0), (800.0, 220.0),
+  ] {
+    room = Room(width, height)
+    bench.move_room(last, room)
+    last = room
+    for index, side in [-1.0, 0.0, 1.0] {
+      if index == 1 { continue }
+      piece = bench.pieces[index]
+      for corner in piece.outline.corners.map(it => piece.pose.place(it)) {
+        expect corner.length() > rim_radius + 30.0 and corner.x * side > 0.0
+        expect room.low.x < corner.x < room.high.x and corner.y < room.high.y
+      }
     }
   }
 }
@@ -61,14 +82,14 @@ test "a shard that's put back lies where it started" {
 }
 
 test "in a new room, a shard at home goes home, one in reach stays, and one outside is pulled in" {
-  phone = Room(590.0, 820.0)
+  phone = Room(730.0, 910.0)
   var bench = Bench(star, desk)
   bench.slide(1, Point { x: 40.0 }, desk)
   bench.slide(2, bench.pieces[2].pose.center + Point { y: -60.0 }, desk)
   bench.move_room(desk, phone)
   expect bench.pieces[0].pose == Bench(star, phone).pieces[0].pose
   expect bench.pieces[1].pose.center == Point { x: 40.0 }
-  expect (middle_of(bench, 2) - Point { x: 255.0 }).length() < 0.001
+  expect (middle_of(bench, 2) - Point { x: 325.0 }).length() < 0.001
 }
 
 test "two shards that make a whole cap don't pass while the third is set aside" {

@@ -1,0 +1,80 @@
+import test_tabs { BoundingBox, css, open_blank_tab, wait }
+import ./player { Player, stage }
+import ./rules/bench { Bench }
+import ./rules/catalog { Model }
+import ./rules/find { Find }
+import ./rules/grid { rim_radius }
+import ./rules/point { Point }
+
+with test_tabs
+
+// The turntable has a dial round the cap's rim.
+const turntable_radius = rim_radius + 24.0
+
+fn in_window(width: Int, height: Int) -> Player {
+  tab = open_blank_tab()
+  tab.resize(width, height)
+  tab.set_reduced_motion(true)
+  tab.visit("/")
+  Player(tab, Find { model: :desert_star })
+}
+
+fn is_inside(box: BoundingBox, outer: BoundingBox) -> Bool {
+  outer.x <= box.x
+    and outer.y <= box.y
+    and box.x + box.width <= outer.x + outer.width
+    and box.y + box.height <= outer.y + outer.height
+}
+
+// The square that reaches this far each way from a point of the bench.
+fn box_around(player: Player, canvas: BoundingBox, point: Point, reach: F64) -> BoundingBox {
+  corner = player.on_screen(point - Point { x: reach, y: reach })
+  size = 2.0 * reach * player.room.zoom
+  BoundingBox { x: canvas.x + corner.x, y: canvas.y + corner.y, width: size, height: size }
+}
+
+test "the turntable and every control under it show without scrolling, and the advice isn't cut" {
+  set_time_limit(3m)
+  (width, height) = each((800, 380), (390, 800), (1280, 800))
+  var player = in_window(width, height)
+  window = BoundingBox { x: 0.0, y: 0.0, width: F64(width), height: F64(height) }
+  canvas = player.tab.bounding_box(stage())
+  expect is_inside(box_around(player, canvas, Point {}, turntable_radius), canvas)
+  boxes = [canvas] + player.tab.bounding_boxes(css(".advice, .gauge, .dashboard button"))
+  expect boxes.size == 18
+  for at, box in boxes {
+    expect is_inside(box, window) and not boxes[..at].any(other => other.overlaps(box))
+  }
+
+  // This is the longest advice.
+  for index in [1, 0] { player.pin(index) }
+  player.tab.press("c")
+  player.turn_to(0, 8)
+  player.tab.press("h")
+  expect player.advice().starts_with("The chalk cross") and player.advice().ends_with("solder now.")
+  expect is_inside(
+    player.tab.bounding_box(css(".advice span")),
+    player.tab.bounding_box(css(".advice")),
+  )
+  expect player.tab.bounding_box(stage()) == canvas
+}
+
+test "each first edition's spare shards start clear of the turntable and the tag" {
+  set_time_limit(4m)
+  (width, height) = each((800, 380), (390, 800), (1280, 800))
+  player = in_window(width, height)
+  canvas = player.tab.bounding_box(stage())
+  for model in Model.all {
+    player.tab.click(css("#nail-{model.name}"))
+    wait(100ms)
+    tags = if player.room.is_wide { player.tab.bounding_boxes(css(".tag")) } else { [] }
+    expect player.tab.is_visible(css(".tag")) == player.room.is_wide
+    bench = Bench(Find { model }, player.room)
+    for piece in [bench.pieces[0], bench.pieces[2]] {
+      corners = piece.outline.corners.map(corner => piece.pose.place(corner))
+      boxes = corners.map(corner => box_around(player, canvas, corner, 3.0))
+      expect corners.all(corner => corner.length() > turntable_radius + 3.0)
+      expect boxes.all(box => is_inside(box, canvas) and not tags.any(tag => tag.overlaps(box)))
+    }
+  }
+}
