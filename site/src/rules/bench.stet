@@ -11,7 +11,7 @@ import ./point { Point }
 import ./pose { Pose, is_view_of, placed }
 import ./room { Room }
 import ./shard { Shard }
-import ./solder { can_hold, have_fit, lead_of }
+import ./solder { can_hold, is_solderable, joinable, lead_of, still_holds, would_join }
 import ./spot { nothing }
 
 // A shard drops onto the pin when its center comes this near.
@@ -23,12 +23,16 @@ const swing_step = 21
 
 pub type Index = Int where 0 <= it < 3
 
-const indexes: List<Index> = [0, 1, 2]
+pub const indexes: List<Index> = [0, 1, 2]
 
 // Shard 1's pairs come first, since it always overlaps both of the others.
 const pairs: List<(Index, Index)> = [(0, 1), (1, 2), (0, 2)]
 
 pub data Piece { shard: Frozen<Shard>, outline: Frozen<Outline>, pose: Pose }
+
+fn Piece.turned(self, step: Int) -> Piece {
+  Piece { ..self, pose: Pose { ..@pose, turn: wrapped(@pose.turn + step) } }
+}
 
 // The shard that's `in_hand` was touched last, and lies on top. Those that are `soldered` are all
 // joined to each other, since three shards can't make two such groups.
@@ -128,7 +132,9 @@ pub fn Bench.set_pose(edit self, index: Index, pose: Pose) {
   claim moves_only(old self, self, index) and identical(@pieces[index].pose, pose)
 
   @turn_to(index, pose.turn)
+  spec turned = @pieces
   @pieces[index].pose = pose
+  proof still_holds(turned, @pieces, @soldered)
 }
 
 fn Bench.turn_to(edit self, index: Index, turn: Tick) {
@@ -138,14 +144,16 @@ fn Bench.turn_to(edit self, index: Index, turn: Tick) {
   }
 
   step = turn - @pieces[index].pose.turn
-  turns = indexes.map(other => @turn_after(other, index, step))
-  for other in 0..3 { @pieces[other].pose.turn = turns[other] }
-}
+  turned =
+    indexes.map(other => @pieces[other].turned(if @are_joined(other, index) { step } else { 0 }))
+  prove every a in @soldered {
+    every b in @soldered {
+      lead_of(turned[a], turned[b]) == lead_of(@pieces[a], @pieces[b])
+    }
+  }
 
-// Where a shard would be turned to, if the shard `swung` were swung by `step`.
-fn Bench.turn_after(self, index: Index, swung: Index, step: Int) -> Tick {
-  turn = @pieces[index].pose.turn
-  if @are_joined(index, swung) { wrapped(turn + step) } else { turn }
+  proof still_holds(@pieces, turned, @soldered)
+  @pieces = turned
 }
 
 // Moves a shard without turning it, as far as the room and any solder allow.
@@ -236,22 +244,21 @@ pub fn Bench.is_locked(self, index: Index) -> Bool {
   pairs.any(((a, b)) => (a == index or b == index) and @catches(a, b, 0))
 }
 
-// The shards that Solder would make one piece of, or none if it can't be used.
-fn Bench.joinable(self) -> List<Index>? {
-  held = indexes.filter(index => @are_joined(index, @in_hand))
-  fitted = indexes.filter(
-    other => not held.has(other) and held.any(index => have_fit(@pieces, index, other))
-  )
-  group = indexes.filter(index => held.has(index) or fitted.any(other => @are_joined(index, other)))
-  if not fitted.is_empty() and can_hold(@pieces, group) { group } else { none }
-}
+pub fn Bench.can_solder(self) -> Bool {
+  claim result == is_solderable(self)
 
-pub fn Bench.can_solder(self) -> Bool { @joinable() is not none }
+  joinable(self) is not none
+}
 
 pub fn Bench.solder(edit self) {
   claim identical(self, Bench { ..old self, soldered: @soldered }) and keeps_joints(old self, self)
+  claim if is_solderable(old self) {
+    every index: Index { @soldered.has(index) == would_join(old self, index) }
+  } else {
+    identical(self, old self)
+  }
 
-  if @joinable() is some(group) { @soldered = group }
+  if joinable(self) is some(group) { @soldered = group }
 }
 
 // Brings back saved solder, unless it couldn't be made as the shards lie.

@@ -6,6 +6,7 @@ import ./find { Find }
 import ./grid { Count }
 import ./pose { Pose }
 import ./room { Room }
+import ./solder { can_hold }
 
 // `room` is the one that the shards were laid in. `soldered` holds any numbers, so that solder on
 // a shard that isn't there costs only the solder.
@@ -32,7 +33,7 @@ pub spec fn describes(draft: Draft, bench: Bench) -> Bool {
 
 pub fn Draft.new(bench: Bench, room: Room) -> Draft {
   claim describes(result, bench) and identical(result.room, room)
-  claim result.soldered == bench.soldered.map(index => Int(index))
+  claim result.solder() == bench.soldered
 
   Draft {
     find: bench.find,
@@ -45,9 +46,22 @@ pub fn Draft.new(bench: Bench, room: Room) -> Draft {
   }
 }
 
+// The soldered shards, or none if one of them isn't there.
+fn Draft.solder(self) -> List<Index>? {
+  if @soldered.all(index => 0 <= index < 3) { @soldered.map(index => Index(index)) } else { none }
+}
+
 // The bench in its own room, or none if digging would pass over its edition.
 pub fn Draft.laid_out(self) -> Bench? {
   claim if result is some(bench) { describes(self, bench) }
+  claim if result is some(bench) {
+    if @solder() is some(group) and can_hold(bench.pieces, group) {
+      bench.soldered == group
+    } else {
+      bench.soldered.is_empty()
+    }
+  }
+
   claim (result is not none) == is_fair(Bench(@find, @room))
 
   var bench = Bench(@find, @room)
@@ -56,7 +70,7 @@ pub fn Draft.laid_out(self) -> Bench? {
   bench.in_hand = @in_hand
   bench.has_copies = @has_copies
   for index, pose in @poses { bench.set_pose(index, pose) }
-  if @soldered.all(index => 0 <= index < 3) { bench.resolder(@soldered.map(index => Index(index))) }
+  if @solder() is some(group) { bench.resolder(group) }
   bench
 }
 

@@ -65,3 +65,12 @@ pub fn Grip.cancel(self, edit bench: Bench) {
 
   bench.set_pose(@index, @before)
 }
+
+// However a piece has been swung, turning one of its shards back turns all of them back.
+pub proof fn cancels_all(before: Bench, after: Bench, moved: Index) {
+  require moves_only(before, after, moved)
+  require identical(after.pieces[moved].pose, before.pieces[moved].pose)
+  claim every index in 0..3 {
+    after.pieces[index].pose.turn == before.pieces[index].pose.turn
+  }
+}
