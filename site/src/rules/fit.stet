@@ -76,16 +76,10 @@ fn arc_contact(arc: Arc, lead: Tick, other: Arc) -> Contact {
         wrapped(tick - lead - arc.start) < i and overlap_at(arc, lead, other, tick)
       }
 
-    invariant every tick: Tick {
-      wrapped(tick - lead - arc.start) >= i or not clash_at(arc, lead, other, tick)
-    }
-
     here = wrapped(arc.start + lead + i)
     (mine, theirs) = (arc.spots[i], other.spot_at(here))
     prove every tick: Tick { (wrapped(tick - lead - arc.start) == i) == (tick == here) }
     prove overlap_at(arc, lead, other, here) == (mine != nothing and theirs != nothing)
-    prove clash_at(arc, lead, other, here)
-      == (mine != nothing and theirs != nothing and mine != theirs)
     if mine == nothing or theirs == nothing { continue }
     if mine != theirs { return :clash }
     found = :agreed

@@ -92,14 +92,7 @@ proof fn fits_another(bench: Bench, fitted: Index, a: Index) {
   require is_fitted(bench, fitted) and would_join(bench, a)
   claim any b: Index { would_join(bench, b) and have_fit(bench.pieces, a, b) }
 
-  if bench.soldered.has(a) {
-    prove every b in bench.soldered { would_join(bench, b) }
-  } else if a == bench.in_hand {
-    prove would_join(bench, fitted) and have_fit(bench.pieces, a, fitted)
-  } else {
-    prove is_fitted(bench, a)
-    prove every b: Index { have_fit(bench.pieces, b, a) == have_fit(bench.pieces, a, b) }
-  }
+  prove every b: Index { have_fit(bench.pieces, b, a) == have_fit(bench.pieces, a, b) }
 }
 
 // On any bench, soldered shards are on the pin, and agree at every place where both have metal.
