@@ -1,13 +1,14 @@
 // Tells the player what to do next.
 import ./collection
 import ./darkroom
+import ./rules/bench { indexes }
 import ./rules/hint { Hint, next_step }
 import ./shelf
 import ./workshop
 
 live next = next_step(workshop.bench)
 
-live is_one_piece = workshop.bench.soldered.size == 3
+live is_one_piece = indexes.all(index => workshop.bench.is_soldered(index))
 
 live is_newcomer = collection.is_empty and shelf.get(workshop.bench.find.model) is none
 

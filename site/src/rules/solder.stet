@@ -1,4 +1,4 @@
-// Which shards solder can join, as they lie. Nothing here sees the count or the original, so a
+// Which shards solder can join, as they lie. Nothing here reads the count or the original, so a
 // false fit is as good as a true one.
 import ./bench { Bench, Index, Piece, indexes }
 import ./fit { clash_at, contact, fits }
