@@ -102,7 +102,7 @@
 
 .track div { height: 100%; background: var(--level); transition: width 120ms }
 
-@media (width < 62rem) {
+@media (width < 72rem) {
   .dashboard { gap: 0.7rem 0.8rem; padding: 0.4rem 0.75rem 0.7rem }
   .advice { align-content: center; height: 2lh; font-size: 0.8rem; line-height: 1.3 }
   .fitting button { font-size: 0.85rem }
