@@ -9,6 +9,10 @@
 h2 { margin: 0; color: inherit; font: 700 1rem var(--font-heading) }
 p { margin: 0; font-size: 0.85rem; line-height: 1.35 }
 
+/* The number shares the heading's line where there's room. */
+hgroup { display: flex; flex-wrap: wrap; align-items: baseline; gap: 0 0.5rem }
+.serial { color: inherit; font-family: var(--font-heading); white-space: nowrap }
+
 .tag {
   top: 1.1rem;
   left: 1.5rem;
@@ -36,6 +40,7 @@ p { margin: 0; font-size: 0.85rem; line-height: 1.35 }
   animation: appear 500ms;
 }
 
+.certificate hgroup { justify-content: center }
 .certificate h2 { color: #9c2a1c; font-size: min(1.6rem, 3vw) }
 
 .certificate .caveat { font-size: 0.75rem }
@@ -67,7 +72,7 @@ p { margin: 0; font-size: 0.85rem; line-height: 1.35 }
 }
 
 .certificate.below h2 { font-size: 1.2rem }
-.certificate.below p { width: 100% }
+.certificate.below > :is(hgroup, p) { width: 100% }
 .certificate.below button { order: 1 }
 
 /* A short bench has the spare shards nearer its ends, and no height to spare. */

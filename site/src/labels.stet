@@ -12,7 +12,7 @@ pub view Tag() {
   live model = workshop.bench.find.model
 
   <div class="tag" class.tall={not workshop.room.is_wide}>
-    <h2>"{@model.year} {@model.title}"</h2>
+    <hgroup><h2>"{@model.year} {@model.title}"</h2><Serial/></hgroup>
     <p>"Three shards, found {@model.place}."</p>
     if collection.is_empty { <p><b>"Spin them back into a whole."</b></p> }
   </div>
@@ -29,7 +29,7 @@ pub view Certificate() {
     style.--cap-bottom="{@corner.y}px"
     aria-label="Certificate"
   >
-    <h2>"Restored!"</h2>
+    <hgroup><h2>"Restored!"</h2><Serial/></hgroup>
     <p>"It repeats {workshop.bench.count} times. The gold seams mark your three shards."</p>
     if collection.first_missing is some(next) {
       <button class="next" autofocus on.click={workshop.open(next)}>
@@ -45,4 +45,8 @@ pub view Certificate() {
       if workshop.has_dig { "Back to the dig" } else { "Dig up another like it" }
     </button>
   </section>
+}
+
+view Serial() {
+  <p class="serial">"No. {workshop.bench.find.number()}"</p>
 }

@@ -183,6 +183,9 @@ pub fn Player.has_chosen(self, count: Int) -> Bool {
   @tab.attribute("{count} repeats", "aria-pressed") == "true"
 }
 
+// The number on the tag.
+pub fn Player.number(self) -> Text { @tab.texts(css(".tag .serial"))[0] }
+
 pub fn Player.tally(self) -> Text { @tab.texts(css("#tally"))[0] }
 
 // Whether the cap on the Desert Star's nail has red enamel, as its first edition does.

@@ -11,6 +11,13 @@ import ./spot { Finish }
 
 pub data Find { model: Model, edition: u16 = 0 }
 
+pub const last_number = 65536
+
+// What the player calls an edition. Saves hold the edition, which counts from 0.
+pub type Number = Int where 1 <= it <= last_number
+
+pub fn Find.number(self) -> Number { Int(@edition) + 1 }
+
 // What the cap was, and how it broke.
 pub data Story { count: Count, paint: Finish, reaches: (Reach, Reach, Reach) }
 
