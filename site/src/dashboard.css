@@ -102,10 +102,11 @@
 
 .track div { height: 100%; background: var(--level); transition: width 120ms }
 
-@media (width < 72rem) {
+@media (width < 78rem) {
   .dashboard { gap: 0.7rem 0.8rem; padding: 0.4rem 0.75rem 0.7rem }
   .advice { align-content: center; height: 2lh; font-size: 0.8rem; line-height: 1.3 }
-  .fitting button { font-size: 0.85rem }
+  .fitting button, .hint { font-size: 0.85rem }
+  .counts { flex-basis: 17rem }
   .gauges { flex: 1 1 8rem; gap: 0.7rem }
   .gauge { grid-template-columns: 1fr; gap: 0.1rem }
   .gauge b { font-size: 0.9rem }
@@ -119,15 +120,18 @@
   .fitting, .counts { flex-basis: 100%; max-width: none }
   .fitting button { flex: 1 }
   .counts button { height: 2.4rem }
+  .gauges { flex-basis: 7.5rem; gap: 0.5rem }
+  .hint { padding-inline: 0.6rem }
+  .hint :global(svg) { display: none }
 }
 
 /* On a phone that's on its side, the controls share one row. */
 @media (height < 34rem) and (width >= 48rem) {
-  .dashboard { gap: 0.1rem 0.7rem; padding: 0.2rem 0.6rem 0.5rem }
+  .dashboard { gap: 0.1rem 0.5rem; padding: 0.2rem 0.6rem 0.5rem }
   .advice { height: 1lh; font-size: 0.8rem; line-height: 1.3 }
-  .fitting button { padding-inline: 0.45rem; font-size: 0.8rem }
-  .fitting :global(svg) { display: none }
-  .counts { flex-basis: 14rem; row-gap: 0 }
+  .fitting button, .hint { padding-inline: 0.45rem; font-size: 0.8rem }
+  :is(.fitting, .hint) :global(svg) { display: none }
+  .counts { flex-basis: 13rem; row-gap: 0 }
   .counts button { height: 2rem }
   .gauges { flex-basis: 7.5rem; gap: 0.5rem }
   .gauge { grid-template-columns: 1fr; gap: 0 }

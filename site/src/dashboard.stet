@@ -2,6 +2,7 @@
 import icons { Icon }
 import ./coach
 import ./darkroom
+import ./finder { Finder }
 import ./help { Help }
 import ./rules/grid { fewest_repeats, most_repeats }
 import ./sounds { SoundSwitch }
@@ -43,9 +44,10 @@ pub view Dashboard() {
       <Gauge name="Agreeing" percent={darkroom.reading.percent_agreed()}/>
     </div>
     <div class="tools">
-      <button disabled={workshop.is_restored} on.click={coach.ask()}>
+      <button class="hint" disabled={workshop.is_restored} on.click={coach.ask()}>
         <Icon name={icons.lightbulb}/>"Hint"
       </button>
+      <Finder/>
       <SoundSwitch/>
       <Help/>
     </div>

@@ -11,8 +11,10 @@ with test_tabs
 // The turntable has a dial round the cap's rim.
 const turntable_radius = rim_radius + 24.0
 
-fn in_window(width: Int, height: Int) -> Player {
+// A touch screen has larger buttons.
+fn in_window(width: Int, height: Int, has_touch: Bool = false) -> Player {
   tab = open_blank_tab()
+  if has_touch { tab.add_touch_screen() }
   tab.resize(width, height)
   tab.set_reduced_motion(true)
   tab.visit("/")
@@ -36,12 +38,12 @@ fn box_around(player: Player, canvas: BoundingBox, point: Point, reach: F64) -> 
 test "the turntable and every control under it show without scrolling, and the advice isn't cut" {
   set_time_limit(3m)
   (width, height) = each((800, 380), (390, 800), (1280, 800))
-  var player = in_window(width, height)
+  var player = in_window(width, height, has_touch: each(false, true))
   window = BoundingBox { x: 0.0, y: 0.0, width: F64(width), height: F64(height) }
   canvas = player.tab.bounding_box(stage())
   expect is_inside(box_around(player, canvas, Point {}, turntable_radius), canvas)
   boxes = [canvas] + player.tab.bounding_boxes(css(".advice, .gauge, .dashboard button"))
-  expect boxes.size == 18
+  expect boxes.size == 19
   for at, box in boxes {
     expect is_inside(box, window) and not boxes[..at].any(other => other.overlaps(box))
   }
@@ -77,4 +79,28 @@ test "each first edition's spare shards start clear of the turntable and the tag
       expect boxes.all(box => is_inside(box, canvas) and not tags.any(tag => tag.overlaps(box)))
     }
   }
+}
+
+test "a number can be asked for by pointer and digits, in a box that fits the window" {
+  set_time_limit(4m)
+  (width, height) = each((800, 380), (390, 800), (1280, 800))
+  tab = in_window(width, height, has_touch: each(false, true)).tab
+  window = BoundingBox { x: 0.0, y: 0.0, width: F64(width), height: F64(height) }
+  tab.click("Find by number")
+  expect tab.texts(css("dialog h2")) == ["Desert Star No. 1"]
+  for digit in ["4", "1"] { tab.press(digit) }
+  tab.click("Dig it up")
+  tab.click("Find by number")
+  expect tab.texts(css("dialog h2")) == ["Desert Star No. 41"]
+  tab.click("Cancel")
+
+  // This is the most that the box says at once.
+  tab.click(css("#nail-daisy"))
+  tab.click("Find by number")
+  for digit in ["5", "0", "8"] { tab.press(digit) }
+  tab.click("Dig it up")
+  wait(500ms)
+  box = tab.bounding_box(css("dialog"))
+  parts = tab.bounding_boxes(css("dialog :is(h2, input, p, button)"))
+  expect is_inside(box, window) and parts.size == 6 and parts.all(part => is_inside(part, box))
 }

@@ -4,7 +4,7 @@ import test_tabs { BoundingBox, BrowserTab, TestColor, css, open_tab, wait }
 import ./rules/bench { Bench, Index }
 import ./rules/catalog { Model }
 import ./rules/draft { Draft }
-import ./rules/find { Find }
+import ./rules/find { Find, Number }
 import ./rules/grid { repeat_width, rim_radius, wrapped }
 import ./rules/point { Point }
 import ./rules/pose { Pose }
@@ -181,6 +181,19 @@ pub fn Player.sight(self) -> (List<Text>, List<TestColor>) {
 
 pub fn Player.has_chosen(self, count: Int) -> Bool {
   @tab.attribute("{count} repeats", "aria-pressed") == "true"
+}
+
+pub fn Player.enter(self, typed: Str) {
+  @tab.type(css("#number"), typed)
+  @tab.press("enter")
+}
+
+// Asks for a find, and expects its shards to be laid out afresh.
+pub fn Player.ask_for(edit self, number: Number) {
+  @tab.click("Find by number")
+  @enter("{number}")
+  @bench = Bench(Find { ..@bench.find, edition: u16(number - 1) }, @room)
+  expect not @tab.is_visible(css("dialog")) and @has_pinned(0)
 }
 
 // The number on the tag.

@@ -8,6 +8,7 @@ import ./rules/find { Find }
 import ./rules/grid { Count }
 import ./rules/grip { Grip, grab }
 import ./rules/point { Point }
+import ./rules/request
 import ./rules/restoration { Restoration, judge }
 import ./rules/room { Room, desk }
 import ./shelf
@@ -94,6 +95,24 @@ pub fn open(model: Model) {
 pub fn open_dig() {
   if from_shelf(@bench.find.model) is some(unfinished) { return bring_out(unfinished) }
   bring_out(Start { bench: dig.next_edition(@bench.find, @room), room: @room })
+  end_move()
+}
+
+// This model's unfinished find. The shelf comes first, since another tab may have moved since.
+pub fn unfinished_find() -> Find? {
+  if from_shelf(@bench.find.model) is some(unfinished) { return unfinished.bench.find }
+  if @is_restored { none } else { @bench.find }
+}
+
+// Goes back to this model's unfinished bench if it has that number, or else digs that find up.
+pub fn open_number(typed: Str) {
+  asked = request.ask_for(@bench.find.model, typed, @room)
+  if from_shelf(asked.find.model) is some(unfinished) and unfinished.bench.find == asked.find {
+    return bring_out(unfinished)
+  }
+
+  // The bench on show may no longer be the shelf's, if another tab has replaced or restored that.
+  if @is_restored or @bench.find != asked.find { bring_out(Start { bench: asked, room: @room }) }
   end_move()
 }
 
