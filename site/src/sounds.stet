@@ -9,9 +9,10 @@ live setting = storage.slot("hubcap-sound", true)
 live pinned = workshop.bench.pinned_count()
 live locked = workshop.bench.pile().count(index => workshop.bench.is_locked(index))
 
-// Each step toward a restoration rings a higher note.
+// Each step toward a restoration rings a higher note. Taking down a cap isn't one, even if the dig
+// has its number.
 task ring_for_progress {
-  restart on workshop.bench.find
+  restart on workshop.bench.find, workshop.is_from_fence
 
   loop {
     before = @pinned + @locked

@@ -34,3 +34,18 @@ test "a pinning, a catch and the restoration each ring, unless the sound is off"
   expect [at_pinning, before_catch, at_catch, at_restoration]
     == if is_on { [1, 3, 4, 9] } else { [0, 0, 0, 0] }
 }
+
+test "going between a cap and a dig of the same number rings nothing" {
+  set_time_limit(2m)
+  var player = sit_down()
+  player.restore()
+  before = notes_so_far()
+  player.ask_for(1)
+  for target in ["Desert Star, restored", "Back to the dig"] {
+    player.tab.click(target)
+    expect notes_so_far() == before
+  }
+
+  player.pin(1)
+  expect notes_so_far() == before + 1
+}

@@ -32,6 +32,7 @@ pub var is_fresh = false
 // Whether the player has just tried to take a soldered shard off the pin.
 pub var is_held_by_solder = false
 
+pub live is_from_fence = @start.is_from_fence
 pub live is_holding = @hold is not none
 
 // The verdict waits until the shard is let go. A cap that has passed can't be disturbed.
@@ -44,9 +45,9 @@ pub live can_unsolder = not @is_restored and not @bench.soldered.is_empty()
 live is_free = not @is_holding and not @is_restored
 
 task hang_up {
-  restart on @restored, @start.is_from_fence
+  restart on @restored, @is_from_fence
 
-  @is_fresh = @is_restored and not @start.is_from_fence
+  @is_fresh = @is_restored and not @is_from_fence
   if @is_fresh and @restored is some(passed) {
     is_cap_saved = collection.hang(passed)
     shelf.clear(passed.trophy.find.model, is_cap_saved)
