@@ -111,3 +111,14 @@ test "opening the box puts a held shard back" {
   player.pin(1)
   expect player.has_pinned(1)
 }
+
+test "wherever Tab takes the focus, no key reaches the bench" {
+  set_time_limit(2m)
+  player = sit_down()
+  player.tab.click("Find by number")
+  for _ in 0..5 {
+    for key in ["tab", "m"] { player.tab.press(key) }
+  }
+
+  expect player.has_chosen(7) and everything_saved(player) == []
+}

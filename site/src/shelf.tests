@@ -69,6 +69,37 @@ test "a cap on show in one tab leaves alone the dig that another starts, and the
   expect first.has_chosen(3) and first.tab.is_visible("Dig up another like it")
 }
 
+test "the box warns of another tab's later bench, and either tab's number keeps its work" {
+  set_time_limit(3m)
+  var first = sit_down()
+  first.pin(1)
+  var second = sit_down()
+  first.tab.click("Find by number")
+  second.ask_for(40)
+  second.choose(4)
+  wait(100ms)
+  expect first.tab.is_visible(
+    "Your unfinished bench, No. 40, will be replaced by any other number."
+  )
+
+  (number, pinned, count) = each((1, 1, 7), (40, 0, 4))
+  first.enter("{number}")
+  for _ in 0..2 {
+    expect first.number() == "No. {number}" and first.has_pinned(pinned) and first.has_chosen(count)
+    first.tab.reload()
+  }
+}
+
+test "with storage full, a find that's asked for is kept until the page is closed" {
+  set_time_limit(2m)
+  var player = Player(loaded_with([]), star)
+  player.pin(1)
+  player.tab.set_storage_full(true)
+  player.ask_for(40)
+  for target in ["Jetstream, in pieces", "Desert Star, in pieces"] { player.tab.click(target) }
+  expect player.number() == "No. 40"
+}
+
 test "a saved bench that's damaged, or of an edition that's passed over, is dropped alone" {
   set_time_limit(3m)
   var jet = Bench(Find { model: :jetstream }, desk)

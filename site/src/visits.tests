@@ -4,11 +4,11 @@ import test_tabs { css, open_blank_tab, wait }
 import ./player { Player }
 import ./rules/bench { Bench }
 import ./rules/catalog { Model }
-import ./rules/find { Find }
+import ./rules/find { Find, Number }
 
 with test_tabs
 
-type Step = nail(Model) | dig | pin | choose | restore | reload
+type Step = nail(Model) | dig | pin | choose | restore | reload | ask(Number)
 
 // The test's player has the bench that's on show, unless that's a hung cap.
 data Account {
@@ -19,7 +19,7 @@ data Account {
 }
 
 fn Account.possible_steps(self) -> List<Step> {
-  anywhere: List<Step> = [:nail(:desert_star), :nail(:daisy), :reload]
+  anywhere: List<Step> = [:nail(:desert_star), :nail(:daisy), :reload, :ask(1), :ask(40)]
   anywhere + if @shows_cap { [:dig, :dig] } else { [:pin, :choose, :restore] }
 }
 
@@ -53,6 +53,16 @@ fn Account.take_step(edit self, edit player: Player, step: Step) {
       player.bench = @unfinished.get(@model) else Bench(next, player.room)
       @shows_cap = false
     }
+    :ask(number) => {
+      player.tab.click("Find by number")
+      expect player.tab.is_visible(css("#number-warning"))
+        == (not @shows_cap or @unfinished.has(@model))
+      player.enter("{number}")
+      asked = Find { model: @model, edition: u16(number - 1) }
+      is_own = @unfinished.get(@model)?.find == asked
+      player.bench = if is_own { @unfinished[@model] } else { Bench(asked, player.room) }
+      @shows_cap = false
+    }
     :pin => pin_next(edit player)
     :choose => player.choose(if player.bench.count == 9 { 4 } else { 9 })
     :restore => {
@@ -71,6 +81,8 @@ fn Account.take_step(edit self, edit player: Player, step: Step) {
 fn Account.compare(self, player: Player) {
   wait(100ms)
   expect player.tab.is_visible("{@model.year} {@model.title}")
+  on_show = if @shows_cap { @hung[@model] } else { player.bench.find }
+  expect player.number() == "No. {on_show.edition + 1}"
   expect player.tally() == "{@hung.size} of 9 on the fence"
   expect player.tab.is_visible("Restored!") == @shows_cap
   if @shows_cap {
@@ -92,7 +104,7 @@ test "wherever the player goes, every cap and every unfinished bench stays in re
 
   var player = Player(tab, Find { model: :daisy })
   var account = Account { hung: Map.of([Model.desert_star], model => (model, Find { model })) }
-  for _ in 0..24 {
+  for _ in 0..32 {
     steps = account.possible_steps()
     account.take_step(edit player, steps[rng.below(steps.size)])
     account.compare(player)
