@@ -33,6 +33,11 @@ pub view Help() {
         </li>
       </ol>
       <p>"Or leave the copies on, and swing each shard until its copies match."</p>
+      <p>
+        "Every find has a number, such as No. 40. The same model and number give everyone the same shards, so use "
+        <b>"Find by number"</b>
+        " to try one again, or to try a friend’s."
+      </p>
       <details>
         <summary>"With a keyboard"</summary>
         <shortcuts.Sheet commands={keys.commands}/>

@@ -102,3 +102,10 @@ test "a hung cap's number is laid out afresh, and the cap and the other benches 
   player.tab.click("Daisy Deluxe, in pieces")
   expect player.has_pinned(1)
 }
+
+test "the instructions tell of the numbers" {
+  set_time_limit(2m)
+  tab = sit_down().tab
+  tab.click("How to play")
+  expect tab.has_text(css("dialog"), "so use Find by number to try one again")
+}
