@@ -33,6 +33,10 @@ fn take_in() {
 pub fn get(model: Model) -> Draft? { @entries[model].draft }
 
 pub fn keep(take draft: Draft) {
+  claim before write(key, _) {
+    every other: Model { other == draft.find.model or key != key_of(other) }
+  }
+
   model = draft.find.model
   write(key_of(model), json.encode(draft))
   remember(model, draft)
@@ -56,7 +60,13 @@ fn remember(model: Model, take draft: Draft?) {
 // This is none if what was last on show was a finished cap.
 pub fn last_on_show() -> Model? { Model.from_name(try Storage.get(:local, on_show_key)) }
 
-pub fn mark_on_show(model: Model?) { write(on_show_key, model?.name) }
+pub fn mark_on_show(model: Model?) {
+  claim before write(key, _) {
+    every other: Model { key != key_of(other) }
+  }
+
+  write(on_show_key, model?.name)
+}
 
 // If storage is full or refused, play goes on.
 fn write(key: Str, text: Str?) {

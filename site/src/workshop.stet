@@ -54,6 +54,9 @@ task hang_up {
   }
 }
 
+// The prover needs to see that there's such a thing as a bench.
+pub spec fn some_bench() -> Bench { Bench(Find { model: :desert_star }, desk) }
+
 fn first_start() -> Start {
   if shelf.last_on_show() is some(model) {
     last = from_shelf(model) else from_nail(model)
@@ -107,6 +110,12 @@ pub fn unfinished_find() -> Find? {
 
 // Goes back to this model's unfinished bench if it has that number, or else digs that find up.
 pub fn open_number(typed: Str) {
+  // It leaves the fence alone, and saves no bench but this model's.
+  claim never uses collection.hang
+  claim never uses Storage.set except [shelf.keep, shelf.mark_on_show]
+  claim before shelf.keep(draft) { draft.find.model == old @bench.find.model }
+  claim if fails { shelf.keep never called and bring_out never called }
+
   asked = request.ask_for(@bench.find.model, typed, @room)
   if from_shelf(asked.find.model) is some(unfinished) and unfinished.bench.find == asked.find {
     return bring_out(unfinished)
