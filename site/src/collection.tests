@@ -82,7 +82,7 @@ test "when none of the save can be read, a notice that hides no control says so 
     tab.resize(width, height)
     paper = tab.bounding_box(css(".notice"))
     controls = tab.bounding_boxes(css(".nails button, #stage, .dashboard button"))
-    expect controls.size == 24 and not controls.any(box => box.overlaps(paper))
+    expect controls.size == 25 and not controls.any(box => box.overlaps(paper))
     expect not tab.overflows_horizontally(css("html"))
   }
 
