@@ -72,3 +72,67 @@ I saw each of these. README.md allows them, or doesn't say.
   always a 7.
 - **On a phone, a spare shard's tip can start off the screen,** as on the Desert Star's No. 3 at 390
   by 800. That's about one later find in seven. The shard can still be picked up.
+
+## 2027-01-08, a second review, of 629c672
+
+The code is the same as above, so bugs 1 to 4 stand, and I didn't try them again. I played the
+released page in Chromium, by mouse, keys and emulated touch. I tried the layout in the middle of a
+drag at widths from 320 to 1400, a worker script that's missing, wrong or late, a restart of the
+browser's graphics, and forced colors.
+
+These went right: keys after the focused button is disabled, keys in the instructions, opening the
+instructions during a drag, a second finger or mouse button, letting go off the bench, a double tap
+on the winning count, and reloading at once after it. Memory stayed level through 1,600 swings and
+40 changes of nail.
+
+Outside the browser, every offered find among each model's first 4,000 has true fits that join all
+three shards with the copies off. Among the first 300, no shard can be dragged out of reach in a
+corner, and "Try more repeats" is never the advice at or above the right count.
+
+### Bugs, worst first
+
+**5. On a touch screen about 1260 pixels wide, the swing that would restore the cap is undone.**
+
+- Input: at 1260 by 800 with a touch screen, and nothing saved, pin the Desert Star's shards and
+  choose 5. Swing the left shard 27 degrees counterclockwise, where it catches. Swing the right one
+  14 degrees counterclockwise, where it catches too, and pause before lifting the finger.
+- Right: both gauges read 100%, and letting go restores the cap, as it does at 1280 by 800, or at
+  1260 with a mouse. README.md says "Every find can be restored", and the window wasn't resized.
+- Seen: as the gauges reach 100%, the bench jumps from 518 pixels high to 464 and back. The shard
+  leaves the finger and returns to where it was picked up, Agreeing falls to 42%, and the advice says
+  to try another count. It happened on every try, and also at 1254 by 800, 1266 by 800, 1260 by 680
+  and 1264 by 950. Finishing by choosing the count still works. The widths are 1253 to 1266 with
+  DejaVu and Liberation fonts, and may differ with others.
+
+**6. After the browser restarts its graphics, the bench is blank and the fence's caps are invisible.**
+
+- Input: with the canvas drawn by the GPU (I used SwiftShader), hang the Daisy Deluxe and the
+  Jetstream, and pin the Desert Star's shards. Restart the GPU process, as a driver's reset would, by
+  DevTools' `Browser.crashGpuProcess`. The page's canvases get `contextlost`, then `contextrestored`.
+- Right: the turntable, the shards and the two caps are drawn again. README.md says "A cap leaves
+  the fence only when another of its model passes".
+- Seen: eight seconds later there's no turntable and no shard, and the two nails show only shadows.
+  Choosing 8 brings back the turntable and the ghosts, but the shards are plain gray and the caps are
+  still missing. There's no message. Nothing saved is lost, and a reload mends it.
+
+**7. The advice says "That’s it. Let go!" of a bench that's wrong, when nothing is held.**
+
+- Input: with nothing saved, pin the Desert Star's three shards, leave the count at 7, and reload.
+- Right: "Smears are where copies clash", or no verdict yet. The copies are only 37% in agreement.
+- Seen: "That’s it. Let go!", with Covered at 0%, on every reload. It lasts about a quarter of a
+  second on a fast machine, and for as long as assets/worker-jobs-*.js takes to arrive on a slow
+  connection. It also flashes, with both gauges at 100%, on going from a hung cap to such a bench.
+
+### For the owner to decide
+
+I saw each of these. README.md allows them, or doesn't say.
+
+- **Until the worker's script arrives, saved work looks lost.** With that one file held up for 12
+  seconds, the turntable had no shards, and a fence with a saved cap showed bare nails and "0 of 9".
+  Nothing says that it's loading. If the file is missing altogether, the page works.
+- **Two shards can fill both gauges, and the advice then doesn't say what's missing.** On the Daisy
+  Deluxe's No. 1 at 6, with the left and middle shards fitted and the third off the turntable, both
+  read 100%. The advice is "2 of 3 on the pin, and they fit. You can solder now." README.md requires
+  all three on the pin, but SPEC.md asks only for agreement and no gap.
+- **The letter keys depend on the keyboard's layout.** With a Russian one, M and F do nothing. A
+  player who has only keys needs S to reach the other two shards.
