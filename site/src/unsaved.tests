@@ -1,9 +1,15 @@
 // Caps that couldn't be saved, in one tab and in several.
-import test_tabs { css, wait }
+import json
+import random
+import test_tabs { BrowserTab, css, open_tab, wait }
 import ./player { Player, all_pinned, sit_down }
 import ./rules/bench { Bench }
 import ./rules/catalog { Model }
+import ./rules/draft { Draft }
 import ./rules/find { Find }
+import ./rules/room { desk }
+import ./rules/trophy { Collection }
+import ./samples { solved }
 
 with test_tabs
 
@@ -81,4 +87,92 @@ test "an unsaved cap takes the nail from an earlier one, once it can be saved" {
   reload(player)
   expect player.tally() == "2 of 9 on the fence"
     and number_on_nail(player, :desert_star) == "No. 40"
+}
+
+// Leaves a bench on the shelf that needs only its count, and then chooses that.
+fn restore_quickly(tab: BrowserTab, find: Find) {
+  draft = Draft { ..Draft(solved(find), desk), has_copies: false }
+  tab.store(:local, "hubcap-bench/{find.model.name}", json.encode(draft))
+  for target in [css("#nail-{find.model.name}"), "Find by number"] { tab.click(target) }
+  tab.type(css("#number"), "{find.number()}")
+  tab.press("enter")
+  tab.click("{draft.count} repeats")
+  wait(100ms)
+  expect tab.is_visible("Restored!")
+}
+
+fn saved_caps(tab: BrowserTab) -> List<Find> {
+  fence = json.decode<Collection>(tab.stored(:local, "hubcap-fence") else `{}`)
+  fence.trophies.map(it => it.find).sorted_by(find => Int(find.model))
+}
+
+fn two_tabs() -> List<BrowserTab> {
+  tabs: List<BrowserTab> = [open_tab("/"), open_tab("/")]
+  for tab in tabs { tab.set_reduced_motion(true) }
+  tabs
+}
+
+test "of two unsaved caps for one nail, the later stays, whichever is saved first" {
+  set_time_limit(3m)
+  tabs = two_tabs()
+  for index, tab in tabs {
+    tab.set_storage_full(true)
+    restore_quickly(tab, Find { model: :desert_star, edition: u16(index) })
+    tab.set_storage_full(false)
+  }
+
+  first = each(0, 1)
+  restore_quickly(tabs[first], Find { model: :daisy })
+  restore_quickly(tabs[1 - first], Find { model: :crosstown })
+  expect saved_caps(tabs[0]) == [
+    Find { model: :desert_star, edition: 1 },
+    Find { model: :daisy },
+    Find { model: :crosstown },
+  ]
+}
+
+// A cap that has passed, and the tab that has it if it hasn't been saved.
+data Passed { find: Find, only_in: Int? }
+
+fn last_of_each_model(passed: [Passed], tab: Int?) -> List<Find> {
+  known = passed.filter(it => it.only_in is none or it.only_in == tab)
+  Model.all.filter_map(model => known.last_where(it => it.find.model == model)?.find)
+}
+
+test "whichever saves fail, the save and each tab have the last cap of each model that they can" {
+  set_time_limit(6m)
+  var rng = random.new(each(1, 4))
+  tabs = two_tabs()
+  var passed = List<Passed>()
+  for step in 0..12 {
+    at = rng.below(2)
+    if rng.below(6) == 0 {
+      tabs[at].reload()
+      wait(100ms)
+      passed.retain(it => it.only_in != at)
+    } else {
+      find = Find { model: Model.all[rng.below(3)], edition: u16(step) }
+      is_full = rng.below(2) == 0
+      tabs[at].set_storage_full(is_full)
+      restore_quickly(tabs[at], find)
+      tabs[at].set_storage_full(false)
+      passed.push(Passed { find, only_in: at })
+      for edit cap in passed {
+        if not is_full and cap.only_in == at { cap.only_in = none }
+      }
+    }
+
+    expect (step, saved_caps(tabs[at])) == (step, last_of_each_model(passed, none))
+    for index, tab in tabs {
+      titles = last_of_each_model(passed, index).map(find => "{find.model.title}")
+      expect (step, tab.texts(css("button:has(.hung) small"))) == (step, titles)
+    }
+  }
+
+  for index, tab in tabs {
+    for find in last_of_each_model(passed, index) {
+      tab.click("{find.model.title}, restored")
+      expect tab.texts(css(".tag .serial")) == ["No. {find.number()}"]
+    }
+  }
 }
