@@ -10,11 +10,16 @@ import ./rules/trophy { Collection, Trophy, salvage }
 
 const key = "hubcap-fence"
 
-// Before this writes over a text that it can't read, it copies that to "hubcap-fence.unread".
+// A slot whose save has failed stops following other tabs, so the one that writes is never read.
+// Before it writes over a text that it can't read, it copies that to "hubcap-fence.unread".
+live writer = storage.slot(key, Collection {})
 live saved = storage.slot(key, Collection {})
 
-// The same text, read an entry at a time. This one never writes.
+// The same text, read an entry at a time.
 live salvaged = storage.slot(key, Collection {}, from_text: read_leniently)
+
+// This tab's caps that couldn't be saved.
+var unsaved = Collection {}
 
 var portraits = Map<Model, CapLayer>()
 
@@ -26,16 +31,15 @@ var refused = Set<Trophy>()
 
 pub live is_damaged = @saved.is_unreadable
 
-// If the damage came while the page was open, `saved` still has the fence from before it. If its
-// last save failed, it has the fence that it was trying to save.
-live on_record = if @is_damaged and not @saved.has_failed {
-  @salvaged.value.filled_from(@saved.value)
-} else {
-  @saved.value
-}
+// If the damage came while the page was open, `saved` still has the fence from before it.
+live in_storage = if @is_damaged { @salvaged.value.filled_from(@saved.value) } else { @saved.value }
+
+live on_record = @in_storage.updated_by(@unsaved)
 
 // Judging takes a moment, so a saved trophy counts until it has been refused.
-live standing = Collection { trophies: @on_record.trophies.filter(it => not @refused.has(it)) }
+live standing = Collection {
+  trophies: @on_record.trophies.map(it => it.undated()).filter(it => not @refused.has(it)),
+}
 
 pub live is_empty = @standing.trophies.is_empty()
 pub live first_missing = @standing.first_missing()
@@ -69,16 +73,23 @@ pub fn take_down(model: Model) -> Bench? {
   none
 }
 
-// Returns whether the cap was saved. If it wasn't, it hangs until the page is closed.
+// Returns whether the cap was saved, with any that were waiting. If not, it waits for the next one.
 pub fn hang(passed: Restoration) -> Bool {
   model = passed.trophy.find.model
   @outgoing = picture_of(model) else paint_at_once(model)
+  read_again()
+  var fence = copy @on_record
+  trophy = Trophy { ..passed.trophy, hung_at: fence.time_for(model, Clock.now()) }
+  fence.hang(trophy)
+  @writer.set(fence)
+  read_again()
+  if @writer.has_failed { @unsaved.hang(trophy) } else { @unsaved = Collection {} }
+  not @writer.has_failed
+}
+
+fn read_again() {
   @saved.read_again()
   @salvaged.read_again()
-  var fence = copy @on_record
-  fence.hang(passed.trophy)
-  @saved.set(fence)
-  not @saved.has_failed
 }
 
 task paint_portraits {

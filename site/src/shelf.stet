@@ -8,8 +8,9 @@ import ./rules/draft { Draft }
 const prefix = "hubcap-bench/"
 const on_show_key = "hubcap-bench/on-show"
 
-// `text` is what storage last held. If a save has failed, `draft` is newer than that.
-data Entry { text: Text?, draft: Draft? }
+// `text` is what storage last held. If a save has failed, `draft` is newer than that. A bench
+// that `is_finished` is in storage only until its cap is.
+data Entry { text: Text?, draft: Draft?, is_finished: Bool = false }
 
 var entries = Map.of(Model.all, model => (model, read_entry(model)))
 
@@ -45,12 +46,18 @@ pub fn keep(take draft: Draft) {
 
 // Until its cap has been saved, a bench stays in storage, so that a reload doesn't lose both.
 pub fn clear(model: Model, is_cap_saved: Bool) {
-  if is_cap_saved {
-    write(key_of(model), none)
-    mark_on_show(none)
+  remember(model, none)
+  @entries[model].is_finished = true
+  if not is_cap_saved { return }
+
+  // Earlier caps were saved with this one, but another tab may have put new work in their place.
+  take_in()
+  for finished in Model.all.filter(it => @entries[it].is_finished) {
+    write(key_of(finished), none)
+    remember(finished, none)
   }
 
-  remember(model, none)
+  mark_on_show(none)
 }
 
 fn remember(model: Model, take draft: Draft?) {

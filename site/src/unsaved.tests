@@ -131,6 +131,53 @@ test "of two unsaved caps for one nail, the later stays, whichever is saved firs
   ]
 }
 
+test "a late save leaves alone the work that another tab has since put on that model's bench" {
+  set_time_limit(3m)
+  tab = new_tab().tab
+  tab.set_storage_full(true)
+  restore_quickly(tab, Find { model: :desert_star })
+  tab.set_storage_full(false)
+  work = json.encode(Draft(Bench(Find { model: :desert_star, edition: 39 }, desk), desk))
+  tab.store(:local, "hubcap-bench/desert_star", work, is_heard: each(true, false))
+  restore_quickly(tab, Find { model: :daisy })
+  expect saved_caps(tab).size == 2 and tab.stored(:local, "hubcap-bench/desert_star") == work
+}
+
+test "after a failed save, a damaged one is still noticed, salvaged and copied" {
+  set_time_limit(3m)
+  tab = new_tab().tab
+  tab.set_storage_full(true)
+  restore_quickly(tab, Find { model: :desert_star })
+  tab.set_storage_full(false)
+  damaged = `{"trophies":[{"find":{"model":"daisy"},"count":6,"turns":[0,0,0]},{"fi`
+  is_heard = each(true, false)
+  tab.store(:local, "hubcap-fence", damaged, is_heard: is_heard)
+  expect tab.is_visible("Some saved caps couldn’t be read.") == is_heard
+
+  // Nothing is written until the next cap.
+  tab.hide()
+  tab.show()
+  wait(1m)
+  expect tab.stored(:local, "hubcap-fence") == damaged
+  restore_quickly(tab, Find { model: :crosstown })
+  expect saved_caps(tab).map(find => find.model) == [:desert_star, :daisy, :crosstown]
+  expect tab.stored(:local, "hubcap-fence.unread") == damaged
+}
+
+test "an unsaved cap takes the nail from one that was hung when the clock was years fast" {
+  set_time_limit(3m)
+  tab = new_tab().tab
+  star =
+    `{"find":{"model":"desert_star"},"count":5,"turns":[0,0,0],"hung_at":"2099-01-01T00:00:00Z"}`
+  tab.store(:local, "hubcap-fence", `{"trophies":[` + star + "]}")
+  later = Find { model: :desert_star, edition: 39 }
+  tab.set_storage_full(true)
+  restore_quickly(tab, later)
+  tab.set_storage_full(false)
+  restore_quickly(tab, Find { model: :daisy })
+  expect saved_caps(tab) == [later, Find { model: :daisy }]
+}
+
 // A cap that has passed, and the tab that has it if it hasn't been saved.
 data Passed { find: Find, only_in: Int? }
 

@@ -8,7 +8,9 @@ import ./grid { Count, Tick }
 import ./pose { Pose }
 import ./room { Room }
 
-pub data Trophy { find: Find, count: Count, turns: List<Tick> } where turns.size == 3
+// `hung_at` settles which of two tabs' caps keeps a nail. An older save has no times.
+pub data Trophy { find: Find, count: Count, turns: List<Tick>, hung_at: Moment = Moment.epoch() }
+  where turns.size == 3
 
 pub data Collection { trophies: List<Trophy> = [] }
 pub Trophy is Json
@@ -25,6 +27,9 @@ pub fn Trophy.new(bench: Bench) -> Trophy {
 
   Trophy { find: bench.find, count: bench.count, turns: bench.pieces.map(piece => piece.pose.turn) }
 }
+
+// As a verdict gives it, so that the two can be compared.
+pub fn Trophy.undated(self) -> Trophy { Trophy { ..self, hung_at: Moment.epoch() } }
 
 pub fn Trophy.laid_out(self, room: Room) -> Bench {
   claim records(self, result) and result.pieces.all(piece => piece.pose.is_pinned())
@@ -81,6 +86,39 @@ pub fn Collection.hang(edit self, trophy: Trophy) {
   @trophies.retain(other => other.find.model != trophy.find.model)
   @trophies.push(trophy)
 }
+
+// The time to give a new cap. It's after any that's on its nail, even if the clock was put back.
+pub fn Collection.time_for(self, model: Model, now: Moment) -> Moment {
+  latest = @trophies.filter(it => it.find.model == model).map(it => it.hung_at).max()
+  if latest is some(time) { max(now, time + 1ms) } else { now }
+}
+
+// With each of the other's trophies that's later than all on its nail, in their place.
+pub fn Collection.updated_by(self, other: Collection) -> Collection {
+  claim every kept in result.trophies { @trophies.has(kept) or other.trophies.has(kept) }
+
+  // No cap is lost, except to a later one of its model. In a tie, the one that's here stays.
+  claim every mine in @trophies {
+    result.trophies.has(mine)
+      or any kept in result.trophies { share_a_nail(kept, mine) and kept.hung_at > mine.hung_at }
+  }
+
+  claim every theirs in other.trophies {
+    result.trophies.has(theirs) or any kept in result.trophies {
+      share_a_nail(kept, theirs) and kept.hung_at >= theirs.hung_at
+    }
+  }
+
+  later = other.trophies.filter(theirs => {
+    @trophies.all(mine => not share_a_nail(mine, theirs) or mine.hung_at < theirs.hung_at)
+  })
+
+  Collection {
+    trophies: @trophies.filter(mine => not later.any(theirs => share_a_nail(mine, theirs))) + later,
+  }
+}
+
+fn share_a_nail(a: Trophy, b: Trophy) -> Bool { a.find.model == b.find.model }
 
 // With the other's trophies on the nails that are empty.
 pub fn Collection.filled_from(self, other: Collection) -> Collection {

@@ -38,3 +38,13 @@ test "a save that's cut short anywhere loses just the trophies that were cut" {
     expect salvage(left).trophies == trophies.filter(it => left.contains(json.encode(it)))
   }
 }
+
+test "of two caps for one nail the later stays, and in a tie the one that was there" {
+  at = Moment.from_seconds(100)
+  star = Trophy { find: Find { model: :desert_star }, count: 5, turns: [0, 0, 0], hung_at: at }
+  first = Trophy { ..star, find: daisy }
+  (gap, is_replaced) = each((-1ms, false), (0ms, false), (1ms, true))
+  second = Trophy { ..first, count: 6, hung_at: at + gap }
+  merged = Collection { trophies: [star, first] }.updated_by(Collection { trophies: [second] })
+  expect merged.trophies == [star, if is_replaced { second } else { first }]
+}
