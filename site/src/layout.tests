@@ -3,7 +3,7 @@ import ./player { Player, stage }
 import ./rules/bench { Bench }
 import ./rules/catalog { Model }
 import ./rules/find { Find }
-import ./rules/grid { rim_radius }
+import ./rules/grid { point_at, rim_radius }
 import ./rules/point { Point }
 
 with test_tabs
@@ -103,4 +103,31 @@ test "a number can be asked for by pointer and digits, in a box that fits the wi
   box = tab.bounding_box(css("dialog"))
   parts = tab.bounding_boxes(css("dialog :is(h2, input, p, button)"))
   expect is_inside(box, window) and parts.size == 6 and parts.all(part => is_inside(part, box))
+}
+
+// Swings a pinned shard by some degrees, and keeps the finger on it.
+fn swing_by_finger(player: Player, index: Int, degrees: Int) {
+  handle = player.points_under([index]).last() else panic("the shard is hidden")
+  from = player.on_screen(handle)
+  to = player.on_screen(handle.rotated(point_at(1.0, degrees * 7)))
+  player.tab.finger_down(stage(), from.x, from.y)
+  player.tab.finger_move(stage(), to.x, to.y)
+}
+
+test "on a touch screen, the last shard stays in hand as the gauges fill" {
+  set_time_limit(3m)
+  var player = in_window(each(1255, 1260, 1264), 800, has_touch: true)
+  canvas = player.tab.bounding_box(stage())
+  for index in [1, 0, 2] { player.pin(index) }
+  player.choose(5)
+  swing_by_finger(player, 0, -27)
+  player.tab.finger_up()
+  player.catch_up()
+  expect player.gauges() == ["100%", "42%"]
+
+  swing_by_finger(player, 2, -14)
+  wait(3s)
+  expect player.gauges() == ["100%", "100%"] and player.tab.bounding_box(stage()) == canvas
+  player.tab.finger_up()
+  expect player.tab.is_visible("Restored!")
 }
