@@ -1,4 +1,4 @@
-import test_tabs { BoundingBox, css, open_blank_tab, wait }
+import test_tabs { BoundingBox, BrowserTab, css, open_blank_tab, wait }
 import ./player { Player, stage }
 import ./rules/bench { Bench }
 import ./rules/catalog { Model }
@@ -130,4 +130,79 @@ test "on a touch screen, the last shard stays in hand as the gauges fill" {
   expect player.gauges() == ["100%", "100%"] and player.tab.bounding_box(stage()) == canvas
   player.tab.finger_up()
   expect player.tab.is_visible("Restored!")
+}
+
+fn dashboard_height(tab: BrowserTab, width: Int, height: Int) -> F64 {
+  tab.resize(width, height)
+  tab.bounding_box(css(".dashboard")).height
+}
+
+// The widths on each side of a place where the controls change their rows.
+fn edges(tab: BrowserTab, narrow: (Int, F64), wide: (Int, F64), height: Int) -> List<Int> {
+  if narrow.1 == wide.1 { return [] }
+  if narrow.0 + 1 == wide.0 { return [narrow.0, wide.0] }
+  width = (narrow.0 + wide.0) / 2
+  middle = (width, dashboard_height(tab, width, height))
+  edges(tab, narrow, middle, height) + edges(tab, middle, wide, height)
+}
+
+fn bench_boxes(tab: BrowserTab, widths: [Int], height: Int) -> List<BoundingBox> {
+  boxes = widths.map(width => {
+    tab.resize(width, height)
+    tab.bounding_box(stage())
+  })
+
+  tab.resize(1280, 800)
+  wait(200ms)
+  boxes
+}
+
+// A control that grew or shrank by a pixel would move an edge, wherever the fonts have put that.
+test "whatever the dashboard shows, the bench keeps its size, even where the controls only just fit" {
+  set_time_limit(6m)
+  height = each(380, 800)
+  var player = in_window(1280, 800, has_touch: each(false, true))
+  tab = player.tab
+  marks = [320, 520, 720, 920, 1120, 1247, 1248, 1600].map(
+    width => (width, dashboard_height(tab, width, height))
+  )
+  var widths = List<Int>()
+  for at in 1..marks.size { widths += edges(tab, marks[at - 1], marks[at], height) }
+  expect widths.size >= 4
+  at_first = bench_boxes(tab, widths, height)
+
+  for step in 0..5 {
+    match step {
+      0 => {
+        player.slide(1, player.bench.pieces[1].pose.center + Point { x: 450.0 })
+        tab.click("Sound")
+        expect player.gauges() == ["0%", "–"]
+      }
+      1 => {
+        // The narrow windows have pushed the loose shard in, and a move saves where it lies.
+        tab.press("s")
+        player.catch_up()
+        for index in [1, 0, 2] { player.pin(index) }
+        expect player.gauges() == ["100%", "37%"]
+      }
+      2 => {
+        tab.press("c")
+        player.turn_to(0, 8)
+        tab.press("h")
+        expect not tab.is_disabled("Solder")
+      }
+      3 => {
+        tab.press("j")
+        player.turn_to(2, 8)
+        expect player.gauges() == ["27%", "100%"] and not tab.is_disabled("Unsolder")
+      }
+      else => {
+        player.choose(5)
+        expect player.gauges() == ["100%", "100%"] and tab.is_visible("Restored!")
+      }
+    }
+
+    boxes = bench_boxes(tab, widths, height)
+    expect (step, boxes.filter(box => not at_first.has(box))) == (step, [])
+  }
 }
