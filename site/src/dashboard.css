@@ -43,7 +43,7 @@
 /* The counts are the push buttons of a car radio. */
 .counts {
   display: grid;
-  flex: 1 1 20rem;
+  flex: 1 1 19rem;
   max-width: 26rem;
   grid-template-columns: repeat(8, 1fr);
   gap: 0.2rem;
@@ -90,7 +90,10 @@
 }
 
 .gauge.full { --level: #6fdcb0 }
-.gauge b { color: var(--level); font: 700 1.15rem var(--font-heading) }
+.gauge b { color: var(--level); font: 700 1.15rem/1.15 var(--font-heading); text-align: end }
+
+/* Every figure takes the room of the widest, or the controls could wrap in the middle of a drag. */
+.gauge b::after { content: "100%"; display: block; height: 0; visibility: hidden }
 
 .track {
   grid-column: 1 / -1;
@@ -109,7 +112,7 @@
   .counts { flex-basis: 17rem }
   .gauges { flex: 1 1 8rem; gap: 0.7rem }
   .gauge { grid-template-columns: 1fr; gap: 0.1rem }
-  .gauge b { font-size: 0.9rem }
+  .gauge b { font-size: 0.9rem; text-align: start }
   .caption { font-size: 0.62rem }
   .track { height: 0.35rem }
 }
@@ -135,4 +138,5 @@
   .counts button { height: 2rem }
   .gauges { flex-basis: 7.5rem; gap: 0.5rem }
   .gauge { grid-template-columns: 1fr; gap: 0 }
+  .gauge b { text-align: start }
 }
