@@ -4,8 +4,12 @@ import { setTimeout as sleep } from "node:timers/promises"
 import { until, withTab } from "./chromium.mjs"
 import { pinnedStar, twoCaps } from "./saves.mjs"
 
+// Between them, these show every kind of picture that the page keeps.
 const scenes = [
-  { name: "the ghosts", stored: { ...twoCaps, ...pinnedStar() } },
+  { name: "the ghosts", stored: pinnedStar() },
+  { name: "the smears", stored: pinnedStar({ has_copies: false }) },
+  { name: "a restored cap", stored: {}, click: "#nail-daisy" },
+  { name: "loose shards and a hint", stored: {}, click: ".hint" },
 ]
 
 await withTab(async ({ toBrowser, send, run, load }) => {
@@ -25,14 +29,20 @@ await withTab(async ({ toBrowser, send, run, load }) => {
     return last
   }
 
-  for (const { name, stored } of scenes) {
-    await load(stored)
+  for (const { name, stored, click } of scenes) {
+    await load({ ...twoCaps, ...stored })
+    if (click) await run(`document.querySelector("${click}").click()`)
     const before = await stillPicture()
-    await run(`
-      window.isBack = false
-      document.querySelector("#stage").addEventListener("contextrestored", () => isBack = true)`)
-    await toBrowser("Browser.crashGpuProcess")
-    await until("the graphics are back", () => run("isBack"))
-    await until(`the window looks as it did, with ${name}`, async () => await picture() === before)
+    await run(`document.querySelector("#stage").oncontextrestored = () => window.isBack = true`)
+
+    for (const time of ["first", "second"]) {
+      await run("window.isBack = false")
+      await toBrowser("Browser.crashGpuProcess")
+      await until("the graphics are back", () => run("window.isBack"))
+      await until(
+        `the window looks as it did, with ${name}, after the ${time} restart`,
+        async () => await picture() === before,
+      )
+    }
   }
 })
