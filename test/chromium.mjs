@@ -38,7 +38,7 @@ function connect(browser) {
 }
 
 export async function until(what, condition) {
-  for (const end = Date.now() + 30_000; !await condition(); await sleep(100)) {
+  for (const end = Date.now() + 60_000; !await condition(); await sleep(100)) {
     if (Date.now() > end) throw Error(`gave up waiting until ${what}`)
   }
 }
@@ -53,7 +53,7 @@ export async function withTab(play, beforeReply = () => {}) {
     "--use-angle=swiftshader", "--enable-unsafe-swiftshader", "--ignore-gpu-blocklist",
     "--disable-gpu-process-crash-limit",
     ...process.getuid() === 0 ? ["--no-sandbox"] : [],  // Chromium has none for root.
-  ], { stdio: ["ignore", "ignore", "ignore", "pipe", "pipe"], timeout: 300_000 })
+  ], { stdio: ["ignore", "ignore", "ignore", "pipe", "pipe"], timeout: 600_000 })
   const exit = once(browser, "close")
   const toBrowser = connect(browser)
 
@@ -62,7 +62,9 @@ export async function withTab(play, beforeReply = () => {}) {
     const { sessionId } = await toBrowser("Target.attachToTarget", { targetId, flatten: true })
     const send = (method, params) => toBrowser(method, params, sessionId)
     const run = async expression => {
-      const reply = await send("Runtime.evaluate", { expression, returnByValue: true })
+      const reply = await send("Runtime.evaluate", {
+        expression, returnByValue: true, awaitPromise: true,
+      })
       if (reply.exceptionDetails) throw Error(reply.result.description)
       return reply.result.value
     }

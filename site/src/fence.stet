@@ -96,8 +96,11 @@ view FlyingCap() {
 view Portrait(layer: CapLayer) {
   var canvas: HTMLCanvasElement? = none
 
+  // The canvas comes back blank when the browser restarts its graphics.
+  var times_wiped = 0
+
   task repaint {
-    restart on layer, @canvas
+    restart on layer, @canvas, @times_wiped
 
     pen = @canvas?.get_context("2d") else return
     pen.reset()
@@ -108,5 +111,10 @@ view Portrait(layer: CapLayer) {
     props.pin(pen)
   }
 
-  <canvas width="240" height="240" aria-hidden="true" on.mount={@canvas = element}></canvas>
+  fn attach(element: HTMLCanvasElement) {
+    element.on_contextrestored(_ => @times_wiped += 1)
+    @canvas = element
+  }
+
+  <canvas width="240" height="240" aria-hidden="true" on.mount={attach(element)}></canvas>
 }

@@ -24,14 +24,18 @@ pub view Stage() {
   var canvas: HTMLCanvasElement? = none
   var is_over_shard = false
 
+  // The canvas comes back blank when the browser restarts its graphics.
+  var times_wiped = 0
+
   task repaint {
-    restart on @scene, @canvas
+    restart on @scene, @canvas, @times_wiped
 
     if @canvas is some(canvas) { @scene.draw(canvas) }
   }
 
   fn attach(element: HTMLCanvasElement) {
     ResizeObserver(_ => measure(element)).observe(element)
+    element.on_contextrestored(_ => @times_wiped += 1)
     measure(element)
     @canvas = element
   }
