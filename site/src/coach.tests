@@ -1,5 +1,6 @@
-import test_tabs { css, wait }
+import test_tabs { BrowserTab, css, wait }
 import ./player { Player, all_pinned, sit_down }
+import ./rules/find { Find }
 import ./rules/grid { wrapped }
 import ./rules/pose { Pose }
 
@@ -124,4 +125,35 @@ test "a false fit can be soldered but never passes, and the hints lead out of it
   player.turn_to(2, hint.matching_turn(player.bench, 2) - player.bench.pieces[1].pose.turn)
   wait(1s)
   expect player.tab.is_visible("Restored!") and player.tally() == "1 of 9 on the fence"
+}
+
+// Whether the dashboard says just what's true of the Desert Star's shards, pinned at 7, or nothing.
+fn is_true_of_pinned_star(tab: BrowserTab) -> Bool {
+  if not tab.is_visible("1957 Desert Star") { return true }
+  words = tab.texts(css(".advice"))[0]
+  gauges = tab.texts(css(".gauge b"))
+  (gauges == ["–", "–"] and words == "Measuring the bench…")
+    or (gauges == ["100%", "37%"] and words.starts_with("Smears are where copies clash"))
+}
+
+test "a wrong bench isn't judged until it's measured, after a reload or after a hung cap" {
+  set_time_limit(3m)
+  tab = all_pinned().tab
+  is_reloaded = each(true, false)
+  if not is_reloaded {
+    tab.click("Daisy Deluxe, in pieces")
+    var other = Player(tab, Find { model: :daisy })
+    other.restore()
+    tab.click("Daisy Deluxe, restored")
+  }
+
+  wait(1s)
+  always(
+    () => is_true_of_pinned_star(tab),
+    () => {
+      if is_reloaded { tab.reload() } else { tab.click("Desert Star, in pieces") }
+      wait(1s)
+    },
+  )
+  expect tab.texts(css(".gauge b")) == ["100%", "37%"]
 }
