@@ -3,6 +3,7 @@ import ./collection
 import ./darkroom
 import ./rules/bench { indexes }
 import ./rules/hint { Hint, next_step }
+import ./rules/restoration { judge }
 import ./shelf
 import ./workshop
 
@@ -34,6 +35,11 @@ pub live advice: Text = if workshop.is_held_by_solder {
   wording(step) + if step == :unsolder { "" } else { @solder_cue }
 } else {
   state_of_work() + @solder_cue
+}
+
+// The advice never calls a wrong bench right.
+tested claim if @advice.contains("That’s it") {
+  workshop.is_holding and judge(workshop.bench) is not none
 }
 
 live solder_cue = cue(workshop.can_solder, workshop.is_holding)

@@ -6,6 +6,8 @@ import ./rules/pose { Pose }
 
 with test_tabs
 
+const let_go = "That’s it. Let go!"
+
 fn says(player: Player, start: Str) -> Bool {
   wait(100ms)
   player.tab.texts(css(".advice"))[0].starts_with(start)
@@ -156,4 +158,55 @@ test "a wrong bench isn't judged until it's measured, after a reload or after a 
     },
   )
   expect tab.texts(css(".gauge b")) == ["100%", "37%"]
+}
+
+test "the advice keeps to a judgment during a drag, and says to let go only while that would pass" {
+  set_time_limit(3m)
+  var player = all_pinned()
+  player.choose(5)
+  player.swing(0, -1)
+  right = wrapped(player.bench.pieces[1].pose.turn + 504)
+  player.carry(2, Pose { turn: wrapped(right + 60) })
+  tab = player.tab
+  for miss in [0, 40, 0, -40, 0] {
+    player.bench.set_pose(2, Pose { turn: wrapped(right + miss) })
+    always(
+      () => tab.has_text(css(".advice"), "Smears") or tab.is_visible(let_go),
+      () => {
+        player.point_at(player.middle(2))
+        expect miss == 0 or not tab.is_visible(let_go)
+        expect (player.advice() == let_go) == (miss == 0)
+      },
+    )
+  }
+
+  tab.press("escape")
+  expect not tab.is_visible(let_go) and says(player, "Smears")
+}
+
+fn shows_its_own_figures(tab: BrowserTab) -> Bool {
+  gauges = tab.texts(css(".gauge b")).join(" ")
+  gauges == "– –" or gauges == if tab.is_visible("Restored!") { "100% 100%" } else { "100% 37%" }
+}
+
+test "however a bench is opened, the gauges show its own figures or none, even for the same find" {
+  set_time_limit(3m)
+  var player = all_pinned()
+  player.finish()
+  player.ask_for(1)
+  for index in [1, 0, 2] { player.pin(index) }
+  expect player.gauges() == ["100%", "37%"]
+  tab = player.tab
+  for is_by_number in [false, true] {
+    always(
+      () => shows_its_own_figures(tab),
+      () => {
+        tab.click("Desert Star, restored")
+        expect player.gauges() == ["100%", "100%"]
+        tab.click(if is_by_number { "Find by number" } else { "Back to the dig" })
+        if is_by_number { player.enter("1") }
+        expect player.gauges() == ["100%", "37%"]
+      },
+    )
+  }
 }
