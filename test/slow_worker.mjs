@@ -3,7 +3,7 @@
 import assert from "node:assert/strict"
 import { setTimeout as sleep } from "node:timers/promises"
 import { until, withTab } from "./chromium.mjs"
-import { pinnedStar } from "./saves.mjs"
+import { pinnedStar, twoCaps } from "./saves.mjs"
 
 const { promise: arrival, resolve: deliver } = Promise.withResolvers()
 
@@ -18,13 +18,21 @@ function watch() {
 
 await withTab(async ({ send, run, load }) => {
   const unmeasured = "Measuring the bench… | – | –"
+  const measured = "Smears are where copies clash | 100% | 37%"
   await send("Page.addScriptToEvaluateOnNewDocument", { source: `(${watch})()` })
-  await load(pinnedStar())
+  await load({ ...twoCaps, ...pinnedStar() })
   await sleep(3000)
   assert.deepEqual(await run("[...seen]"), [unmeasured])
 
   deliver()
   await until("the bench is measured", () => run("seen.size > 1"))
   await sleep(1000)
-  assert.deepEqual(await run("[...seen]"), [unmeasured, "Smears are where copies clash | 100% | 37%"])
+  assert.deepEqual(await run("[...seen]"), [unmeasured, measured])
+
+  // Nor are a hung cap's figures left behind, even between two frames.
+  await run(`document.querySelector("#nail-daisy").click()`)
+  await until("the cap is measured", () => run(`[...seen].at(-1).endsWith("100% | 100%")`))
+  await run(`seen.clear(); document.querySelector("#nail-desert_star").click()`)
+  await until("the bench is measured again", () => run("seen.size > 1"))
+  assert.deepEqual(await run("[...seen]"), [unmeasured, measured])
 }, path => path.includes("worker") && arrival)

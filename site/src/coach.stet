@@ -3,6 +3,7 @@ import ./collection
 import ./darkroom
 import ./rules/bench { indexes }
 import ./rules/hint { Hint, next_step }
+import ./rules/reading { Reading }
 import ./rules/restoration { judge }
 import ./shelf
 import ./workshop
@@ -42,7 +43,10 @@ tested claim if @advice.contains("That’s it") {
   workshop.is_holding and judge(workshop.bench) is not none
 }
 
-live solder_cue = cue(workshop.can_solder, workshop.is_holding)
+// Until the bench has been measured, the advice passes no judgment on it.
+live tells_of_fit = workshop.can_solder and darkroom.reading is not none
+
+live solder_cue = cue(@tells_of_fit, workshop.is_holding)
 
 table cue(can_solder: Bool, is_holding: Bool) -> Str {
   true  | false => " You can solder now."
@@ -62,38 +66,40 @@ table wording(step: Hint) -> Str {
 fn state_of_work() -> Text {
   pinned = workshop.bench.pinned_count()
   if workshop.is_restored { return "Every copy agrees, and there isn’t a gap." }
-  if pinned < 3 and workshop.can_solder { return "{pinned} of 3 on the pin, and they fit." }
+  if pinned < 3 and @tells_of_fit { return "{pinned} of 3 on the pin, and they fit." }
   if pinned < 3 {
     return "{pinned} of 3 on the pin. Drag a loose shard until its curves circle the pin, which glows as you get close."
   }
 
-  if workshop.bench.has_copies { state_of_copies() } else { state_of_shards() }
+  reading = darkroom.reading else return "Measuring the bench…"
+  if workshop.bench.has_copies { state_of_copies(reading) } else { state_of_shards(reading) }
 }
 
-fn state_of_copies() -> Text {
-  if darkroom.reading.clash > 0 {
-    "Smears are where copies clash. "
-      + if @is_one_piece {
-        "Try another count. If none works, a fit was false, so unsolder."
-      } else if workshop.can_solder {
-        "Try another count, or swing a shard around the pin."
-      } else {
-        "Switch the copies off to fit the shards, or try another count or swing."
-      }
-  } else if darkroom.reading.gap > 0 {
-    "Nothing clashes, but there are gaps. Try more repeats"
+fn state_of_copies(reading: Reading) -> Text {
+  if reading.clash == 0 and reading.gap > 0 {
+    return "Nothing clashes, but there are gaps. Try more repeats"
       + if @is_one_piece { "." } else { ", or swing a shard." }
-  } else {
-    "That’s it. Let go!"
   }
+
+  // The reading may be from before the shard slipped, so the judge has the last word.
+  if reading.clash == 0 and judge(workshop.bench) is not none { return "That’s it. Let go!" }
+
+  "Smears are where copies clash. "
+    + if @is_one_piece {
+      "Try another count. If none works, a fit was false, so unsolder."
+    } else if workshop.can_solder {
+      "Try another count, or swing a shard around the pin."
+    } else {
+      "Switch the copies off to fit the shards, or try another count or swing."
+    }
 }
 
-fn state_of_shards() -> Text {
+fn state_of_shards(reading: Reading) -> Text {
   if @is_one_piece {
     "The shards are all one piece. Now choose how many repeats."
   } else if workshop.can_solder {
     "These shards fit."
-  } else if darkroom.reading.clash > 0 {
+  } else if reading.clash > 0 {
     "Smears are where shards clash. Swing one until it catches, and every overlap is sharp."
   } else if workshop.can_unsolder {
     "Swing the last shard over the piece until it catches, or choose a count."

@@ -18,7 +18,9 @@ pub var sprites: List<Sprite?> = [none, none, none]
 pub var ghost_layer: Layer? = none
 pub var smear_layer: Layer? = none
 pub var cap_layer: CapLayer? = none
-pub var reading = Reading {}
+
+// This is none until the bench that was opened has been measured. It then lags a little behind it.
+pub var reading: Reading? = none
 
 // A cap that passed earlier never stays on another bench.
 tested claim if @cap_layer is some(shown) { workshop.restored?.trophy == shown.trophy }
@@ -48,10 +50,10 @@ task light_shards {
 
 // Quick, rough ghosts follow each move.
 task draft_ghosts {
-  restart on workshop.bench.find
+  restart on workshop.times_opened
 
   (@ghost_layer, @smear_layer) = (none, none)
-  @drafted = none
+  (@drafted, @reading) = (none, none)
   loop {
     await until not @is_current
     bench = workshop.bench

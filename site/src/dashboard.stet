@@ -40,8 +40,8 @@ pub view Dashboard() {
       }
     </div>
     <div class="gauges">
-      <Gauge name="Covered" percent={darkroom.reading.percent_covered()}/>
-      <Gauge name="Agreeing" percent={darkroom.reading.percent_agreed()}/>
+      <Gauge name="Covered" percent={darkroom.reading?.percent_covered()}/>
+      <Gauge name="Agreeing" percent={darkroom.reading?.percent_agreed()}/>
     </div>
     <div class="tools">
       <button class="hint" disabled={workshop.is_restored} on.click={coach.ask()}>

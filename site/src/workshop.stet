@@ -26,6 +26,9 @@ pub var room = @start.room
 pub var bench = @start.bench
 var hold: Hold? = none
 
+// This tells a bench that has been brought out from one that has been moved, even of the same find.
+pub var times_opened = 0
+
 // Whether the cap on the bench was restored just now, and wasn't taken down to be looked at.
 pub var is_fresh = false
 
@@ -83,6 +86,7 @@ fn from_nail(model: Model) -> Start {
 fn bring_out(next: Start) {
   cancel_drag()
   forget_attempt()
+  @times_opened += 1
   @start = next
   @bench = next.bench
   @bench.move_room(next.room, @room)
