@@ -182,3 +182,16 @@ test "a save whose soldered shard has been turned comes back so, with no solder"
   player.tab.press("s")
   expect player.lead(0) == 100 and player.saved().soldered == [] and not player.has_copies()
 }
+
+test "a piece that's let go far off the turntable is told of its solder only if the cap is wrong" {
+  set_time_limit(3m)
+  var player = soldered()
+  player.choose(5)
+  (miss, words) = each((0, "Every copy agrees, and there isn’t a gap."), (60, held_fast))
+  handle = player.take_hold(0).rotated(point_at(1.0, player.lead(2) - 504 + miss))
+  player.point_at(handle * (400.0 / handle.length()))
+  expect (player.gauges() == ["100%", "100%"]) == (miss == 0)
+  player.tab.pointer_up()
+  wait(5s)
+  expect player.tab.is_visible("Restored!") == (miss == 0) and player.advice() == words
+}
