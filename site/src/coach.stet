@@ -38,7 +38,8 @@ pub live advice: Text = if workshop.is_held_by_solder {
   state_of_work() + @solder_cue
 }
 
-// The advice never calls a wrong bench right.
+// The advice never calls a wrong bench right, or asks for more work on a restored cap.
+tested claim workshop.is_restored == (@advice == "Every copy agrees, and there isn’t a gap.")
 tested claim if @advice.contains("That’s it") {
   workshop.is_holding and judge(workshop.bench) is not none
 }
