@@ -30,7 +30,9 @@ task wipe_chalk {
   }
 }
 
-pub live advice: Text = if workshop.is_held_by_solder {
+pub live advice: Text = if workshop.is_restored {
+  "Every copy agrees, and there isn’t a gap."
+} else if workshop.is_held_by_solder {
   "Soldered shards can’t leave the pin. Unsolder them first."
 } else if @shown is some(step) {
   wording(step) + if step == :unsolder { "" } else { @solder_cue }
@@ -66,7 +68,6 @@ table wording(step: Hint) -> Str {
 
 fn state_of_work() -> Text {
   pinned = workshop.bench.pinned_count()
-  if workshop.is_restored { return "Every copy agrees, and there isn’t a gap." }
   if pinned < 3 and @tells_of_fit { return "{pinned} of 3 on the pin, and they fit." }
   if pinned < 3 {
     return "{pinned} of 3 on the pin. Drag a loose shard until its curves circle the pin, which glows as you get close."
