@@ -1,5 +1,8 @@
 # Reviews
 
+Bugs 1, 3, 5, 6 and 7 below have been mended. The owner has kept 2 and 4, which README.md gives as
+limits.
+
 ## 2027-01-08, of 98edc98
 
 I played the built page in Chromium, by mouse, keys and touch. I tried odd numbers (other scripts'
