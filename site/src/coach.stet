@@ -42,6 +42,7 @@ pub live advice: Text = if workshop.is_restored {
 
 // The advice never calls a wrong bench right, or asks for more work on a restored cap.
 tested claim workshop.is_restored == (@advice == "Every copy agrees, and there isn’t a gap.")
+
 tested claim if @advice.contains("That’s it") {
   workshop.is_holding and judge(workshop.bench) is not none
 }

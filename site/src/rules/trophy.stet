@@ -99,13 +99,14 @@ pub fn Collection.updated_by(self, other: Collection) -> Collection {
 
   // No cap is lost, except to a later one of its model. In a tie, the one that's here stays.
   claim every mine in @trophies {
-    result.trophies.has(mine)
-      or any kept in result.trophies { share_a_nail(kept, mine) and kept.hung_at > mine.hung_at }
+    result.trophies.has(mine) or any kept in result.trophies {
+      kept.find.model == mine.find.model and kept.hung_at > mine.hung_at
+    }
   }
 
   claim every theirs in other.trophies {
     result.trophies.has(theirs) or any kept in result.trophies {
-      share_a_nail(kept, theirs) and kept.hung_at >= theirs.hung_at
+      kept.find.model == theirs.find.model and kept.hung_at >= theirs.hung_at
     }
   }
 
