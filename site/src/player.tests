@@ -133,8 +133,13 @@ pub fn Player.take_hold(self, index: Index) -> Point {
   handle
 }
 
-pub fn Player.turn_by(edit self, index: Index, ticks: Int) {
+// Swings a pinned shard clockwise, and keeps hold of it.
+pub fn Player.hold_turned(self, index: Index, ticks: Int) {
   @point_at(@take_hold(index).rotated(grid.point_at(1.0, ticks)))
+}
+
+pub fn Player.turn_by(edit self, index: Index, ticks: Int) {
+  @hold_turned(index, ticks)
   @tab.pointer_up()
 
   // A restored cap's bench is no longer saved.
