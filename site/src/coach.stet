@@ -47,6 +47,16 @@ tested claim if @advice.contains("That’s it") {
   workshop.is_holding and judge(workshop.bench) is not none
 }
 
+// A winning swing is told just that once it's measured, unless it's pulling at solder.
+tested claim if workshop.is_holding and darkroom.is_current and not workshop.is_held_by_solder {
+  (@advice == "That’s it. Let go!") == (judge(workshop.bench) is not none)
+}
+
+// The advice offers solder only when Solder is lit, and never on a cap that's about to be restored.
+tested claim if @advice.contains("to solder") or @advice.contains("can solder") {
+  workshop.can_solder and judge(workshop.bench) is none
+}
+
 // Until the bench has been measured, the advice passes no judgment on it.
 live tells_of_fit = workshop.can_solder and darkroom.reading is not none
 

@@ -1,7 +1,14 @@
 // What the advice and Solder offer while a shard is held, and what then comes of letting go.
-import test_tabs { wait }
+import json
+import test_tabs { open_blank_tab, wait }
 import ./player { Player, all_pinned }
+import ./rules/draft { Draft }
+import ./rules/find { Find }
+import ./rules/grid { repeat_width, wrapped }
 import ./rules/hint { matching_turn }
+import ./rules/pose { Pose }
+import ./rules/room { desk }
+import ./samples { soldered_by, solved }
 
 with test_tabs
 
@@ -96,4 +103,48 @@ test "following the hints on the Desert Star's No. 2 ends with no offer of solde
   expect offer(player) == (let_go, false)
   player.tab.pointer_up()
   expect offer(player) == (whole, false) and player.tab.is_visible("Restored!")
+}
+
+type LastMove = swing_shard | swing_piece | pin_shard
+
+// Makes the move that leaves the right shard at this lead from the other two, and keeps hold.
+fn holding(move: LastMove, lead: Int, count: Int, has_copies: Bool) -> Player {
+  var bench = solved(Find { model: :desert_star })
+  bench.count = count
+  bench.has_copies = has_copies
+  bench.set_pose(2, Pose { turn: wrapped(if move == :pin_shard { lead } else { lead + 100 }) })
+  if move == :swing_piece { bench = soldered_by(bench, 0) }
+  if move == :pin_shard { bench.send_home(2, desk) }
+
+  tab = open_blank_tab()
+  tab.set_reduced_motion(true)
+  tab.store(:local, "hubcap-bench/desert_star", json.encode(Draft(bench, desk)))
+  tab.visit("/")
+  var player = Player(tab, bench.find)
+  bench.move_room(desk, player.room)
+  player.bench = bench
+  match move {
+    :swing_shard => player.hold_turned(2, -100)
+    :swing_piece => player.hold_turned(0, 100)
+    :pin_shard => player.carry(2, Pose { turn: wrapped(lead) })
+  }
+
+  player
+}
+
+test "whatever is held, solder is offered just when letting go and pressing J then makes some" {
+  set_time_limit(10m)
+  move = each(LastMove.swing_shard, LastMove.swing_piece, LastMove.pin_shard)
+  (is_fit, count, has_copies) = (each(true, false), each(5, 6), each(true, false))
+  player = holding(move, if is_fit { 0 } else { repeat_width(5) }, count, has_copies)
+  (advice, is_lit) = offer(player)
+  player.tab.pointer_up()
+  player.tab.press("j")
+
+  is_restored = player.tab.is_visible("Restored!")
+  is_joined = not is_restored and player.saved().soldered.has(2)
+  expect is_restored == (count == 5 and has_copies) and is_joined == (is_fit and not is_restored)
+  expect is_lit == is_joined
+  expect advice.ends_with("Let go to solder.") == is_joined
+  expect (advice == let_go) == is_restored
 }

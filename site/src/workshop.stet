@@ -11,6 +11,7 @@ import ./rules/point { Point }
 import ./rules/request
 import ./rules/restoration { Restoration, judge }
 import ./rules/room { Room, desk }
+import ./rules/solder { is_solderable }
 import ./shelf
 
 // Only the pointer that picked a shard up can move it or let it go.
@@ -165,6 +166,12 @@ pub fn switch_copies() {
 }
 
 pub fn solder() {
+  // With nothing held, Solder is lit just when the shards can be joined, and then it joins them.
+  claim if not old @is_holding {
+    old @can_solder == (not old @is_restored and is_solderable(old @bench))
+      and old @can_solder == (@bench.soldered != old @bench.soldered)
+  }
+
   if not @is_free or not @can_solder { return }
   @bench.solder()
   end_move()
