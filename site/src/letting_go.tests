@@ -148,3 +148,16 @@ test "whatever is held, solder is offered just when letting go and pressing J th
   expect advice.ends_with("Let go to solder.") == is_joined
   expect (advice == let_go) == is_restored
 }
+
+test "a fitted piece that's held far off the turntable is still told that it can't leave the pin" {
+  set_time_limit(3m)
+  count = each(5, 6)
+  player = holding(:swing_piece, 0, count, true)
+  player.tab.press("escape")
+  player.tab.pointer_up()
+  handle = player.take_hold(0).rotated(grid.point_at(1.0, 100))
+  player.point_at(handle * (400.0 / handle.length()))
+  expect offer(player) == ("Soldered shards can’t leave the pin. Unsolder them first.", count != 5)
+  player.tab.pointer_up()
+  expect player.tab.is_visible("Restored!") == (count == 5)
+}

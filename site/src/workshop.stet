@@ -39,14 +39,21 @@ pub var is_held_by_solder = false
 pub live is_from_fence = @start.is_from_fence
 pub live is_holding = @hold is not none
 
+// This judges the shards as they lie, even if one is held.
+live judgment = judge(@bench)
+pub live would_pass = @judgment is not none
+
 // The verdict waits until the shard is let go. A cap that has passed can't be disturbed.
-pub live restored: Restoration? = if @is_holding { none } else { judge(@bench) }
+pub live restored: Restoration? = if @is_holding { none } else { @judgment }
 
 pub live is_restored = @restored is not none
 pub live has_dig = @is_restored and from_shelf(@bench.find.model) is not none
-pub live can_solder = not @is_restored and @bench.can_solder()
 pub live can_unsolder = not @is_restored and not @bench.soldered.is_empty()
 live is_free = not @is_holding and not @is_restored
+
+// During a drag, this says what can be done on letting go, which may restore the cap instead. The
+// fit is asked about first, so that most of a drag never waits for the judge.
+pub live can_solder = @bench.can_solder() and not @would_pass
 
 task hang_up {
   restart on @restored, @is_from_fence
