@@ -210,3 +210,24 @@ test "however a bench is opened, the gauges show its own figures or none, even f
     )
   }
 }
+
+test "the advice on gaps and smears suggests a swing only while a shard is unsoldered" {
+  set_time_limit(3m)
+  var player = all_pinned()
+  player.tab.click("Copies")
+  for (index, degrees) in [(0, 45), (2, -86)] {
+    player.turn_by(index, degrees * 7)
+    player.tab.click("Solder")
+  }
+
+  player.choose(3)
+  expect player.advice() == "Nothing clashes, but there are gaps. Try more repeats."
+  player.choose(7)
+  expect player.advice()
+    == "Smears are where copies clash. Try another count. If none works, a fit was false, so unsolder."
+  player.choose(3)
+  player.tab.click("Unsolder")
+  expect player.gauges() == ["83%", "100%"]
+  expect player.advice()
+    == "Nothing clashes, but there are gaps. Try more repeats, or swing a shard. You can solder now."
+}

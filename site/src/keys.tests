@@ -1,5 +1,5 @@
 import test_tabs { wait }
-import ./player { Player, sit_down }
+import ./player { Player, all_pinned, sit_down }
 import ./rules/bench { Index }
 import ./rules/point { Point }
 import ./rules/pose { Pose }
@@ -110,4 +110,15 @@ test "Escape cancels a drag, and B unpins a shard, but not from behind the instr
   expect player.has_pinned(1)
   player.tab.press("b")
   expect player.has_pinned(0)
+}
+
+test "at 10, M leaves the copies off, and F brings them on" {
+  set_time_limit(2m)
+  var player = all_pinned()
+  player.choose(10)
+  player.tab.click("Copies")
+  player.tab.press("m")
+  expect player.has_chosen(10) and not player.has_copies()
+  player.tab.press("f")
+  expect player.has_chosen(9) and player.has_copies() and player.gauges() == ["100%", "36%"]
 }

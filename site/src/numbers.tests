@@ -109,3 +109,10 @@ test "the instructions tell of the numbers" {
   tab.click("How to play")
   expect tab.has_text(css("dialog"), "so use Find by number to try one again")
 }
+
+test "a find that repeats 7 times starts at 5, with its copies on and no shard pinned" {
+  set_time_limit(2m)
+  var player = sit_down()
+  player.ask_for(65536)
+  expect player.has_chosen(5) and player.has_copies() and player.has_pinned(0)
+}

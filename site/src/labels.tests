@@ -1,0 +1,27 @@
+import test_tabs { css, wait }
+import ./player { all_pinned }
+
+with test_tabs
+
+test "the tag says where the shards were found, and what to do until a cap has been restored" {
+  set_time_limit(3m)
+  var player = all_pinned()
+  player.tab.click("Copies")
+  for (index, degrees) in [(0, 45), (2, -86)] {
+    player.turn_by(index, degrees * 7)
+    player.tab.click("Solder")
+  }
+
+  for count in [3, 7, 3] { player.choose(count) }
+  player.tab.click("Unsolder")
+  sentences = css(".tag > p")
+  barstow = "Three shards, found in a dry wash east of Barstow."
+  expect player.tab.texts(sentences) == [barstow, "Spin them back into a whole."]
+
+  player.choose(5)
+  wait(200ms)
+  expect player.tab.is_visible("Restored!") and player.tab.texts(sentences) == [barstow]
+  player.tab.click("Next find")
+  expect player.tab.texts(sentences) == ["Three shards, found under a fruit stand near Fresno."]
+  expect player.advice().starts_with("0 of 3 on the pin.")
+}
