@@ -6,11 +6,10 @@ import parallel
 import /site/src/rules/bench { Bench }
 import /site/src/rules/catalog { Model }
 import /site/src/rules/dig { is_fair }
-import /site/src/rules/find { Find }
+import /site/src/rules/find { Find, last_number }
 import /site/src/rules/room { desk }
 
-const edition_count = Int(u16.max_value()) + 1
-const most_skipped = edition_count / 100
+const most_skipped = last_number / 100
 
 // The player waits while each one is pressed, broken and searched.
 const most_in_a_row = 3
@@ -18,10 +17,8 @@ const most_in_a_row = 3
 fn main() -> u8 {
   var is_sound = true
   for model in Model.all {
-    verdicts = parallel.filled_by(
-      edition_count,
-      edition => is_fair(Bench(Find { model, edition: u16(edition) }, desk)),
-    )
+    verdicts =
+      parallel.filled_by(last_number, at => is_fair(Bench(Find.numbered(model, at + 1), desk)))
     var run = 0, longest = 0
     for is_offered in verdicts {
       run = if is_offered { 0 } else { run + 1 }

@@ -98,7 +98,7 @@ test "a saved cap that doesn't pass counts for no more than one that was never s
   (hung, spoiled) = each(
     (2, Trophy { ..earned(:crosstown), turns: [1, 0, 0] }),
     (4, Trophy { ..earned(:desert_star), count: 10 }),
-    (9, Trophy { ..earned(:desert_star), find: Find { model: :desert_star, edition: 1 } }),
+    (9, Trophy { ..earned(:desert_star), find: Find.numbered(:desert_star, 2) }),
   )
   others = Model.all[..hung].filter(model => model != spoiled.find.model).map(earned)
   without = with_save(others)
@@ -205,13 +205,13 @@ test "a cap is kept even if the player moves on before it has flown to the fence
   expect player.tally() == "1 of 9 on the fence" and player.has_pinned(0)
 }
 
-test "with a full fence, another edition takes its model's nail only once it's restored" {
+test "with a full fence, another find takes its model's nail only once it's restored" {
   set_time_limit(2m)
   tab = with_trophies(9)
   expect tab.is_visible("The fence is full, and the collector thanks you kindly.")
   before = tab.stored(:local, "hubcap-fence")
   tab.click("Dig up another like it")
-  var player = Player(tab, Find { model: :desert_star, edition: 1 })
+  var player = Player(tab, Find.numbered(:desert_star, 2))
   expect player.has_pinned(0) and player.tab.stored(:local, "hubcap-fence") == before
 
   player.restore()
@@ -220,13 +220,13 @@ test "with a full fence, another edition takes its model's nail only once it's r
     and player.tally() == "9 of 9 on the fence"
 }
 
-test "digging passes over an edition that has two answers" {
+test "digging passes over a find that has two answers" {
   set_time_limit(2m)
-  find = Find { model: :daisy, edition: 506 }
+  find = Find.numbered(:daisy, 507)
   tab = with_save([Trophy { find, count: find.story().count, turns: [0, 0, 0] }])
   tab.click("Daisy Deluxe, restored")
   tab.click("Dig up another like it")
-  var player = Player(tab, Find { ..find, edition: 508 })
+  var player = Player(tab, Find.numbered(:daisy, 509))
   player.restore()
   saved = json.decode<Collection>(player.tab.stored(:local, "hubcap-fence") else "")
   expect saved.get(:daisy)?.find == player.bench.find
@@ -237,7 +237,7 @@ test "the fence keeps its cap while the replacement is filled in" {
   tab = with_trophies(1)
   tab.set_reduced_motion(false)
   tab.click("Dig up another like it")
-  var player = Player(tab, Find { model: :desert_star, edition: 1 })
+  var player = Player(tab, Find.numbered(:desert_star, 2))
   player.nearly_restore()
   player.swing(2, 1)
   wait(1s)
@@ -249,7 +249,7 @@ test "whatever follows a dig's restoration, its nail shows the old cap and then 
   next = each("", "Next find", "Dig up another like it")
   tab = with_trophies(1)
   tab.click("Dig up another like it")
-  var player = Player(tab, Find { model: :desert_star, edition: 1 })
+  var player = Player(tab, Find.numbered(:desert_star, 2))
   player.nearly_restore()
   player.tab.set_reduced_motion(false)
   player.swing(2, 1)

@@ -61,7 +61,7 @@ test "the turntable and every control under it show without scrolling, and the a
   expect player.tab.bounding_box(stage()) == canvas
 }
 
-test "each first edition's spare shards start clear of the turntable and the tag" {
+test "each No. 1's spare shards start clear of the turntable and the tag" {
   set_time_limit(4m)
   (width, height) = each((800, 380), (390, 800), (1280, 800))
   player = in_window(width, height)

@@ -55,7 +55,7 @@ test "zeros and spaces are ignored, and digging goes on from the last number to 
   asker = at_nail(model)
   asker.tab.click("Find by number")
   asker.enter(typed)
-  var player = Player(asker.tab, Find { model, edition: u16(number - 1) })
+  var player = Player(asker.tab, Find.numbered(model, number))
   expect player.number() == "No. {number}"
   player.restore()
   expect is_restored_as(player, number, count)

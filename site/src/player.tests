@@ -84,7 +84,7 @@ pub fn Player.swing(edit self, index: Index, repeats: Int, miss: Int = 8) {
   @tab.pointer_up()
 }
 
-// A first edition with all three shards just pinned.
+// A No. 1 with all three shards just pinned.
 pub fn all_pinned(model: Model = :desert_star) -> Player {
   tab = open_tab("/")
   tab.set_reduced_motion(true)
@@ -197,7 +197,7 @@ pub fn Player.enter(self, typed: Str) {
 pub fn Player.ask_for(edit self, number: Number) {
   @tab.click("Find by number")
   @enter("{number}")
-  @bench = Bench(Find { ..@bench.find, edition: u16(number - 1) }, @room)
+  @bench = Bench(Find.numbered(@bench.find.model, number), @room)
   expect not @tab.is_visible(css("dialog")) and @has_pinned(0)
 }
 
@@ -206,7 +206,7 @@ pub fn Player.number(self) -> Text { @tab.texts(css(".tag .serial"))[0] }
 
 pub fn Player.tally(self) -> Text { @tab.texts(css("#tally"))[0] }
 
-// Whether the cap on the Desert Star's nail has red enamel, as its first edition does.
+// Whether the cap on the Desert Star's nail has red enamel, as its No. 1 does.
 pub fn Player.has_red_star(self) -> Bool {
   cap = css("#nail-desert_star canvas")
   half = @tab.bounding_box(cap).width / 2.0

@@ -60,7 +60,7 @@ test "a cap on show in one tab leaves alone the dig that another starts, and the
   wait(500ms)
   expect first.tab.is_visible("Back to the dig")
 
-  var second = Player(tab, Find { ..star, edition: 1 })
+  var second = Player(tab, Find.numbered(:desert_star, 2))
   second.restore()
   first.tab.resize(1000, 700)
   wait(500ms)
@@ -100,7 +100,7 @@ test "with storage full, a find that's asked for is kept until the page is close
   expect player.number() == "No. 40"
 }
 
-test "a saved bench that's damaged, or of an edition that's passed over, is dropped alone" {
+test "a saved bench that's damaged, or of a find that's passed over, is dropped alone" {
   set_time_limit(3m)
   var jet = Bench(Find { model: :jetstream }, desk)
   jet.count = 4
@@ -110,7 +110,7 @@ test "a saved bench that's damaged, or of an edition that's passed over, is drop
   dropped = each(
     daisy.first_bytes(daisy.size - 1),
     text_of(solved(star)),
-    text_of(solved(Find { model: :daisy, edition: 507 })),
+    text_of(solved(Find.numbered(:daisy, 508))),
   )
   tab = loaded_with([
     (key_of(:daisy), dropped),
@@ -129,7 +129,7 @@ test "a saved dig that passes is hung as the page opens, and the old cap stays u
   set_time_limit(2m)
   tab = loaded_with([
     ("hubcap-fence", star_fence),
-    (key_of(:desert_star), text_of(solved(Find { ..star, edition: 1 }))),
+    (key_of(:desert_star), text_of(solved(Find.numbered(:desert_star, 2)))),
     (on_show_key, "desert_star"),
   ])
   tab.set_reduced_motion(false)

@@ -117,18 +117,15 @@ test "of two unsaved caps for one nail, the later stays, whichever is saved firs
   tabs = two_tabs()
   for index, tab in tabs {
     tab.set_storage_full(true)
-    restore_quickly(tab, Find { model: :desert_star, edition: u16(index) })
+    restore_quickly(tab, Find.numbered(:desert_star, index + 1))
     tab.set_storage_full(false)
   }
 
   first = each(0, 1)
   restore_quickly(tabs[first], Find { model: :daisy })
   restore_quickly(tabs[1 - first], Find { model: :crosstown })
-  expect saved_caps(tabs[0]) == [
-    Find { model: :desert_star, edition: 1 },
-    Find { model: :daisy },
-    Find { model: :crosstown },
-  ]
+  expect saved_caps(tabs[0])
+    == [Find.numbered(:desert_star, 2), Find { model: :daisy }, Find { model: :crosstown }]
 }
 
 test "a late save leaves alone the work that another tab has since put on that model's bench" {
@@ -137,7 +134,7 @@ test "a late save leaves alone the work that another tab has since put on that m
   tab.set_storage_full(true)
   restore_quickly(tab, Find { model: :desert_star })
   tab.set_storage_full(false)
-  work = json.encode(Draft(Bench(Find { model: :desert_star, edition: 39 }, desk), desk))
+  work = json.encode(Draft(Bench(Find.numbered(:desert_star, 40), desk), desk))
   tab.store(:local, "hubcap-bench/desert_star", work, is_heard: each(true, false))
   restore_quickly(tab, Find { model: :daisy })
   expect saved_caps(tab).size == 2 and tab.stored(:local, "hubcap-bench/desert_star") == work
@@ -170,7 +167,7 @@ test "an unsaved cap takes the nail from one that was hung when the clock was ye
   star =
     `{"find":{"model":"desert_star"},"count":5,"turns":[0,0,0],"hung_at":"2099-01-01T00:00:00Z"}`
   tab.store(:local, "hubcap-fence", `{"trophies":[` + star + "]}")
-  later = Find { model: :desert_star, edition: 39 }
+  later = Find.numbered(:desert_star, 40)
   tab.set_storage_full(true)
   restore_quickly(tab, later)
   tab.set_storage_full(false)
@@ -198,7 +195,7 @@ test "whichever saves fail, the save and each tab have the last cap of each mode
       wait(100ms)
       passed.retain(it => it.only_in != at)
     } else {
-      find = Find { model: Model.all[rng.below(3)], edition: u16(step) }
+      find = Find.numbered(Model.all[rng.below(3)], step + 1)
       is_full = rng.below(2) == 0
       tabs[at].set_storage_full(is_full)
       restore_quickly(tabs[at], find)

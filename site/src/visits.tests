@@ -58,6 +58,8 @@ fn Account.take_step(edit self, edit player: Player, step: Step) {
       expect player.tab.is_visible(css("#number-warning"))
         == (not @shows_cap or @unfinished.has(@model))
       player.enter("{number}")
+
+      // This doesn't call `Find.numbered`, so that a slip there can't change the account too.
       asked = Find { model: @model, edition: u16(number - 1) }
       is_own = @unfinished.get(@model)?.find == asked
       player.bench = if is_own { @unfinished[@model] } else { Bench(asked, player.room) }

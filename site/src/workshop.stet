@@ -110,7 +110,7 @@ pub fn open(model: Model) {
 // Goes back to this model's dig, or starts one.
 pub fn open_dig() {
   if from_shelf(@bench.find.model) is some(unfinished) { return bring_out(unfinished) }
-  bring_out(Start { bench: dig.next_edition(@bench.find, @room), room: @room })
+  bring_out(Start { bench: dig.next_find(@bench.find, @room), room: @room })
   end_move()
 }
 

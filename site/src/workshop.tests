@@ -5,14 +5,13 @@ with test_tabs
 
 const star = Find { model: :desert_star }
 
-// The Desert Star is hung, and its next edition is on the bench, with one shard pinned and 9
-// chosen.
+// The Desert Star is hung, and its No. 2 is on the bench, with one shard pinned and 9 chosen.
 fn digging() -> Player {
   var first = sit_down()
   first.tab.set_reduced_motion(true)
   first.restore()
   first.tab.click("Dig up another like it")
-  var player = Player(first.tab, Find { model: :desert_star, edition: 1 })
+  var player = Player(first.tab, Find.numbered(:desert_star, 2))
   player.pin(1)
   player.choose(9)
   player

@@ -25,7 +25,7 @@ test "a find starts at a wrong count, with each shard loose and in reach" {
   }
 }
 
-test "in any room, a first edition's spare shards start clear of the turntable and each other" {
+test "in any room, a No. 1's spare shards start clear of the turntable and each other" {
   set_time_limit(2m)
   var bench = Bench(Find { model: Model.all[each(0..9)] }, desk), last = desk
   for (width, height) in [
@@ -136,7 +136,7 @@ test "a shard catches on the others as they lie, and not on where it came from" 
 
 test "a find can be finished by a hand that's two degrees out" {
   set_time_limit(2m)
-  find = Find { model: Model.all[each(0..9)], edition: u16(each(0..12)) }
+  find = Find.numbered(Model.all[each(0..9)], each(1..13))
   var bench = Bench(find, desk)
   bench.count = find.story().count
   for index in 0..3 { bench.slide(index, Point { x: 6.0, y: 6.0 }, desk) }

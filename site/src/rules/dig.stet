@@ -1,4 +1,4 @@
-// Digs up a model's next edition. About one break in a thousand makes a poor puzzle, since its
+// Digs up a model's next find. About one break in a thousand makes a poor puzzle, since its
 // shards overlap on too little of the pattern, so those are passed over.
 import ./bench { Bench }
 import ./find { Find }
@@ -8,7 +8,7 @@ import ./search { has_one_answer, passes_only_at_answer }
 import ./shard { Shard }
 import ./solution { is_solved }
 
-pub fn next_edition(after: Find, room: Room) -> Bench {
+pub fn next_find(after: Find, room: Room) -> Bench {
   claim result.find.model == after.model and is_fair(result)
 
   var find = after

@@ -51,7 +51,7 @@ fn Draft.solder(self) -> List<Index>? {
   if @soldered.all(index => 0 <= index < 3) { @soldered.map(index => Index(index)) } else { none }
 }
 
-// The bench in its own room, or none if digging would pass over its edition.
+// The bench in its own room, or none if digging would pass over its find.
 pub fn Draft.laid_out(self) -> Bench? {
   claim if result is some(bench) { describes(self, bench) }
   claim if result is some(bench) {

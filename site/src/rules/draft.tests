@@ -3,16 +3,16 @@ import ./point { Point }
 import ./room { desk }
 
 test "a draft that has been through JSON gives the same bench, to the last digit" {
-  var bench = Bench(Find { model: :jetstream, edition: 2 }, Room(391.5, 507.25))
+  var bench = Bench(Find.numbered(:jetstream, 3), Room(391.5, 507.25))
   bench.slide(0, Point {}, desk)
   bench.slide(1, Point { x: 100.0 / 3.0, y: -0.1 }, desk)
   (bench.count, bench.in_hand, bench.has_copies) = (9, 2, false)
   expect json.decode<Draft>(json.encode(Draft(bench, desk))).laid_out() == bench
 }
 
-test "a draft of an edition that digging passes over gives no bench" {
-  (edition, is_kept) = each((506, true), (507, false), (393, false))
-  draft = Draft(solved(Find { model: :daisy, edition: u16(edition) }), desk)
+test "a draft of a find that digging passes over gives no bench" {
+  (number, is_kept) = each((507, true), (508, false), (394, false))
+  draft = Draft(solved(Find.numbered(:daisy, number)), desk)
   expect (draft.laid_out() is not none) == is_kept
 }
 

@@ -1,4 +1,4 @@
-// A find is one broken cap. Edition 0 of each model is chosen by hand, and later ones by chance.
+// A find is one broken cap. No. 1 of each model is chosen by hand, and later ones by chance.
 import random
 import ./cap { Cap }
 import ./catalog { Model }
@@ -9,19 +9,23 @@ import ./shard { Shard }
 import ./shatter { is_part_of, shatter, show_repeat }
 import ./spot { Finish }
 
+// Saves hold the `edition`, which is one less than the number. `Find { model }` is a No. 1.
 pub data Find { model: Model, edition: u16 = 0 }
 
 pub const last_number = 65536
 
-// What the player calls an edition. Saves hold the edition, which counts from 0.
 pub type Number = Int where 1 <= it <= last_number
+
+pub fn Find.numbered(model: Model, number: Number) -> Find {
+  Find { model, edition: u16(number - 1) }
+}
 
 pub fn Find.number(self) -> Number { Int(@edition) + 1 }
 
 // What the cap was, and how it broke.
 pub data Story { count: Count, paint: Finish, reaches: (Reach, Reach, Reach) }
 
-table first_edition(model: Model) -> Story {
+table story_of_no_1(model: Model) -> Story {
   :desert_star => Story { count: 5, paint: :cherry, reaches: (:outer, :inner, :outer) }
   :daisy       => Story { count: 6, paint: :turquoise, reaches: (:whole, :whole, :outer) }
   :crosstown   => Story { count: 4, paint: :navy, reaches: (:outer, :inner, :outer) }
@@ -48,7 +52,7 @@ const breaks: List<(Reach, Reach, Reach)> = [
 pub fn Find.seed(self) -> Int { Int(@edition) * Model.all.size + Int(@model) }
 
 pub fn Find.story(self) -> Story {
-  if @edition == 0 { return first_edition(@model) }
+  if @number() == 1 { return story_of_no_1(@model) }
   var rng = random.new(@seed())
   count = rng.between(fewest_repeats, most_repeats)
   paint = paints[rng.below(paints.size)]

@@ -4,7 +4,7 @@ import ./search { has_one_answer }
 
 test "each find's shards make its original, and pass at no other count" {
   set_time_limit(2m)
-  find = Find { model: Model.all[each(0..9)], edition: each(0, 1, 2, 65535) }
+  find = Find.numbered(Model.all[each(0..9)], each(1, 2, 3, 65536))
   story = find.story()
   shards = find.shards()
   original = press(find.model.design(story.paint), story.count)
@@ -18,8 +18,8 @@ test "each count and break of a model passes only in step at its own count, and 
   set_time_limit(2m)
   model = Model.all[each(0..9)]
   var tried = Set<(Int, (Reach, Reach, Reach))>()
-  for edition in 0..1000 {
-    find = Find { model, edition: u16(edition) }
+  for number in 1..=1000 {
+    find = Find.numbered(model, number)
     story = find.story()
     if tried.has((story.count, story.reaches)) { continue }
     tried.add((story.count, story.reaches))

@@ -49,7 +49,7 @@ test "matches comparing every tick" (one: (i8, List<Few>), two: (i8, List<Few>),
     and contact(other, wrapped(-lead), shard) == expected
 }
 
-test "a first edition's outer shards fit the middle one as they lay in the cap" {
+test "a No. 1's outer shards fit the middle one as they lay in the cap" {
   set_time_limit(2m)
   shards = Find { model: catalog.Model.all[each(0..9)] }.shards()
   expect fits(shards[0], 0, shards[1]) and fits(shards[2], 0, shards[1])

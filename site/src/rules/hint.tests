@@ -22,7 +22,7 @@ fn follow_hints(edit bench: Bench) {
 
 test "following the hints restores any find" {
   set_time_limit(2m)
-  var bench = Bench(Find { model: Model.all[each(0..9)], edition: each(0, 6, 500) }, desk)
+  var bench = Bench(Find.numbered(Model.all[each(0..9)], each(1, 7, 501)), desk)
   follow_hints(edit bench)
   expect next_step(bench) is none and bench.restoration() is not none
 }

@@ -27,7 +27,7 @@ fn read_number(typed: Str) -> Number {
   Number.of(value) else fail Refusal.out_of_range
 }
 
-// An edition that digging passes over is refused, since the next one would have another number.
+// A find that digging passes over is refused, since the next one would have another number.
 pub fn ask_for(model: Model, typed: Str, room: Room) -> Bench {
   claim if succeeds {
     result.find.model == model and spells(typed, Int(result.find.edition) + 1)
@@ -44,7 +44,7 @@ pub fn ask_for(model: Model, typed: Str, room: Room) -> Bench {
   }
 
   number = read_number(typed)
-  bench = Bench(Find { model, edition: u16(number - 1) }, room)
+  bench = Bench(Find.numbered(model, number), room)
   if not is_fair(bench) { fail Refusal.passed_over(number) }
   bench
 }

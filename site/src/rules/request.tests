@@ -1,4 +1,4 @@
-import ./dig { next_edition }
+import ./dig { next_find }
 import ./room { desk }
 
 test "leading zeros, and spaces around a number, are ignored" {
@@ -24,11 +24,11 @@ test "a number that's out of range doesn't wrap round" {
 
 test "a number gives the bench that digging comes to" {
   (model, room) = (Model.all[each(0..9)], Room(390.0, 494.0))
-  expect ask_for(model, "40", room) == next_edition(Find { model, edition: 38 }, room)
-  expect ask_for(model, "1", room) == next_edition(Find { model, edition: 65535 }, room)
+  expect ask_for(model, "40", room) == next_find(Find.numbered(model, 39), room)
+  expect ask_for(model, "1", room) == next_find(Find.numbered(model, 65536), room)
 }
 
-test "an edition that digging passes over is refused, and its neighbors keep their numbers" {
+test "a find that digging passes over is refused, and its neighbors keep their numbers" {
   number: Number = each(394, 508)
   expect ask_for(:daisy, "{number}", desk) fails Refusal.passed_over(number)
   for other in [number - 1, number + 1] {

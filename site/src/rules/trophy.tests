@@ -1,7 +1,7 @@
 import ../samples { solved }
 import ./room { desk }
 
-const daisy = Find { model: :daisy, edition: 3 }
+const daisy = Find.numbered(:daisy, 4)
 
 test "a saved trophy gives the same cap again" {
   var bench = solved(daisy)
@@ -14,7 +14,7 @@ test "a saved trophy gives the same cap again" {
   expect saved.trophies[0].laid_out(desk).restoration() == bench.restoration()
 }
 
-test "a new edition takes its model's nail, and leaves the others" {
+test "a new find takes its model's nail, and leaves the others" {
   star = Trophy { find: Find { model: :desert_star }, count: 5, turns: [0, 0, 0] }
   var collection = Collection { trophies: [Trophy { ..star, find: Find { model: :daisy } }, star] }
   collection.hang(Trophy { ..star, find: daisy })
