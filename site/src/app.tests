@@ -36,7 +36,7 @@ test "a second finger can't take over a drag, and an interrupted one puts the sh
 test "ghosts come only from shards on the turntable, and there are as many as were chosen" {
   set_time_limit(2m)
   var player = sit_down()
-  player.slide(1, player.bench.pieces[1].pose.center + Point { x: 450.0 })
+  player.slide(1, player.bench.placements[1].pose.center + Point { x: 450.0 })
   expect player.gauges() == ["0%", "–"]
 
   player.pin(0)
@@ -79,7 +79,7 @@ test "ghosts whirl into place, unless the player has asked for less motion" {
 fn star_pattern(player: Player) -> Text {
   List
     .filled_by(10, tenth => {
-      color = player.color_at(point_at(118.0, player.bench.pieces[1].pose.turn + tenth * 252))
+      color = player.color_at(point_at(118.0, player.bench.placements[1].pose.turn + tenth * 252))
       if color.r > 130 and color.r > 2 * color.g { "red" } else { "chrome" }
     })
     .join(" ")
@@ -99,7 +99,7 @@ test "the verdict waits for the shard to be let go" {
   set_time_limit(2m)
   var player = sit_down()
   player.nearly_restore()
-  player.carry(2, Pose { turn: wrapped(player.bench.pieces[1].pose.turn + 504) })
+  player.carry(2, Pose { turn: wrapped(player.bench.placements[1].pose.turn + 504) })
   expect player.gauges() == ["100%", "100%"] and not player.tab.is_disabled("6 repeats")
   player.tab.pointer_up()
   expect player.tab.is_disabled("6 repeats")
@@ -110,7 +110,7 @@ test "the pin glows more as a held shard's center comes near" {
   var player = sit_down()
   var glows = List<Int>()
   for distance in [150.0, 70.0, 25.0] {
-    player.carry(2, Pose { ..player.bench.pieces[2].pose, center: Point { x: -distance } })
+    player.carry(2, Pose { ..player.bench.placements[2].pose, center: Point { x: -distance } })
     glows.push(player.color_at(Point { x: 24.0 }).r)
     player.tab.pointer_up()
   }

@@ -17,7 +17,7 @@ test "a newcomer is shown one center, and each later hint has to be asked for" {
   set_time_limit(2m)
   var player = sit_down()
   expect says(player, "The chalk cross")
-    and player.color_at(player.bench.pieces[1].pose.center).b == 255
+    and player.color_at(player.bench.placements[1].pose.center).b == 255
   player.pin(1)
   expect says(player, "1 of 3 on the pin.")
   for index in [0, 2] { player.pin(index) }
@@ -35,8 +35,8 @@ test "a newcomer is shown one center, and each later hint has to be asked for" {
   }
 
   // Shard 0 starts 315 ticks behind shard 1, so its nearest match is one repeat behind.
-  target = Pose { turn: wrapped(player.bench.pieces[1].pose.turn - 504) }
-  colors = player.bench.pieces[0].outline.corners[40..60].map(
+  target = Pose { turn: wrapped(player.bench.placements[1].pose.turn - 504) }
+  colors = player.bench.placements[0].outline.corners[40..60].map(
     corner => player.color_at(target.place(corner))
   )
   expect colors.count(color => color.b > color.r + 50) >= 6
@@ -124,7 +124,7 @@ test "a false fit can be soldered but never passes, and the hints lead out of it
   player.tab.click("Unsolder")
   player.tab.click("Hint")
   expect says(player, "That’s the right count. Now swing")
-  player.turn_to(2, hint.matching_turn(player.bench, 2) - player.bench.pieces[1].pose.turn)
+  player.turn_to(2, hint.matching_turn(player.bench, 2) - player.bench.placements[1].pose.turn)
   wait(1s)
   expect player.tab.is_visible("Restored!") and player.tally() == "1 of 9 on the fence"
 }
@@ -165,7 +165,7 @@ test "the advice keeps to a judgment during a drag, and says to let go only whil
   var player = all_pinned()
   player.choose(5)
   player.swing(0, -1)
-  right = wrapped(player.bench.pieces[1].pose.turn + 504)
+  right = wrapped(player.bench.placements[1].pose.turn + 504)
   player.carry(2, Pose { turn: wrapped(right + 60) })
   tab = player.tab
   for miss in [0, 40, 0, -40, 0] {

@@ -67,7 +67,7 @@ test "a loose shard that lies over another on the turntable is measured and smea
   set_time_limit(2m)
   var player = sit_down()
   player.pin(1)
-  player.slide(0, player.bench.pieces[0].pose.center + (player.middle(1) - player.middle(0)))
+  player.slide(0, player.bench.placements[0].pose.center + (player.middle(1) - player.middle(0)))
   points = player.points_under([0, 1])
   sharp = colors(player, points)
   player.tab.press("c")
@@ -114,7 +114,7 @@ test "the verdict waits for the copies, even after a reload, and the present cou
 test "the switch does nothing while a shard is held, and each new bench has it on" {
   set_time_limit(2m)
   var player = sit_down()
-  player.carry(0, Pose { turn: player.bench.pieces[0].pose.turn })
+  player.carry(0, Pose { turn: player.bench.placements[0].pose.turn })
   player.tab.press("c")
   player.tab.pointer_up()
   expect player.has_copies()

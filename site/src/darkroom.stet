@@ -31,7 +31,7 @@ var drafted: Bench? = none
 pub live is_current = @drafted == workshop.bench
 
 live unlit: Index? = workshop.bench.pile().first_where(index => {
-  @sprites[index]?.turn != workshop.bench.pieces[index].pose.turn
+  @sprites[index]?.turn != workshop.bench.placements[index].pose.turn
 })
 
 task light_shards {
@@ -41,10 +41,10 @@ task light_shards {
   loop {
     await until @unlit is not none
     index = @unlit else continue
-    piece = workshop.bench.pieces[index]
-    picture = await worker.run(() => raster.of_piece(piece, fine_scale))
-      else raster.of_piece(piece, fine_scale)
-    @sprites[index] = Sprite { layer: Layer(picture), turn: piece.pose.turn }
+    placement = workshop.bench.placements[index]
+    picture = await worker.run(() => raster.of_shard(placement, fine_scale))
+      else raster.of_shard(placement, fine_scale)
+    @sprites[index] = Sprite { layer: Layer(picture), turn: placement.pose.turn }
   }
 }
 

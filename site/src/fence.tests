@@ -22,7 +22,7 @@ test "a restored cap hangs on the fence as it lay, and is still there after a re
   cap = css("#nail-desert_star canvas")
   half = player.tab.bounding_box(cap).width / 2.0
   for tenth in 0..10 {
-    point = grid.point_at(half * 0.46, player.bench.pieces[1].pose.turn + tenth * 252)
+    point = grid.point_at(half * 0.46, player.bench.placements[1].pose.turn + tenth * 252)
     color = player.tab.color_at(cap, half + point.x, half + point.y)
     expect (color.r > 2 * color.g) == (tenth % 2 == 1)
   }
@@ -167,7 +167,7 @@ test "nothing is saved for a match that's only held, and then canceled" {
   set_time_limit(2m)
   var player = sit_down()
   player.nearly_restore()
-  player.carry(2, Pose { turn: player.bench.pieces[1].pose.turn })
+  player.carry(2, Pose { turn: player.bench.placements[1].pose.turn })
   expect player.gauges() == ["100%", "100%"]
   player.tab.press("escape")
   player.tab.pointer_up()

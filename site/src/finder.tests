@@ -102,7 +102,7 @@ test "on a restored cap, the box warns only of a dig, whose own number brings it
 test "opening the box puts a held shard back" {
   set_time_limit(2m)
   var player = sit_down()
-  player.carry(0, Pose { turn: player.bench.pieces[0].pose.turn })
+  player.carry(0, Pose { turn: player.bench.placements[0].pose.turn })
   expect player.has_pinned(1)
   player.tab.press_in("Find by number", "enter")
   player.tab.pointer_up()

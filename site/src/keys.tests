@@ -14,7 +14,7 @@ fn press_times(player: Player, times: F64, forward: Str, back: Str) {
 
 // Slides the shard in hand as near to `center` as the keys' steps go.
 fn steer(edit player: Player, index: Index, center: Point) {
-  pose = player.bench.pieces[index].pose
+  pose = player.bench.placements[index].pose
   way = (center - pose.center) / 16.0
   press_times(player, way.x, "right", "left")
   press_times(player, way.y, "down", "up")
@@ -41,8 +41,8 @@ test "wherever a loose shard lies, the keys are shown just what a pointer that h
   for _ in 0..3 { player.tab.press("s") }
   turns: List<Index> = [1, 2, 0]
   for index in turns {
-    piece = copy player.bench.pieces[index]
-    toward = Pose { turn: piece.pose.turn }.place(piece.outline.middle)
+    placement = copy player.bench.placements[index]
+    toward = Pose { turn: placement.pose.turn }.place(placement.outline.middle)
     outward = toward / toward.length()
 
     // A held shard casts a longer shadow, so these are on the far side of the pin.
@@ -64,7 +64,7 @@ test "a cap can be restored with the keyboard alone" {
   set_time_limit(3m)
   player = sit_down()
   for index in [1, 2, 0] {
-    center = player.bench.pieces[index].pose.center
+    center = player.bench.placements[index].pose.center
     press_times(player, center.x / 16.0, "left", "right")
     press_times(player, center.y / 16.0, "up", "down")
     player.tab.press("s")
@@ -76,7 +76,7 @@ test "a cap can be restored with the keyboard alone" {
   for index in [2, 0] {
     expect not player.tab.is_visible("Restored!")
     player.tab.press("s")
-    behind = player.bench.pieces[1].pose.turn - player.bench.pieces[index].pose.turn
+    behind = player.bench.placements[1].pose.turn - player.bench.placements[index].pose.turn
     for _ in 0..(behind.floor_mod(504) + 10) / 21 { player.tab.press("right") }
   }
 
@@ -97,7 +97,7 @@ test "the count stops at 3 and at 10" {
 test "Escape cancels a drag, and B unpins a shard, but not from behind the instructions" {
   set_time_limit(2m)
   var player = sit_down()
-  player.carry(0, Pose { turn: player.bench.pieces[0].pose.turn })
+  player.carry(0, Pose { turn: player.bench.placements[0].pose.turn })
   expect player.has_pinned(1)
   player.tab.press("escape")
   player.tab.pointer_up()

@@ -72,8 +72,8 @@ test "each No. 1's spare shards start clear of the turntable and the tag" {
     tags = if player.room.is_wide { player.tab.bounding_boxes(css(".tag")) } else { [] }
     expect player.tab.is_visible(css(".tag")) == player.room.is_wide
     bench = Bench(Find { model }, player.room)
-    for piece in [bench.pieces[0], bench.pieces[2]] {
-      corners = piece.outline.corners.map(corner => piece.pose.place(corner))
+    for placement in [bench.placements[0], bench.placements[2]] {
+      corners = placement.outline.corners.map(corner => placement.pose.place(corner))
       boxes = corners.map(corner => box_around(player, canvas, corner, 3.0))
       expect corners.all(corner => corner.length() > turntable_radius + 3.0)
       expect boxes.all(box => is_inside(box, canvas) and not tags.any(tag => tag.overlaps(box)))
@@ -174,7 +174,7 @@ test "whatever the dashboard shows, the bench keeps its size, even where the con
   for step in 0..5 {
     match step {
       0 => {
-        player.slide(1, player.bench.pieces[1].pose.center + Point { x: 450.0 })
+        player.slide(1, player.bench.placements[1].pose.center + Point { x: 450.0 })
         tab.click("Sound")
         expect player.gauges() == ["0%", "–"]
       }

@@ -95,7 +95,7 @@ test "following the hints on the Desert Star's No. 2 ends with no offer of solde
   for index in [0, 2] {
     player.tab.click("Hint")
     expect player.advice().starts_with("That’s the right count. Now swing")
-    to_chalk = matching_turn(player.bench, index) - player.bench.pieces[index].pose.turn
+    to_chalk = matching_turn(player.bench, index) - player.bench.placements[index].pose.turn
     if index == 0 { player.turn_by(index, to_chalk) } else { player.hold_turned(index, to_chalk) }
   }
 

@@ -35,7 +35,7 @@ pub fn Player.new(take tab: BrowserTab, find: Find) -> Player {
 }
 
 pub fn Player.middle(self, index: Index) -> Point {
-  @bench.pieces[index].pose.place(@bench.pieces[index].outline.middle)
+  @bench.placements[index].pose.place(@bench.placements[index].outline.middle)
 }
 
 pub fn Player.on_screen(self, point: Point) -> Point { (point - @room.low) * @room.zoom }
@@ -57,14 +57,14 @@ pub fn Player.carry(edit self, index: Index, pose: Pose) {
 }
 
 pub fn Player.slide(edit self, index: Index, center: Point) {
-  @carry(index, Pose { center, turn: @bench.pieces[index].pose.turn })
+  @carry(index, Pose { center, turn: @bench.placements[index].pose.turn })
   @tab.pointer_up()
 }
 
 // As a person would, this misses by a little.
 pub fn Player.pin(edit self, index: Index) {
   @slide(index, Point { x: 5.0, y: -6.0 })
-  @bench.set_pose(index, Pose { turn: @bench.pieces[index].pose.turn })
+  @bench.set_pose(index, Pose { turn: @bench.placements[index].pose.turn })
 }
 
 pub fn Player.choose(edit self, count: Int) {
@@ -79,7 +79,7 @@ pub fn Player.gauges(self) -> List<Text> {
 
 // Swings a pinned shard to a number of repeats from shard 1, and misses by some ticks.
 pub fn Player.swing(edit self, index: Index, repeats: Int, miss: Int = 8) {
-  turn = @bench.pieces[1].pose.turn + repeats * repeat_width(@bench.find.story().count)
+  turn = @bench.placements[1].pose.turn + repeats * repeat_width(@bench.find.story().count)
   @carry(index, Pose { turn: wrapped(turn + miss) })
   @tab.pointer_up()
 }
@@ -120,8 +120,8 @@ pub fn Player.points_under(self, shards: [Index]) -> List<Point> {
 fn Player.shards_at(self, point: Point) -> List<Index> {
   all: List<Index> = [0, 1, 2]
   all.filter(index => {
-    piece = @bench.pieces[index]
-    piece.pose.spot_under(piece.shard.value, point) != nothing
+    placement = @bench.placements[index]
+    placement.pose.spot_under(placement.shard.value, point) != nothing
   })
 }
 

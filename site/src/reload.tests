@@ -28,10 +28,10 @@ fn make(edit player: Player, move: Move) {
   match move {
     :pin => player.pin(1)
     :swing => player.swing(1, 1)
-    :slide_far => player.slide(2, player.bench.pieces[2].pose.center + Point { x: 330.0 })
+    :slide_far => player.slide(2, player.bench.placements[2].pose.center + Point { x: 330.0 })
     :choose => player.choose(4)
     :cancel_drag => {
-      pose = player.bench.pieces[0].pose
+      pose = player.bench.placements[0].pose
       player.carry(0, Pose { turn: pose.turn })
       player.tab.press("escape")
       player.tab.pointer_up()
@@ -102,8 +102,8 @@ test "a drag that's still held isn't saved, though a count that's chosen meanwhi
   player.tab.pointer_down()
   player.tab.pointer_up()
   before = player.sight()
-  pose = player.bench.pieces[2].pose
-  player.carry(2, Pose { turn: player.bench.pieces[1].pose.turn })
+  pose = player.bench.placements[2].pose
+  player.carry(2, Pose { turn: player.bench.placements[1].pose.turn })
   if each(false, true) {
     for key in ["m", "f"] { player.tab.press(key) }
   }

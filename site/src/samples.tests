@@ -34,7 +34,7 @@ pub fn at_leads(find: Find, left: Int, right: Int) -> Bench {
 }
 
 pub fn leads(bench: Bench) -> (Int, Int) {
-  turns = bench.pieces.map(piece => piece.pose.turn - bench.pieces[1].pose.turn)
+  turns = bench.placements.map(it => it.pose.turn - bench.placements[1].pose.turn)
   (wrapped(turns[0] + 1260) - 1260, wrapped(turns[2] + 1260) - 1260)
 }
 

@@ -58,7 +58,7 @@ fn expect_whole(player: Player, right_turn: Int) -> Int {
 test "a piece swings as one, and stays whole and on the pin until it's unsoldered" {
   set_time_limit(4m)
   var player = soldered()
-  (start, right) = (player.bench.pieces[1].pose.turn, player.bench.pieces[2].pose.turn)
+  (start, right) = (player.bench.placements[1].pose.turn, player.bench.placements[2].pose.turn)
   player.turn_by(0, -100)
   expect (expect_whole(player, right) - (start - 100)).abs() <= 1
   player.turn_by(1, -100)
@@ -139,7 +139,7 @@ test "solder and unsolder do nothing while a shard is held" {
 test "a piece has a seam of solder where a loose fit has an edge" {
   set_time_limit(3m)
   player = fitted()
-  (left, middle) = (player.bench.pieces[0], player.bench.pieces[1])
+  (left, middle) = (player.bench.placements[0], player.bench.placements[1])
   crossing = left.outline.corners
     .map(corner => left.pose.place(corner))
     .filter(point => middle.pose.spot_under(middle.shard.value, point) != spot.nothing)
@@ -168,7 +168,7 @@ test "a save from before solder comes back with copies on, no solder, and its sp
   expect player.has_pinned(2) and player.has_chosen(9) and player.has_copies()
   expect player.tab.is_disabled("Unsolder")
   player.tab.press("s")
-  expect player.saved().poses[2] == player.bench.pieces[2].pose
+  expect player.saved().poses[2] == player.bench.placements[2].pose
 }
 
 test "a save whose soldered shard has been turned comes back so, with no solder" {

@@ -43,7 +43,7 @@ pub view Stage() {
   fn move(event: PointerEvent) {
     workshop.drag(event)
     @is_over_shard =
-      workshop.bench.piece_at(workshop.room.point_under(event.x, event.y)) is not none
+      workshop.bench.shard_at(workshop.room.point_under(event.x, event.y)) is not none
   }
 
   <canvas

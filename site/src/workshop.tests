@@ -19,7 +19,7 @@ fn digging() -> Player {
 
 fn shows_red_cap(player: Player) -> Bool {
   wait(1s)
-  color = player.color_at(grid.point_at(118.0, Bench(star, desk).pieces[1].pose.turn + 252))
+  color = player.color_at(grid.point_at(118.0, Bench(star, desk).placements[1].pose.turn + 252))
   color.r > 2 * color.g
     and player.tab.is_visible("It repeats 5 times. The gold seams mark your three shards.")
 }

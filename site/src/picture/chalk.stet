@@ -1,6 +1,6 @@
 // Draws a hint.
 import browser
-import ../rules/bench { Bench, Piece }
+import ../rules/bench { Bench, Placement }
 import ../rules/grid { rim_radius }
 import ../rules/hint { Hint, matching_turn }
 import ../rules/pose { Pose }
@@ -13,9 +13,9 @@ pub fn draw(pen: Pen, bench: Bench, shown: Hint) {
   pen.line_cap = :round
   pen.set_line_dash([7, 9])
   match shown {
-    :center(index) => mark_center(pen, bench.pieces[index])
+    :center(index) => mark_center(pen, bench.placements[index])
     :swing(index) => {
-      props.trace_outline(pen, bench.pieces[index].outline.value, Pose {
+      props.trace_outline(pen, bench.placements[index].outline.value, Pose {
         turn: matching_turn(bench, index),
       })
 
@@ -28,8 +28,8 @@ pub fn draw(pen: Pen, bench: Bench, shown: Hint) {
 }
 
 // The center may be off the bench, so the lost rim and a line to the center are drawn too.
-fn mark_center(pen: Pen, piece: Piece) {
-  (center, middle) = (piece.pose.center, piece.pose.place(piece.outline.middle))
+fn mark_center(pen: Pen, placement: Placement) {
+  (center, middle) = (placement.pose.center, placement.pose.place(placement.outline.middle))
   props.trace_circle(pen, center, rim_radius)
   pen.move_to(middle.x, middle.y)
   pen.line_to(center.x, center.y)

@@ -1,7 +1,7 @@
 // Draws the things on the bench, in the bench's own units.
 import browser
 import math { tau }
-import ../rules/bench { Piece }
+import ../rules/bench { Placement }
 import ../rules/grid {
   Count, Tick, full_turn, hole_radius, point_at, radians, repeat_width, rim_radius,
 }
@@ -72,8 +72,8 @@ pub fn pin(pen: Pen) {
 }
 
 // A shard that's `lift` above the bench.
-pub fn shard(pen: Pen, piece: Piece, sprite: Sprite, lift: F64, edge: Str) {
-  trace_outline(pen, piece.outline.value, piece.pose)
+pub fn shard(pen: Pen, placement: Placement, sprite: Sprite, lift: F64, edge: Str) {
+  trace_outline(pen, placement.outline.value, placement.pose)
   pen.save()
   cast_shadow(pen, lift)
   pen.fill_style = "#55524f"
@@ -83,15 +83,15 @@ pub fn shard(pen: Pen, piece: Piece, sprite: Sprite, lift: F64, edge: Str) {
   pen.line_width = 5
   pen.stroke()
 
-  face(pen, piece.pose, sprite)
+  face(pen, placement.pose, sprite)
   pen.stroke_style = edge
   pen.line_width = 2
   pen.stroke()
 }
 
 // What lies under soldered shards. Their faces cover all of it but the edge that's round them all.
-pub fn backing(pen: Pen, pieces: [Piece], edge: Str) {
-  trace_together(pen, pieces)
+pub fn backing(pen: Pen, placements: [Placement], edge: Str) {
+  trace_together(pen, placements)
   pen.save()
   cast_shadow(pen, 3.0)
   pen.fill_style = "#55524f"
@@ -106,11 +106,11 @@ pub fn backing(pen: Pen, pieces: [Piece], edge: Str) {
 }
 
 // Beads of solder, along the part of a shard's edge that lies on others.
-pub fn seam(pen: Pen, piece: Piece, beneath: [Piece]) {
+pub fn seam(pen: Pen, placement: Placement, beneath: [Placement]) {
   pen.save()
   trace_together(pen, beneath)
   pen.clip()
-  trace_outline(pen, piece.outline.value, piece.pose)
+  trace_outline(pen, placement.outline.value, placement.pose)
   pen.line_cap = :round
   pen.set_line_dash([0.1, 5.5])
   for (width, color) in [(8.0, "#3d4248"), (6.0, "#aeb6bf"), (2.5, "#ffffff")] {
@@ -152,9 +152,9 @@ pub fn trace_outline(pen: Pen, outline: Outline, pose: Pose) {
   add_outline(pen, outline, pose)
 }
 
-fn trace_together(pen: Pen, pieces: [Piece]) {
+fn trace_together(pen: Pen, placements: [Placement]) {
   pen.begin_path()
-  for piece in pieces { add_outline(pen, piece.outline.value, piece.pose) }
+  for placement in placements { add_outline(pen, placement.outline.value, placement.pose) }
 }
 
 fn add_outline(pen: Pen, outline: Outline, pose: Pose) {

@@ -1,5 +1,5 @@
 // Turns metal on the polar grid into pixels.
-import ../rules/bench { Piece }
+import ../rules/bench { Placement }
 import ../rules/cap { Cap }
 import ../rules/grid { Ring, Tick, rim_radius, ring_at, tick_toward, wrapped }
 import ../rules/outline { bounds }
@@ -54,9 +54,9 @@ pub fn of_cap(cap: Cap, scale: F64) -> Raster {
 }
 
 // A shard with its center at the pin, lit as it is at its present turn.
-pub fn of_piece(piece: Piece, scale: F64) -> Raster {
-  (shard, turn) = (piece.shard, piece.pose.turn)
-  (low, high) = bounds(piece.outline.corners.map(corner => Pose { turn }.place(corner)))
+pub fn of_shard(placement: Placement, scale: F64) -> Raster {
+  (shard, turn) = (placement.shard, placement.pose.turn)
+  (low, high) = bounds(placement.outline.corners.map(corner => Pose { turn }.place(corner)))
   var raster = Raster(low, high, scale)
   raster.paint(
     (ring, tick, cos, sin) => metal(shard.value.spot_at(ring, wrapped(tick - turn)), cos, sin)

@@ -24,12 +24,12 @@ test "a slope is lit by the way that it faces on the bench" {
 }
 
 test "a shard is drawn just where it can be picked up" {
-  piece = Bench(Find { model: :desert_star }, desk).pieces[each(0..3)]
-  raster = of_piece(piece, 1.0)
+  placement = Bench(Find { model: :desert_star }, desk).placements[each(0..3)]
+  raster = of_shard(placement, 1.0)
   for row in 0..raster.height by 5 {
     for column in 0..raster.width by 5 {
       point = raster.corner + Point { x: F64(column) + 0.5, y: F64(row) + 0.5 }
-      spot = Pose { turn: piece.pose.turn }.spot_under(piece.shard.value, point)
+      spot = Pose { turn: placement.pose.turn }.spot_under(placement.shard.value, point)
       expect pixel_of(raster, point.x, point.y)[3] == if spot == nothing { 0 } else { 255 }
     }
   }

@@ -42,7 +42,7 @@ pub fn Scene.draw(self, canvas: HTMLCanvasElement) {
   }
 
   if @cap is some(cap) { @draw_cap(pen, cap) }
-  pose = @bench.pieces[@bench.in_hand].pose
+  pose = @bench.placements[@bench.in_hand].pose
   if @is_holding or not pose.is_pinned() {
     props.glow(pen, part(pose.center.length(), glow_reach, 0.0))
   }
@@ -82,8 +82,8 @@ fn Scene.draw_ghosts(self, pen: Pen) {
     pen.global_alpha = 0.5 * (1.0 - melted)
     for _ in 1..@bench.count {
       pen.rotate(eased(@whirl) * tau / F64(@bench.count))
-      for index, piece in @bench.pieces {
-        if @sprites[index] is some(sprite) { props.face(pen, piece.pose, sprite) }
+      for index, placement in @bench.placements {
+        if @sprites[index] is some(sprite) { props.face(pen, placement.pose, sprite) }
       }
     }
   }
@@ -101,9 +101,9 @@ fn Scene.draw_shards(self, pen: Pen) {
     }
 
     sprite = @sprites[index] else continue
-    piece = @bench.pieces[index]
+    placement = @bench.placements[index]
     is_in_hand = index == @bench.in_hand
-    lift = if piece.pose.is_pinned() {
+    lift = if placement.pose.is_pinned() {
       3.0
     } else if is_in_hand and @is_holding {
       16.0
@@ -111,19 +111,19 @@ fn Scene.draw_shards(self, pen: Pen) {
       8.0
     }
 
-    props.shard(pen, piece, sprite, lift, edge_color(piece.pose.is_pinned(), is_in_hand))
+    props.shard(pen, placement, sprite, lift, edge_color(placement.pose.is_pinned(), is_in_hand))
   }
 }
 
 // Soldered shards have one shadow and one edge round them all, and a seam where they cross.
-fn Scene.draw_soldered(self, pen: Pen, group: [Index]) {
-  sprites = group.filter_map(index => @sprites[index])
-  if sprites.size < group.size { return }
-  pieces = group.map(index => @bench.pieces[index])
-  props.backing(pen, pieces, edge_color(true, group.has(@bench.in_hand)))
-  for at, piece in pieces {
-    props.face(pen, piece.pose, sprites[at])
-    props.seam(pen, piece, pieces[..at])
+fn Scene.draw_soldered(self, pen: Pen, piece: [Index]) {
+  sprites = piece.filter_map(index => @sprites[index])
+  if sprites.size < piece.size { return }
+  placements = piece.map(index => @bench.placements[index])
+  props.backing(pen, placements, edge_color(true, piece.has(@bench.in_hand)))
+  for at, placement in placements {
+    props.face(pen, placement.pose, sprites[at])
+    props.seam(pen, placement, placements[..at])
   }
 }
 
@@ -138,8 +138,8 @@ fn Scene.draw_cap(self, pen: Pen, cap: CapLayer) {
   cap.draw(pen)
   pen.stroke_style = "#e0a21f"
   pen.line_width = 2.5 - @spin
-  for piece in @bench.pieces {
-    props.trace_outline(pen, piece.outline.value, piece.pose)
+  for placement in @bench.placements {
+    props.trace_outline(pen, placement.outline.value, placement.pose)
     pen.stroke()
   }
 

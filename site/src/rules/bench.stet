@@ -28,29 +28,31 @@ pub const indexes: List<Index> = [0, 1, 2]
 // Shard 1's pairs come first, since it always overlaps both of the others.
 const pairs: List<(Index, Index)> = [(0, 1), (1, 2), (0, 2)]
 
-pub data Piece { shard: Frozen<Shard>, outline: Frozen<Outline>, pose: Pose }
+// One shard, and where it lies. A "piece" is a shard with whatever is soldered to it.
+pub data Placement { shard: Frozen<Shard>, outline: Frozen<Outline>, pose: Pose }
 
-fn Piece.turned(self, step: Int) -> Piece {
-  Piece { ..self, pose: Pose { ..@pose, turn: wrapped(@pose.turn + step) } }
+fn Placement.turned(self, step: Int) -> Placement {
+  Placement { ..self, pose: Pose { ..@pose, turn: wrapped(@pose.turn + step) } }
 }
 
 // The shard that's `in_hand` was touched last, and lies on top. Those that are `soldered` are all
-// joined to each other, since three shards can't make two such groups.
+// joined to each other, since three shards can't make two such pieces.
 pub type Bench {
   pub readonly find: Find,
-  pub readonly pieces: List<Piece>,
+  pub readonly placements: List<Placement>,
   pub count: Count,
   pub in_hand: Index = 1,
   pub has_copies: Bool = true,
   pub readonly soldered: List<Index> = [],
-} where pieces.size == 3
+} where placements.size == 3
   // Whatever is done to a bench, it has just the metal that was found, and that metal's outlines.
   claim every index, shard in @find.shards() {
-    @pieces[index].shard.value == shard and identical(@pieces[index].outline.value, Outline(shard))
+    @placements[index].shard.value == shard
+      and identical(@placements[index].outline.value, Outline(shard))
   }
 
   // Soldered shards are on the pin, and no two of them clash.
-  claim can_hold(@pieces, @soldered)
+  claim can_hold(@placements, @soldered)
 
 // Whether nothing has changed, except perhaps where the shard `moved` lies, with whatever is
 // soldered to it.
@@ -58,7 +60,7 @@ pub spec fn moves_only(before: Bench, after: Bench, moved: Index) -> Bool {
   keeps_choices(before, after) and keeps_joints(before, after) and every index in 0..3 {
     index == moved
       or (before.soldered.has(moved) and before.soldered.has(index))
-      or identical(after.pieces[index].pose, before.pieces[index].pose)
+      or identical(after.placements[index].pose, before.placements[index].pose)
   }
 }
 
@@ -66,9 +68,9 @@ pub spec fn moves_only(before: Bench, after: Bench, moved: Index) -> Bool {
 // other.
 pub spec fn keeps_joints(before: Bench, after: Bench) -> Bool {
   every a in before.soldered {
-    after.soldered.has(a) and after.pieces[a].pose.is_pinned() and every b in before.soldered {
-      wrapped(after.pieces[a].pose.turn - after.pieces[b].pose.turn)
-        == wrapped(before.pieces[a].pose.turn - before.pieces[b].pose.turn)
+    after.soldered.has(a) and after.placements[a].pose.is_pinned() and every b in before.soldered {
+      wrapped(after.placements[a].pose.turn - after.placements[b].pose.turn)
+        == wrapped(before.placements[a].pose.turn - before.placements[b].pose.turn)
     }
   }
 }
@@ -88,7 +90,7 @@ pub fn Bench.new(find: Find, room: Room) -> Bench {
   claim result.has_copies and result.soldered.is_empty()
 
   var rng = random.stream(find.seed(), 2)
-  var pieces = List<Piece>()
+  var placements = List<Placement>()
   for index, shard in find.shards() {
     outline = Outline(shard)
 
@@ -96,12 +98,12 @@ pub fn Bench.new(find: Find, room: Room) -> Bench {
     facing = rng.between(-170, 170) + index * full_turn / 4
     turn = wrapped(facing - tick_toward(outline.middle.x, outline.middle.y))
     pose = at_home(outline, turn, room.home(index), room)
-    pieces.push(Piece { shard: Frozen.of(shard), outline: Frozen.of(outline), pose })
+    placements.push(Placement { shard: Frozen.of(shard), outline: Frozen.of(outline), pose })
   }
 
   // The count never starts out right.
   count = if find.story().count == 7 { 5 } else { 7 }
-  Bench { find, pieces, count }
+  Bench { find, placements, count }
 }
 
 // The shards from the bottom of the pile to the top.
@@ -116,63 +118,64 @@ pub fn Bench.are_joined(self, a: Index, b: Index) -> Bool {
   a == b or (@is_soldered(a) and @is_soldered(b))
 }
 
-pub fn Bench.piece_at(self, point: Point) -> Index? {
+pub fn Bench.shard_at(self, point: Point) -> Index? {
   @pile().last_where(index => {
-    piece = @pieces[index]
-    piece.pose.spot_under(piece.shard.value, point) != nothing
+    placement = @placements[index]
+    placement.pose.spot_under(placement.shard.value, point) != nothing
   })
 }
 
-pub fn Bench.pinned_count(self) -> Int { @pieces.count(piece => piece.pose.is_pinned()) }
+pub fn Bench.pinned_count(self) -> Int { @placements.count(it => it.pose.is_pinned()) }
 
 // Puts a shard exactly here, with no pull from the pin or from another shard. Whatever is soldered
 // to it turns with it.
 pub fn Bench.set_pose(edit self, index: Index, pose: Pose) {
   require pose.is_pinned() or not @is_soldered(index)
-  claim moves_only(old self, self, index) and identical(@pieces[index].pose, pose)
+  claim moves_only(old self, self, index) and identical(@placements[index].pose, pose)
 
   @turn_to(index, pose.turn)
-  spec turned = @pieces
-  @pieces[index].pose = pose
-  proof still_holds(turned, @pieces, @soldered)
+  spec turned = @placements
+  @placements[index].pose = pose
+  proof still_holds(turned, @placements, @soldered)
 }
 
 fn Bench.turn_to(edit self, index: Index, turn: Tick) {
-  claim moves_only(old self, self, index) and @pieces[index].pose.turn == turn
-  claim every other, piece in old @pieces {
-    identical(@pieces[other].pose.center, piece.pose.center)
+  claim moves_only(old self, self, index) and @placements[index].pose.turn == turn
+  claim every other, placement in old @placements {
+    identical(@placements[other].pose.center, placement.pose.center)
   }
 
-  step = turn - @pieces[index].pose.turn
-  turned =
-    indexes.map(other => @pieces[other].turned(if @are_joined(other, index) { step } else { 0 }))
+  step = turn - @placements[index].pose.turn
+  turned = indexes.map(
+    other => @placements[other].turned(if @are_joined(other, index) { step } else { 0 })
+  )
   prove every a in @soldered {
     every b in @soldered {
-      lead_of(turned[a], turned[b]) == lead_of(@pieces[a], @pieces[b])
+      lead_of(turned[a], turned[b]) == lead_of(@placements[a], @placements[b])
     }
   }
 
-  proof still_holds(@pieces, turned, @soldered)
-  @pieces = turned
+  proof still_holds(@placements, turned, @soldered)
+  @placements = turned
 }
 
 // Moves a shard without turning it, as far as the room and any solder allow.
 pub fn Bench.slide(edit self, index: Index, center: Point, room: Room) {
   claim moves_only(old self, self, index)
-  claim @pieces[index].pose.turn == (old @pieces)[index].pose.turn
+  claim @placements[index].pose.turn == (old @placements)[index].pose.turn
 
   if @is_soldered(index) { return }
-  edit piece = @pieces[index]
-  middle = Pose { center, turn: piece.pose.turn }.place(piece.outline.middle)
+  edit placement = @placements[index]
+  middle = Pose { center, turn: placement.pose.turn }.place(placement.outline.middle)
   allowed = center + (room.within_reach(middle) - middle)
-  piece.pose.center = if allowed.length() <= pin_reach { Point {} } else { allowed }
+  placement.pose.center = if allowed.length() <= pin_reach { Point {} } else { allowed }
 }
 
 // Turns a pinned shard, with whatever is soldered to it. Any of them may catch on another.
 pub fn Bench.swing(edit self, index: Index, turn: Tick) {
   claim moves_only(old self, self, index)
-  claim identical(@pieces[index].pose.center, (old @pieces)[index].pose.center)
-  claim is_within_catch(@pieces[index].pose.turn, turn)
+  claim identical(@placements[index].pose.center, (old @placements)[index].pose.center)
+  claim is_within_catch(@placements[index].pose.turn, turn)
 
   caught = catch_near(turn, near => @pull(index, near))
   @turn_to(index, caught else turn)
@@ -181,7 +184,7 @@ pub fn Bench.swing(edit self, index: Index, turn: Tick) {
 // How strongly the others would hold a shard at this turn. With copies, an earlier pair pulls
 // harder, or two shards could stick together just short of the third. Without, all fits pull alike.
 fn Bench.pull(self, index: Index, turn: Tick) -> Int {
-  step = turn - @pieces[index].pose.turn
+  step = turn - @placements[index].pose.turn
   var pull = 0
   for rank, (a, b) in pairs {
     if @are_joined(a, index) == @are_joined(b, index) { continue }
@@ -195,7 +198,7 @@ fn Bench.pull(self, index: Index, turn: Tick) -> Int {
 
 // Whether two shards would catch on each other, if the first were swung by `step`.
 fn Bench.catches(self, a: Index, b: Index, step: Int) -> Bool {
-  (mine, theirs) = (@pieces[a], @pieces[b])
+  (mine, theirs) = (@placements[a], @placements[b])
   if not mine.pose.is_pinned() or not theirs.pose.is_pinned() { return false }
   lead = wrapped(lead_of(mine, theirs) + step)
   if @has_copies {
@@ -207,15 +210,15 @@ fn Bench.catches(self, a: Index, b: Index, step: Int) -> Bool {
 
 // Moves the shard in hand by one step. If it's pinned, right is clockwise.
 pub fn Bench.nudge(edit self, direction: Point, room: Room) {
-  spec was = (old @pieces)[old @in_hand].pose
+  spec was = (old @placements)[old @in_hand].pose
   claim moves_only(old self, self, @in_hand)
   claim if was.is_pinned() {
-    @pieces[@in_hand].pose.is_pinned()
+    @placements[@in_hand].pose.is_pinned()
   } else {
-    @pieces[@in_hand].pose.turn == was.turn
+    @placements[@in_hand].pose.turn == was.turn
   }
 
-  pose = @pieces[@in_hand].pose
+  pose = @placements[@in_hand].pose
   if not pose.is_pinned() {
     @slide(@in_hand, pose.center + direction * slide_step, room)
   } else if direction.x != 0.0 {
@@ -225,11 +228,11 @@ pub fn Bench.nudge(edit self, direction: Point, room: Room) {
 
 pub fn Bench.send_home(edit self, index: Index, room: Room) {
   claim moves_only(old self, self, index)
-  claim @pieces[index].pose.turn == (old @pieces)[index].pose.turn
+  claim @placements[index].pose.turn == (old @placements)[index].pose.turn
 
   if @is_soldered(index) { return }
-  edit piece = @pieces[index]
-  piece.pose = at_home(piece.outline.value, piece.pose.turn, room.home(index), room)
+  edit placement = @placements[index]
+  placement.pose = at_home(placement.outline.value, placement.pose.turn, room.home(index), room)
 }
 
 // A long shard is pushed up until all of it shows.
@@ -258,16 +261,16 @@ pub fn Bench.solder(edit self) {
     identical(self, old self)
   }
 
-  if joinable(self) is some(group) { @soldered = group }
+  if joinable(self) is some(piece) { @soldered = piece }
 }
 
 // Brings back saved solder, unless it couldn't be made as the shards lie.
-pub fn Bench.resolder(edit self, group: [Index]) {
+pub fn Bench.resolder(edit self, piece: [Index]) {
   require @soldered.is_empty()
   claim identical(self, Bench { ..old self, soldered: @soldered })
-  claim if can_hold(@pieces, group) { @soldered == group } else { @soldered.is_empty() }
+  claim if can_hold(@placements, piece) { @soldered == piece } else { @soldered.is_empty() }
 
-  if can_hold(@pieces, group) { @soldered = group }
+  if can_hold(@placements, piece) { @soldered = piece }
 }
 
 pub fn Bench.unsolder(edit self) {
@@ -279,17 +282,17 @@ pub fn Bench.unsolder(edit self) {
 // Keeps the loose shards in reach when the window changes. One that's still at home stays at home.
 pub fn Bench.move_room(edit self, from: Room, to: Room) {
   claim keeps_choices(old self, self)
-  claim every index, piece in old @pieces {
-    @pieces[index].pose.turn == piece.pose.turn
-      and if piece.pose.is_pinned() { identical(@pieces[index].pose, piece.pose) }
+  claim every index, placement in old @placements {
+    @placements[index].pose.turn == placement.pose.turn
+      and if placement.pose.is_pinned() { identical(@placements[index].pose, placement.pose) }
   }
 
   for index in 0..3 {
-    pose = @pieces[index].pose
+    pose = @placements[index].pose
     if pose.is_pinned() { continue }
     homes = [from.home(index), from.former_home(index)]
     is_home =
-      homes.any(home => pose == at_home(@pieces[index].outline.value, pose.turn, home, from))
+      homes.any(home => pose == at_home(@placements[index].outline.value, pose.turn, home, from))
     if is_home { @send_home(index, to) } else { @slide(index, pose.center, to) }
   }
 }
@@ -297,21 +300,23 @@ pub fn Bench.move_room(edit self, from: Room, to: Room) {
 // The shards as they lie. The ghosts and the verdict are worked out from these and the count alone.
 pub fn Bench.as_placed(self) -> List<Shard> {
   claim result.size == 3
-  claim every index, piece in @pieces { is_view_of(result[index], piece.shard.value, piece.pose) }
+  claim every index, placement in @placements {
+    is_view_of(result[index], placement.shard.value, placement.pose)
+  }
 
-  @pieces.map(piece => placed(piece.shard.value, piece.outline.value, piece.pose))
+  @placements.map(it => placed(it.shard.value, it.outline.value, it.pose))
 }
 
 // A shard that's left off the pin hasn't had its say, so the other two can't pass without it.
 pub fn Bench.restoration(self) -> Cap? {
   claim never panics
   claim terminates
-  claim if @pieces.all(piece => piece.pose.is_pinned()) {
-    result == restore(@pieces.map(piece => piece.shard.value.turned(piece.pose.turn)), @count)
+  claim if @placements.all(it => it.pose.is_pinned()) {
+    result == restore(@placements.map(it => it.shard.value.turned(it.pose.turn)), @count)
   } else {
     result is none
   }
 
-  if @pieces.any(piece => not piece.pose.is_pinned()) { return none }
+  if @placements.any(it => not it.pose.is_pinned()) { return none }
   restore(@as_placed(), @count)
 }

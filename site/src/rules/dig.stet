@@ -25,7 +25,7 @@ pub fn is_fair(bench: Bench) -> Bool {
   has_one_answer(shards, count) and [0, 2].all(index => locks(shards[index], 0, shards[1], count))
 }
 
-fn metal_of(bench: Bench) -> List<Shard> { bench.pieces.map(piece => piece.shard.value) }
+fn metal_of(bench: Bench) -> List<Shard> { bench.placements.map(it => it.shard.value) }
 
 // Whatever the player does to a fair find, it passes only in step at the original's count.
 pub proof fn passes_only_when_solved(start: Bench, played: Bench) {
@@ -39,7 +39,7 @@ pub proof fn passes_only_when_solved(start: Bench, played: Bench) {
       metal_of(start),
       start.find.story().count,
       played.as_placed(),
-      played.pieces.map(piece => piece.pose.turn),
+      played.placements.map(it => it.pose.turn),
       played.count,
     )
   }

@@ -28,7 +28,7 @@ pub spec fn describes(draft: Draft, bench: Bench) -> Bool {
     and draft.count == bench.count
     and draft.in_hand == bench.in_hand
     and draft.has_copies == bench.has_copies
-    and every index, piece in bench.pieces { identical(draft.poses[index], piece.pose) }
+    and every index, placement in bench.placements { identical(draft.poses[index], placement.pose) }
 }
 
 pub fn Draft.new(bench: Bench, room: Room) -> Draft {
@@ -38,7 +38,7 @@ pub fn Draft.new(bench: Bench, room: Room) -> Draft {
   Draft {
     find: bench.find,
     count: bench.count,
-    poses: bench.pieces.map(piece => piece.pose),
+    poses: bench.placements.map(it => it.pose),
     in_hand: bench.in_hand,
     room,
     has_copies: bench.has_copies,
@@ -55,8 +55,8 @@ fn Draft.solder(self) -> List<Index>? {
 pub fn Draft.laid_out(self) -> Bench? {
   claim if result is some(bench) { describes(self, bench) }
   claim if result is some(bench) {
-    if @solder() is some(group) and can_hold(bench.pieces, group) {
-      bench.soldered == group
+    if @solder() is some(piece) and can_hold(bench.placements, piece) {
+      bench.soldered == piece
     } else {
       bench.soldered.is_empty()
     }
@@ -70,7 +70,7 @@ pub fn Draft.laid_out(self) -> Bench? {
   bench.in_hand = @in_hand
   bench.has_copies = @has_copies
   for index, pose in @poses { bench.set_pose(index, pose) }
-  if @solder() is some(group) { bench.resolder(group) }
+  if @solder() is some(piece) { bench.resolder(piece) }
   bench
 }
 
@@ -82,10 +82,10 @@ pub proof fn gives_the_same_verdict(bench: Bench, room: Room) {
     again.restoration() == bench.restoration()
       and again.soldered == bench.soldered
       and every index in 0..3 {
-        again.pieces[index].shard.value == bench.pieces[index].shard.value
+        again.placements[index].shard.value == bench.placements[index].shard.value
       }
   }
 
   spec shards = bench.find.shards()
-  prove every index in 0..3 { bench.pieces[index].shard.value == shards[index] }
+  prove every index in 0..3 { bench.placements[index].shard.value == shards[index] }
 }

@@ -16,15 +16,15 @@ pub type Grip { index: Index, before: Pose, motion: Motion }
 // Picks up the top shard at this point, if there is one.
 pub fn grab(edit bench: Bench, point: Point) -> Grip? {
   claim bench.find == old bench.find and bench.count == old bench.count
-  claim identical(bench.pieces, old bench.pieces)
+  claim identical(bench.placements, old bench.placements)
   claim bench.has_copies == old bench.has_copies and bench.soldered == old bench.soldered
   claim if result is some(grip) {
-    grip.index == bench.in_hand and identical(grip.before, bench.pieces[grip.index].pose)
+    grip.index == bench.in_hand and identical(grip.before, bench.placements[grip.index].pose)
   }
 
-  index = try bench.piece_at(point)
+  index = try bench.shard_at(point)
   bench.in_hand = index
-  pose = bench.pieces[index].pose
+  pose = bench.placements[index].pose
   motion: Motion = if pose.is_pinned() {
     :swinging(point.length(), wrapped(tick_toward(point.x, point.y) - pose.turn))
   } else {
@@ -40,7 +40,7 @@ pub fn Grip.drag(edit self, edit bench: Bench, point: Point, room: Room) {
 
   is_pulled_off = point.length() > pull_off_radius and not bench.is_soldered(@index)
   if @motion is :swinging(radius, tick) and is_pulled_off {
-    @motion = :sliding(point_at(radius, tick + bench.pieces[@index].pose.turn))
+    @motion = :sliding(point_at(radius, tick + bench.placements[@index].pose.turn))
   }
 
   match @motion {
@@ -61,7 +61,7 @@ pub fn Grip.strains_solder(self, bench: Bench, point: Point) -> Bool {
 
 // Puts the shard back where it was picked up, with whatever is soldered to it.
 pub fn Grip.cancel(self, edit bench: Bench) {
-  claim moves_only(old bench, bench, @index) and identical(bench.pieces[@index].pose, @before)
+  claim moves_only(old bench, bench, @index) and identical(bench.placements[@index].pose, @before)
 
   bench.set_pose(@index, @before)
 }
@@ -69,8 +69,8 @@ pub fn Grip.cancel(self, edit bench: Bench) {
 // However a piece has been swung, turning one of its shards back turns all of them back.
 pub proof fn cancels_all(before: Bench, after: Bench, moved: Index) {
   require moves_only(before, after, moved)
-  require identical(after.pieces[moved].pose, before.pieces[moved].pose)
+  require identical(after.placements[moved].pose, before.placements[moved].pose)
   claim every index in 0..3 {
-    after.pieces[index].pose.turn == before.pieces[index].pose.turn
+    after.placements[index].pose.turn == before.placements[index].pose.turn
   }
 }

@@ -10,8 +10,8 @@ spec fn holds_out_of_step(bench: Bench) -> Bool {
   any a in bench.soldered {
     any b in bench.soldered {
       not are_in_step(
-        bench.pieces[a].pose.turn,
-        bench.pieces[b].pose.turn,
+        bench.placements[a].pose.turn,
+        bench.placements[b].pose.turn,
         bench.find.story().count,
       )
     }
@@ -19,18 +19,18 @@ spec fn holds_out_of_step(bench: Bench) -> Bool {
 }
 
 pub fn next_step(bench: Bench) -> Hint? {
-  spec is_pinned = bench.pieces.all(piece => piece.pose.is_pinned())
+  spec is_pinned = bench.placements.all(it => it.pose.is_pinned())
   claim (result is none) == (is_solved(bench) and bench.has_copies)
   claim (result is some(:center(_))) == not is_pinned
   claim (result == :unsolder) == (is_pinned and holds_out_of_step(bench))
   claim (result == :copies) == (is_pinned and not holds_out_of_step(bench) and not bench.has_copies)
 
-  if bench.pile().last_where(index => not bench.pieces[index].pose.is_pinned()) is some(loose) {
+  if bench.pile().last_where(index => not bench.placements[index].pose.is_pinned()) is some(loose) {
     return :center(loose)
   }
 
   answer = bench.find.story().count
-  offsets = bench.soldered.map(index => bench.pieces[index].pose.turn % repeat_width(answer))
+  offsets = bench.soldered.map(index => bench.placements[index].pose.turn % repeat_width(answer))
   if offsets.any(offset => offset != offsets[0]) { return :unsolder }
   if not bench.has_copies { return :copies }
   if bench.count != answer {
@@ -38,7 +38,7 @@ pub fn next_step(bench: Bench) -> Hint? {
   }
 
   for index in 0..3 {
-    if matching_turn(bench, index) != bench.pieces[index].pose.turn { return :swing(index) }
+    if matching_turn(bench, index) != bench.placements[index].pose.turn { return :swing(index) }
   }
 
   none
@@ -46,12 +46,12 @@ pub fn next_step(bench: Bench) -> Hint? {
 
 // The nearest turn at which a shard is in step with shard 1.
 pub fn matching_turn(bench: Bench, index: Index) -> Tick {
-  spec anchor = bench.pieces[1].pose.turn
-  spec own = bench.pieces[index].pose.turn
+  spec anchor = bench.placements[1].pose.turn
+  spec own = bench.placements[index].pose.turn
   claim are_in_step(result, anchor, bench.count)
   claim (result == own) == are_in_step(own, anchor, bench.count)
 
   width = repeat_width(bench.count)
-  turn = bench.pieces[index].pose.turn
-  wrapped(turn + (bench.pieces[1].pose.turn - turn + width / 2).floor_mod(width) - width / 2)
+  turn = bench.placements[index].pose.turn
+  wrapped(turn + (bench.placements[1].pose.turn - turn + width / 2).floor_mod(width) - width / 2)
 }

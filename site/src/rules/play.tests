@@ -106,8 +106,8 @@ test "with the copies off, any run of moves does what the rules say, and survive
       }
     }
 
-    expect bench.pieces.map(piece => Int(piece.pose.turn)) == account.turns
-    expect bench.pieces.map(piece => piece.pose.is_pinned()) == account.is_pinned
+    expect bench.placements.map(it => Int(it.pose.turn)) == account.turns
+    expect bench.placements.map(it => it.pose.is_pinned()) == account.is_pinned
     expect bench.soldered == all.filter(member => account.piece(member).size > 1)
     if not sizes.has(bench.soldered.size) {
       expect json.decode<Draft>(json.encode(Draft(bench, desk))).laid_out() == bench

@@ -54,9 +54,9 @@ pub proof fn a_number_names_the_shards(mine: Bench, yours: Bench) {
   require mine.find.shards() returns _  // It does, unless memory runs out.
   require mine.find.model == yours.find.model and mine.find.number() == yours.find.number()
   claim every index in 0..3 {
-    mine.pieces[index].shard.value == yours.pieces[index].shard.value
+    mine.placements[index].shard.value == yours.placements[index].shard.value
   }
 
   spec shards = mine.find.shards()
-  prove every index in 0..3 { mine.pieces[index].shard.value == shards[index] }
+  prove every index in 0..3 { mine.placements[index].shard.value == shards[index] }
 }

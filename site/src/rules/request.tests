@@ -38,8 +38,8 @@ test "a find that digging passes over is refused, and its neighbors keep their n
 
 fn fingerprint(bench: Bench) -> u32 {
   var hash: u32 = 0
-  for piece in bench.pieces {
-    for arc in piece.shard.value.arcs {
+  for placement in bench.placements {
+    for arc in placement.shard.value.arcs {
       hash = hash *% 31 +% u32(arc.start)
       for spot in arc.spots { hash = hash *% 31 +% spot }
     }

@@ -14,14 +14,14 @@ test "solder joins the shard in hand to each one that it fits, and moves nothing
   var bench = at_leads(star, 0, 0)
   bench.has_copies = each(false, true)
   expect soldered_by(bench, 1).soldered == [0, 1, 2]
-    and soldered_by(bench, 1).pieces == bench.pieces
+    and soldered_by(bench, 1).placements == bench.placements
   expect soldered_by(at_leads(star, 0, 630), 1).soldered == [0, 1]
   expect soldered_by(at_leads(star, 0, 630), 2).soldered == []
 }
 
 test "a fit between two other shards is left alone, until one of them is in the piece" {
   bench = at_leads(wire, 0, 180)
-  expect not have_fit(bench.pieces, 0, 2)
+  expect not have_fit(bench.placements, 0, 2)
   pair = soldered_by(bench, 0)
   expect pair.soldered == [0, 1]
   expect soldered_by(pair, each(0, 1, 2)).soldered == [0, 1, 2]
@@ -53,13 +53,13 @@ test "a piece catches where one of its shards would, and never on itself" {
   bench.swing(index, 730 - 512)
   expect leads(bench) == (0, if bench.has_copies { 504 } else { 512 })
   bench.swing(index, 730 - 17)
-  expect leads(bench) == (0, 0) and bench.pieces[2].pose.turn == 730
+  expect leads(bench) == (0, 0) and bench.placements[2].pose.turn == 730
 }
 
 test "a piece that's pulled only swings, and all of it goes back if that's canceled" {
   start = soldered_by(at_leads(star, 0, 630), 0)
   var bench = copy start
-  held = bench.pieces[0].pose.place(bench.pieces[0].outline.middle)
+  held = bench.placements[0].pose.place(bench.placements[0].outline.middle)
   var grip = grab(edit bench, held) else panic("a shard is there")
   far = held.rotated(point_at(1.0, -300)) * 3.0
   grip.drag(edit bench, far, desk)
@@ -76,7 +76,7 @@ test "a soldered shard can't be slid or put back until it's unsoldered" {
   bench.send_home(1, desk)
   expect bench == start
   bench.unsolder()
-  expect bench.pieces == start.pieces
+  expect bench.placements == start.placements
   bench.nudge(Point { x: 1.0 }, desk)
   bench.send_home(2, desk)
   expect leads(bench).0 == 21 and bench.pinned_count() == 2

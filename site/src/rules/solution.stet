@@ -35,8 +35,9 @@ spec fn lie_in_step(placed: [Shard], shards: [Shard], turns: [Tick], count: Coun
 
 // Whether the shards are pinned and in step, at the original's count.
 pub spec fn is_solved(bench: Bench) -> Bool {
-  bench.count == bench.find.story().count and every piece in bench.pieces {
-    piece.pose.is_pinned() and are_in_step(piece.pose.turn, bench.pieces[1].pose.turn, bench.count)
+  bench.count == bench.find.story().count and every placement in bench.placements {
+    placement.pose.is_pinned()
+      and are_in_step(placement.pose.turn, bench.placements[1].pose.turn, bench.count)
   }
 }
 
@@ -46,9 +47,10 @@ pub proof fn passes_in_step(bench: Bench) {
   require is_solved(bench)
 
   spec original = bench.find.original()
-  claim bench.restoration() is some(cap) and is_original(cap, original, bench.pieces[1].pose.turn)
+  claim bench.restoration() is some(cap)
+    and is_original(cap, original, bench.placements[1].pose.turn)
 
-  restores_in_step(bench.find, bench.as_placed(), bench.pieces.map(piece => piece.pose.turn))
+  restores_in_step(bench.find, bench.as_placed(), bench.placements.map(it => it.pose.turn))
 }
 
 // At its own count, any find passes with its shards in step, whichever repeats they lie in.

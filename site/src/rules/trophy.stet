@@ -19,20 +19,20 @@ pub Collection is Json
 pub spec fn records(trophy: Trophy, bench: Bench) -> Bool {
   trophy.find == bench.find
     and trophy.count == bench.count
-    and every index, piece in bench.pieces { trophy.turns[index] == piece.pose.turn }
+    and every index, placement in bench.placements { trophy.turns[index] == placement.pose.turn }
 }
 
 pub fn Trophy.new(bench: Bench) -> Trophy {
   claim records(result, bench)
 
-  Trophy { find: bench.find, count: bench.count, turns: bench.pieces.map(piece => piece.pose.turn) }
+  Trophy { find: bench.find, count: bench.count, turns: bench.placements.map(it => it.pose.turn) }
 }
 
 // As a verdict gives it, so that the two can be compared.
 pub fn Trophy.undated(self) -> Trophy { Trophy { ..self, hung_at: Moment.epoch() } }
 
 pub fn Trophy.laid_out(self, room: Room) -> Bench {
-  claim records(self, result) and result.pieces.all(piece => piece.pose.is_pinned())
+  claim records(self, result) and result.placements.all(it => it.pose.is_pinned())
 
   var bench = Bench(@find, room)
   bench.count = @count
@@ -49,7 +49,7 @@ pub proof fn gives_the_same_cap(bench: Bench, room: Room) {
 
   // Both benches have the same find, and so the same metal.
   spec shards = bench.find.shards()
-  prove every index in 0..3 { bench.pieces[index].shard.value == shards[index] }
+  prove every index in 0..3 { bench.placements[index].shard.value == shards[index] }
 }
 
 // A trophy's braces go two deep, and this leaves room for fields that a later version may add. With
