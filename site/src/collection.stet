@@ -67,7 +67,7 @@ pub fn picture_of(model: Model) -> CapLayer? {
 pub fn take_down(model: Model) -> Bench? {
   for trophy in @standing.trophies.filter(it => it.find.model == model) {
     bench = trophy.laid_out(desk)
-    if bench.restoration() is not none { return bench }
+    if bench.implied_cap() is not none { return bench }
   }
 
   none

@@ -11,7 +11,7 @@ import ./rules/reading { Reading }
 import ./workshop
 
 // Pixels to a unit of the bench.
-const draft_scale = 0.7
+const rough_scale = 0.7
 const fine_scale = 2.0
 
 pub var sprites: List<Sprite?> = [none, none, none]
@@ -26,9 +26,9 @@ pub var reading: Reading? = none
 tested claim if @cap_layer is some(shown) { workshop.restored?.trophy == shown.trophy }
 
 // What the ghosts and the reading were made from.
-var drafted: Bench? = none
+var measured: Bench? = none
 
-pub live is_current = @drafted == workshop.bench
+pub live is_current = @measured == workshop.bench
 
 live unlit: Index? = workshop.bench.pile().first_where(index => {
   @sprites[index]?.turn != workshop.bench.placements[index].pose.turn
@@ -49,16 +49,16 @@ task light_shards {
 }
 
 // Quick, rough ghosts follow each move.
-task draft_ghosts {
+task rough_out_ghosts {
   restart on workshop.times_opened
 
   (@ghost_layer, @smear_layer) = (none, none)
-  (@drafted, @reading) = (none, none)
+  (@measured, @reading) = (none, none)
   loop {
     await until not @is_current
     bench = workshop.bench
-    await develop(bench, draft_scale)
-    @drafted = bench
+    await develop(bench, rough_scale)
+    @measured = bench
   }
 }
 

@@ -307,8 +307,10 @@ pub fn Bench.as_placed(self) -> List<Shard> {
   @placements.map(it => placed(it.shard.value, it.outline.value, it.pose))
 }
 
-// A shard that's left off the pin hasn't had its say, so the other two can't pass without it.
-pub fn Bench.restoration(self) -> Cap? {
+// The cap that copies of the shards make, if they make one. This ignores the Copies switch, so it
+// isn't the verdict, which `restoration.judge` gives. A shard that's left off the pin hasn't had
+// its say, so the other two can't make a cap without it.
+pub fn Bench.implied_cap(self) -> Cap? {
   claim never panics
   claim terminates
   claim if @placements.all(it => it.pose.is_pinned()) {

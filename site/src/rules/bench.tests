@@ -94,9 +94,9 @@ test "in a new room, a shard at home goes home, one in reach stays, and one outs
 
 test "two shards that make a whole cap don't pass while the third is set aside" {
   var bench = solved(Find { model: :daisy })
-  cap = bench.restoration() else panic("it's solved")
+  cap = bench.implied_cap() else panic("it's solved")
   bench.placements[2].pose.center = Point { x: 900.0 }
-  expect restore(bench.as_placed(), 6) == cap and bench.restoration() is none
+  expect restore(bench.as_placed(), 6) == cap and bench.implied_cap() is none
 }
 
 test "a pinned shard swings, comes off when it's pulled away, and goes back if that's canceled" {
@@ -120,11 +120,11 @@ test "a swinging shard catches only when it's near a match, in any repeat" {
   bench.swing(0, 1008 + 17)
   expect bench.placements[0].pose.turn == 1008
     and bench.is_locked(0)
-    and bench.restoration() is not none
+    and bench.implied_cap() is not none
   bench.swing(0, 1008 - 18)
   expect bench.placements[0].pose.turn == 990
     and not bench.is_locked(0)
-    and bench.restoration() is none
+    and bench.implied_cap() is none
 }
 
 test "a shard catches on the others as they lie, and not on where it came from" {
@@ -146,7 +146,7 @@ test "a find can be finished by a hand that's two degrees out" {
     bench.swing(index, wrapped(bench.placements[1].pose.turn + 14))
   }
 
-  expect bench.restoration() is not none
+  expect bench.implied_cap() is not none
 }
 
 test "with the copies off, a shard catches on a fit within reach, and not on a copy" {

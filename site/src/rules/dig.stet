@@ -32,9 +32,9 @@ pub proof fn passes_only_when_solved(start: Bench, played: Bench) {
   require start.find.shards() returns _  // It does, unless memory runs out.
   require is_fair(start)
   require played.find == start.find
-  claim if played.restoration() returns some(_) { is_solved(played) }
+  claim if played.implied_cap() returns some(_) { is_solved(played) }
 
-  if played.restoration() returns some(_) {
+  if played.implied_cap() returns some(_) {
     passes_only_at_answer(
       metal_of(start),
       start.find.story().count,

@@ -11,7 +11,7 @@ test "a break that also passes at a wrong count is passed over" {
   leads = possible_leads(metal_of(bench), 3)[0]
   bench.count = 3
   for index, turn in [leads.first, 0, leads.last] { bench.set_pose(index, Pose { turn }) }
-  expect bench.find.story().count == 4 and bench.restoration() is not none
+  expect bench.find.story().count == 4 and bench.implied_cap() is not none
 
   expect next_find(daisy(507), desk).find == daisy(509)
 }

@@ -79,7 +79,7 @@ pub proof fn gives_the_same_verdict(bench: Bench, room: Room) {
   require bench.find.shards() returns _  // It does, unless memory runs out.
 
   claim if Draft(bench, room).laid_out() returns some(again) {
-    again.restoration() == bench.restoration()
+    again.implied_cap() == bench.implied_cap()
       and again.soldered == bench.soldered
       and every index in 0..3 {
         again.placements[index].shard.value == bench.placements[index].shard.value

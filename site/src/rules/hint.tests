@@ -24,7 +24,7 @@ test "following the hints restores any find" {
   set_time_limit(2m)
   var bench = Bench(Find.numbered(Model.all[each(0..9)], each(1, 7, 501)), desk)
   follow_hints(edit bench)
-  expect next_step(bench) is none and bench.restoration() is not none
+  expect next_step(bench) is none and bench.implied_cap() is not none
 }
 
 test "hints pin first, then undo a false fit, then switch the copies on" {

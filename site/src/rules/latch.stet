@@ -28,12 +28,14 @@ pub fn catch_near(turn: Tick, pull_at: fn(Tick) -> Int) -> Tick? {
 // Whether a shard's copies match another's. Shards that don't meet, or meet only on plain metal,
 // match at many turns. That isn't a lock.
 pub fn locks(shard: Shard, turn: Tick, other: Shard, count: Count) -> Bool {
-  not clashes(shard, turn, other, count)
-    and clashes(shard, turn - 1, other, count)
-    and clashes(shard, turn + 1, other, count)
+  not copies_clash(shard, turn, other, count)
+    and copies_clash(shard, turn - 1, other, count)
+    and copies_clash(shard, turn + 1, other, count)
 }
 
-fn clashes(shard: Shard, turn: Int, other: Shard, count: Count) -> Bool {
+// A catch needs an exact answer. `search.finds_clash` is kept apart, since it's tuned for the
+// search, and its claim would let it miss a clash.
+fn copies_clash(shard: Shard, turn: Int, other: Shard, count: Count) -> Bool {
   width = repeat_width(count)
   for ring in 0..ring_count {
     (mine, theirs) = (shard.arcs[ring], other.arcs[ring])

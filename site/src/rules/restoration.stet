@@ -5,7 +5,7 @@ import ./cap { Cap }
 import ./trophy { Trophy, records }
 
 pub type Restoration { bench: Bench, pub readonly trophy: Trophy, pub readonly cap: Frozen<Cap> }
-  claim @bench.restoration() == @cap.value and records(@trophy, @bench)
+  claim @bench.implied_cap() == @cap.value and records(@trophy, @bench)
 
 // The verdict waits while the copies are off.
 pub fn judge(bench: Bench) -> Restoration? {
@@ -14,10 +14,10 @@ pub fn judge(bench: Bench) -> Restoration? {
   claim if result is some(passed) {
     bench.has_copies and identical(passed.bench, bench)
   } else {
-    not bench.has_copies or bench.restoration() is none
+    not bench.has_copies or bench.implied_cap() is none
   }
 
   if not bench.has_copies { return none }
-  cap = try bench.restoration()
+  cap = try bench.implied_cap()
   Restoration { bench, trophy: Trophy(bench), cap: Frozen.of(cap) }
 }

@@ -33,7 +33,7 @@ pub fn has_one_answer(shards: [Shard], answer: Count) -> Bool {
   require shards.size == 3
   claim every count: Count {
     every leads: Leads {
-      if result and fits(shards, leads, count) {
+      if result and could_pass(shards, leads, count) {
         count == answer and leads.first == 0 and leads.last == 0
       }
     }
@@ -54,7 +54,7 @@ pub proof fn misses_nothing(shards: [Shard], placed: [Shard], turns: [Tick], cou
     possible_leads(shards, count).has(leads_of(turns, count))
   }
 
-  if restore(placed, count) is some(cap) { passing_fits(shards, placed, turns, cap) }
+  if restore(placed, count) is some(cap) { could_pass_if_restored(shards, placed, turns, cap) }
 }
 
 pub proof fn passes_only_at_answer(
@@ -70,7 +70,7 @@ pub proof fn passes_only_at_answer(
     count == answer and every turn in turns { are_in_step(turn, turns[1], count) }
   }
 
-  if restore(placed, count) is some(cap) { passing_fits(shards, placed, turns, cap) }
+  if restore(placed, count) is some(cap) { could_pass_if_restored(shards, placed, turns, cap) }
 }
 
 pub spec fn lie_at(placed: [Shard], shards: [Shard], turns: [Tick]) -> Bool {
@@ -83,10 +83,10 @@ pub spec fn lie_at(placed: [Shard], shards: [Shard], turns: [Tick]) -> Bool {
 pub fn possible_leads(shards: [Shard], count: Count) -> List<Leads> {
   require shards.size == 3
   claim every leads: Leads {
-    if fits(shards, leads, count) { result.has(leads) }
+    if could_pass(shards, leads, count) { result.has(leads) }
   }
 
-  if shards.any(shard => clashes(shard, 0, shard, count)) { return [] }
+  if shards.any(shard => finds_clash(shard, 0, shard, count)) { return [] }
   first_leads = agreeing_leads(shards[0], shards[1], count)
   last_leads = agreeing_leads(shards[2], shards[1], count)
   var found = List<Leads>()
@@ -95,11 +95,12 @@ pub fn possible_leads(shards: [Shard], count: Count) -> List<Leads> {
       invariant every done: Leads {
         is_done = first_leads[..row].has(done.first)
           or (done.first == first and last_leads[..column].has(done.last))
-        if fits(shards, done, count) and is_done { found.has(done) }
+        if could_pass(shards, done, count) and is_done { found.has(done) }
       }
 
       leads = Leads { first, last }
-      if leaves_gap(shards, leads, count) or clashes(shards[0], first - last, shards[2], count) {
+      if leaves_gap(shards, leads, count)
+          or finds_clash(shards[0], first - last, shards[2], count) {
         continue
       }
 
@@ -110,7 +111,8 @@ pub fn possible_leads(shards: [Shard], count: Count) -> List<Leads> {
   found
 }
 
-spec fn fits(shards: [Shard], leads: Leads, count: Count) -> Bool {
+// Whether copies of the shards, at these leads, all agree and leave no gap.
+spec fn could_pass(shards: [Shard], leads: Leads, count: Count) -> Bool {
   shards.size == 3
     and leads.first < repeat_width(count)
     and leads.last < repeat_width(count)
@@ -128,7 +130,7 @@ fn agreeing_leads(shard: Shard, other: Shard, count: Count) -> List<Tick> {
 
   var leads = List<Tick>()
   for lead in 0..repeat_width(count) {
-    if not clashes(shard, lead, other, count) { leads.push(lead) }
+    if not finds_clash(shard, lead, other, count) { leads.push(lead) }
   }
 
   leads
@@ -140,7 +142,9 @@ spec fn agree(shard: Shard, lead: Int, other: Shard, count: Count) -> Bool {
   every ring in 0..ring_count { arcs_agree(shard.arcs[ring], lead, other.arcs[ring], count) }
 }
 
-fn clashes(shard: Shard, lead: Int, other: Shard, count: Count) -> Bool {
+// The search needs only that a clash which is found is real, and that's all that's proved. A catch
+// also needs every clash to be found, so latch.stet has its own `copies_clash`.
+fn finds_clash(shard: Shard, lead: Int, other: Shard, count: Count) -> Bool {
   claim if result { not agree(shard, lead, other, count) }
 
   scattered_rings.any(ring => arcs_clash(shard.arcs[ring], lead, other.arcs[ring], count))

@@ -123,7 +123,7 @@ pub proof fn agrees_where_soldered(bench: Bench, a: Index, b: Index, ring: Ring,
 // Benches that differ only in their solder have the same verdict.
 pub proof fn changes_no_verdict(bench: Bench, other: Bench) {
   require identical(other.placements, bench.placements) and other.count == bench.count
-  claim other.restoration() == bench.restoration()
+  claim other.implied_cap() == bench.implied_cap()
 }
 
 // Solder holds wherever its shards are turned to, so long as they're turned together.

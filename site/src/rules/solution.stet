@@ -47,7 +47,7 @@ pub proof fn passes_in_step(bench: Bench) {
   require is_solved(bench)
 
   spec original = bench.find.original()
-  claim bench.restoration() is some(cap)
+  claim bench.implied_cap() is some(cap)
     and is_original(cap, original, bench.placements[1].pose.turn)
 
   restores_in_step(bench.find, bench.as_placed(), bench.placements.map(it => it.pose.turn))

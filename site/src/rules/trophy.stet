@@ -45,7 +45,7 @@ pub proof fn gives_the_same_cap(bench: Bench, room: Room) {
   require bench.find.shards() returns _  // It does, unless memory runs out.
 
   spec again = Trophy(bench).laid_out(room)
-  claim if bench.restoration() is some(cap) { again.restoration() == cap }
+  claim if bench.implied_cap() is some(cap) { again.implied_cap() == cap }
 
   // Both benches have the same find, and so the same metal.
   spec shards = bench.find.shards()

@@ -10,8 +10,8 @@ test "a saved trophy gives the same cap again" {
   }
 
   saved = json.decode<Collection>(json.encode(Collection { trophies: [Trophy(bench)] }))
-  expect bench.restoration() is not none
-  expect saved.trophies[0].laid_out(desk).restoration() == bench.restoration()
+  expect bench.implied_cap() is not none
+  expect saved.trophies[0].laid_out(desk).implied_cap() == bench.implied_cap()
 }
 
 test "a new find takes its model's nail, and leaves the others" {

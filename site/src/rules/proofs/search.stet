@@ -8,11 +8,11 @@ spec fn make(placed: [Shard], cap: Cap) -> Bool {
   }
 }
 
-proof fn passing_fits(shards: [Shard], placed: [Shard], turns: [Tick], cap: Cap) {
+proof fn could_pass_if_restored(shards: [Shard], placed: [Shard], turns: [Tick], cap: Cap) {
   require lie_at(placed, shards, turns) and make(placed, cap)
 
   spec leads = leads_of(turns, cap.count)
-  claim fits(shards, leads, cap.count)
+  claim could_pass(shards, leads, cap.count)
 
   leads_are_in_step(turns, cap.count)
   prove every index, shard in shards { agree(shard, 0, shard, cap.count) } by {
