@@ -1,9 +1,8 @@
 import test_tabs { css, wait }
-import ./player { Player, sit_down, stage }
-import ./rules/find { Find }
 import ./rules/grid { point_at, wrapped }
 import ./rules/point { Point }
 import ./rules/pose { Pose }
+import ./testing/player { Player, sit_down, stage }
 
 with test_tabs
 
@@ -131,9 +130,9 @@ test "when the window shrinks to a phone's, the page fits and the shards can sti
   set_time_limit(2m)
   tab = sit_down().tab
   tab.resize(360, 680)
-  var player = Player(tab, Find { model: :desert_star })
+  var player = Player(tab)
   expect not player.tab.overflows_horizontally(css("html"))
-  for index in [1, 0, 2] { player.pin(index) }
+  player.pin_all()
   expect player.has_pinned(3)
 }
 

@@ -1,8 +1,8 @@
 import test_tabs { BrowserTab, css, wait }
-import ./player { Player, all_pinned, sit_down }
-import ./rules/find { Find }
 import ./rules/grid { wrapped }
+import ./rules/hint
 import ./rules/pose { Pose }
+import ./testing/player { Player, sit_down }
 
 with test_tabs
 
@@ -45,7 +45,7 @@ test "a newcomer is shown one center, and each later hint has to be asked for" {
 test "shards that agree at too low a count leave gaps, and don't pass" {
   set_time_limit(2m)
   var player = sit_down()
-  for index in [1, 0, 2] { player.pin(index) }
+  player.pin_all()
   player.choose(3)
   for index in [0, 2] { player.swing(index, 0) }
   expect says(player, "Nothing clashes, but there are gaps.") and player.gauges()[1] == "100%"
@@ -55,7 +55,8 @@ test "shards that agree at too low a count leave gaps, and don't pass" {
 
 test "the advice teaches pinning, copies off, fitting, soldering and counting" {
   set_time_limit(3m)
-  var player = all_pinned()
+  var player = sit_down(is_still: true)
+  player.pin_all()
   expect player.advice().contains("Switch the copies off")
   player.tab.press("c")
   expect says(player, "Swing one shard over another")
@@ -92,7 +93,8 @@ test "the advice says when Solder can be used, with copies on, two shards pinned
 
 test "with everything right but the copies, only Hint tells, and says to switch them on" {
   set_time_limit(3m)
-  var player = all_pinned()
+  var player = sit_down(is_still: true)
+  player.pin_all()
   player.choose(5)
   player.tab.press("c")
   for index in [0, 2] { player.turn_to(index, 8) }
@@ -106,7 +108,9 @@ test "with everything right but the copies, only Hint tells, and says to switch 
 
 test "a false fit can be soldered but never passes, and the hints lead out of it" {
   set_time_limit(4m)
-  var player = all_pinned(model: :basket)
+  var player = sit_down(is_still: true)
+  player.open_nail(:basket)
+  player.pin_all()
   player.tab.press("c")
   player.turn_to(2, 186)
   player.tab.click("Solder")
@@ -140,12 +144,13 @@ fn is_true_of_pinned_star(tab: BrowserTab) -> Bool {
 
 test "a wrong bench isn't judged until it's measured, after a reload or after a hung cap" {
   set_time_limit(3m)
-  tab = all_pinned().tab
+  var player = sit_down(is_still: true)
+  player.pin_all()
+  tab = player.tab
   is_reloaded = each(true, false)
   if not is_reloaded {
-    tab.click("Daisy Deluxe, in pieces")
-    var other = Player(tab, Find { model: :daisy })
-    other.restore()
+    player.open_nail(:daisy)
+    player.restore()
     tab.click("Daisy Deluxe, restored")
   }
 
@@ -162,7 +167,8 @@ test "a wrong bench isn't judged until it's measured, after a reload or after a 
 
 test "the advice keeps to a judgment during a drag, and says to let go only while that would pass" {
   set_time_limit(3m)
-  var player = all_pinned()
+  var player = sit_down(is_still: true)
+  player.pin_all()
   player.choose(5)
   player.swing(0, -1)
   right = wrapped(player.bench.placements[1].pose.turn + 504)
@@ -191,10 +197,11 @@ fn shows_its_own_figures(tab: BrowserTab) -> Bool {
 
 test "however a bench is opened, the gauges show its own figures or none, even for the same find" {
   set_time_limit(3m)
-  var player = all_pinned()
+  var player = sit_down(is_still: true)
+  player.pin_all()
   player.finish()
   player.ask_for(1)
-  for index in [1, 0, 2] { player.pin(index) }
+  player.pin_all()
   expect player.gauges() == ["100%", "37%"]
   tab = player.tab
   for is_by_number in [false, true] {
@@ -213,7 +220,8 @@ test "however a bench is opened, the gauges show its own figures or none, even f
 
 test "the advice on gaps and smears suggests a swing only while a shard is unsoldered" {
   set_time_limit(3m)
-  var player = all_pinned()
+  var player = sit_down(is_still: true)
+  player.pin_all()
   player.tab.click("Copies")
   for (index, degrees) in [(0, 45), (2, -86)] {
     player.turn_by(index, degrees * 7)

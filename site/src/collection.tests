@@ -1,30 +1,18 @@
-import test_tabs { BrowserTab, css, open_blank_tab, wait }
-import ./player { Player }
+import test_tabs { css, wait }
 import ./rules/find { Find }
+import ./testing/player { Player }
+import ./testing/saves { daisy_entry, fence_key, fence_of, jetstream_entry, star_entry, unread_key }
+import ./testing/tabs { hung_caps, open_page }
 
 with test_tabs
 
-const daisy = `{"find":{"model":"daisy"},"count":6,"turns":[0,0,0]}`
-const jetstream = `{"find":{"model":"jetstream"},"count":8,"turns":[0,0,0]}`
-const star = `{"find":{"model":"desert_star"},"count":5,"turns":[0,0,0]}`
-const bad_star = `{"find":{"model":"desert_star"},"count":60,"turns":[0,0,0]}`
+const bad_star = star_entry.replace("5", "60")
 const notice = "Some saved caps couldn’t be read."
-
-fn save_of(entries: [Text]) -> Text { `{"trophies":[` + entries.join(",") + "]}" }
-
-fn loaded_with(save: Str) -> BrowserTab {
-  tab = open_blank_tab()
-  tab.set_reduced_motion(true)
-  tab.store(:local, "hubcap-fence", save)
-  tab.visit("/")
-  wait(500ms)
-  tab
-}
 
 test "a good cap hangs beside an unreadable one, and stays when the next is hung" {
   set_time_limit(2m)
-  save = save_of([daisy, bad_star])
-  var player = Player(loaded_with(save), Find { model: :desert_star })
+  save = fence_of([daisy_entry, bad_star])
+  var player = Player(open_page(fence: save, is_still: true))
   expect player.tally() == "1 of 9 on the fence" and player.tab.is_visible("Daisy Deluxe, restored")
   expect player.tab.is_visible(notice)
   expect player.tab.is_visible("1957 Desert Star") and player.has_pinned(0)
@@ -33,31 +21,29 @@ test "a good cap hangs beside an unreadable one, and stays when the next is hung
   player.tab.reload()
   wait(1s)
   expect player.tally() == "2 of 9 on the fence" and not player.tab.is_visible(notice)
-  expect player.tab.stored(:local, "hubcap-fence.unread") == save
+  expect player.tab.stored(:local, unread_key) == save
 }
-
-fn hung_caps(tab: BrowserTab) -> List<Text> { tab.texts(css("button:has(.hung) small")) }
 
 test "however an entry is damaged, and wherever it is, the others hang and the player is told" {
   set_time_limit(6m)
   place = each(0..3)
-  tab = loaded_with(save_of([daisy, jetstream]))
+  tab = open_page(fence: fence_of([daisy_entry, jetstream_entry]), is_still: true)
   expect hung_caps(tab) == ["Daisy Deluxe", "Jetstream"] and not tab.is_visible(notice)
 
   for damaged in [
     bad_star,
-    star.replace("desert_star", "moon_disc"),
-    star.replace("[0,0,0]", "[0,0]"),
-    star.replace(`"count":5,`, ""),
-    star.replace("5", "5x"),
-    star.first_bytes(20),
+    star_entry.replace("desert_star", "moon_disc"),
+    star_entry.replace("[0,0,0]", "[0,0]"),
+    star_entry.replace(`"count":5,`, ""),
+    star_entry.replace("5", "5x"),
+    star_entry.first_bytes(20),
     bad_star + "}",
-    daisy.replace("6", `"6"`),
+    daisy_entry.replace("6", `"6"`),
     "null",
   ] {
-    var entries: List<Text> = [daisy, jetstream]
+    var entries: List<Text> = [daisy_entry, jetstream_entry]
     entries.insert(place, damaged)
-    tab.store(:local, "hubcap-fence", save_of(entries))
+    tab.store(:local, fence_key, fence_of(entries))
     tab.reload()
     wait(100ms)
     expect (damaged, hung_caps(tab)) == (damaged, ["Daisy Deluxe", "Jetstream"])
@@ -67,8 +53,9 @@ test "however an entry is damaged, and wherever it is, the others hang and the p
 
 test "an entry that doesn't pass doesn't hide a good one of the same model" {
   set_time_limit(2m)
-  failing = star.replace("[0,0,0]", "[0,0,9]")
-  tab = loaded_with(each(save_of([failing, star]), save_of([star, failing])))
+  failing = star_entry.replace("[0,0,0]", "[0,0,9]")
+  save = each(fence_of([failing, star_entry]), fence_of([star_entry, failing]))
+  tab = open_page(fence: save, is_still: true)
   expect hung_caps(tab) == ["Desert Star"]
   tab.click("Desert Star, restored")
   expect tab.is_visible("Restored!")
@@ -76,7 +63,7 @@ test "an entry that doesn't pass doesn't hide a good one of the same model" {
 
 test "when none of the save can be read, a notice that hides no control says so until dismissed" {
   set_time_limit(2m)
-  tab = loaded_with("not a save")
+  tab = open_page(fence: "not a save", is_still: true)
   expect hung_caps(tab) == [] and tab.is_visible(notice)
   for (width, height) in [(320, 568), (667, 320), (1280, 800)] {
     tab.resize(width, height)
@@ -87,40 +74,43 @@ test "when none of the save can be read, a notice that hides no control says so 
   }
 
   tab.click("Dismiss")
-  expect not tab.is_visible(notice) and tab.stored(:local, "hubcap-fence") == "not a save"
+  expect not tab.is_visible(notice) and tab.stored(:local, fence_key) == "not a save"
 }
 
 test "damage that comes while the page is open costs no more, even if the page misses it" {
   set_time_limit(2m)
-  var player = Player(loaded_with(save_of([daisy])), Find { model: :desert_star })
+  var player = Player(open_page(fence: fence_of([daisy_entry]), is_still: true))
   player.nearly_restore()
-  save = save_of([daisy.replace("6", "60"), jetstream])
+  save = fence_of([daisy_entry.replace("6", "60"), jetstream_entry])
   is_heard = each(true, false)
-  player.tab.store(:local, "hubcap-fence", save, is_heard: is_heard)
+  player.tab.store(:local, fence_key, save, is_heard: is_heard)
   expect player.tab.is_visible(notice) == is_heard
   if is_heard { player.tab.click("Dismiss") }
   player.swing(2, 1)
   wait(1s)
   expect hung_caps(player.tab) == ["Desert Star", "Daisy Deluxe", "Jetstream"]
-  expect player.tab.stored(:local, "hubcap-fence.unread") == save
+  expect player.tab.stored(:local, unread_key) == save
 }
 
 test "with no room to copy a damaged save, it isn't written over, and the caps hang all the same" {
   set_time_limit(2m)
-  save = save_of([daisy, bad_star, bad_star, bad_star])
-  var player = Player(loaded_with(save), Find { model: :desert_star })
+  save = fence_of([daisy_entry, bad_star, bad_star, bad_star])
+  var player = Player(open_page(fence: save, is_still: true))
   player.tab.set_storage_full(true)
   player.restore()
   player.tab.click("Next find")
-  var next = Player(player.tab, Find { model: :crosstown })
+  var next = Player(player.tab, find: Find { model: :crosstown })
   next.restore()
   expect hung_caps(player.tab) == ["Desert Star", "Daisy Deluxe", "Crosstown Spinner"]
-  expect player.tab.stored(:local, "hubcap-fence") == save
+  expect player.tab.stored(:local, fence_key) == save
 }
 
 test "a huge damaged save, long or deeply nested, doesn't hold the page up" {
   set_time_limit(2m)
-  junk =
-    each((daisy + ",").repeat(40_000) + bad_star, `{"é":`.repeat(300_000) + "}".repeat(300_000))
-  expect hung_caps(loaded_with(save_of([junk, daisy]))) == ["Daisy Deluxe"]
+  junk = each(
+    (daisy_entry + ",").repeat(40_000) + bad_star,
+    `{"é":`.repeat(300_000) + "}".repeat(300_000),
+  )
+  tab = open_page(fence: fence_of([junk, daisy_entry]), is_still: true)
+  expect hung_caps(tab) == ["Daisy Deluxe"]
 }

@@ -1,8 +1,8 @@
 import test_tabs { TestColor, wait }
-import ./player { Player, all_pinned, sit_down }
 import ./rules/grid { point_at }
 import ./rules/point { Point }
 import ./rules/pose { Pose }
+import ./testing/player { Player, sit_down }
 
 with test_tabs
 
@@ -18,7 +18,8 @@ fn is_bare(color: TestColor) -> Bool { (color.r, color.g, color.b) == (20, 29, 3
 
 test "with the copies off there are no ghosts, and a shard catches on its fit" {
   set_time_limit(2m)
-  var player = all_pinned()
+  var player = sit_down(is_still: true)
+  player.pin_all()
   expect player.has_copies() and not colors(player, far_side).all(is_bare)
   player.tab.click("Copies")
 
@@ -50,7 +51,8 @@ fn overlaps(player: Player) -> List<List<TestColor>> {
 
 test "an overlap is sharp if it agrees and smeared if it clashes, whichever shard is on top" {
   set_time_limit(3m)
-  var player = all_pinned()
+  var player = sit_down(is_still: true)
+  player.pin_all()
   player.tab.press("c")
   player.turn_to(0, 8)
 
@@ -76,7 +78,8 @@ test "a loose shard that lies over another on the turntable is measured and smea
 
 test "with the copies off, nothing on the turntable depends on the count" {
   set_time_limit(2m)
-  var player = all_pinned()
+  var player = sit_down(is_still: true)
+  player.pin_all()
 
   // These are on the marks of 3 slices and of 10, and on the shards.
   marks = [210, 1050, -378, 630].map(tick => point_at(270.0, tick))
@@ -94,7 +97,8 @@ test "with the copies off, nothing on the turntable depends on the count" {
 
 test "the verdict waits for the copies, even after a reload, and the present count brings them on" {
   set_time_limit(3m)
-  var player = all_pinned()
+  var player = sit_down(is_still: true)
+  player.pin_all()
   player.choose(5)
   player.tab.click("Copies")
   for index in [0, 2] { player.turn_to(index, 8) }

@@ -1,10 +1,12 @@
-import json
-import test_tabs { BrowserTab, css, open_tab, wait }
-import ./player { Player, cap_box, sit_down }
-import ./rules/catalog { Model }
+import test_tabs { BrowserTab, css, wait }
 import ./rules/find { Find }
+import ./rules/grid
 import ./rules/pose { Pose }
-import ./rules/trophy { Collection, Trophy }
+import ./rules/trophy { Trophy }
+import ./testing/player { Player, cap_box, sit_down }
+import ./testing/samples { star }
+import ./testing/saves { daisy_entry, earned, fence_key, fence_of, fence_with, saved_fence }
+import ./testing/tabs { at_hung_star, open_page }
 
 with test_tabs
 
@@ -43,38 +45,18 @@ test "unfinished work waits while another cap is tried" {
 test "a saved cap is judged again, so an edited save hangs nothing" {
   set_time_limit(2m)
   (count, turn, hung) = each(("6", 420, 1), ("6", 1, 0), ("5", 0, 0), ("6.5", 0, 0), ("0", 0, 0))
-  tab = open_tab("/")
-  trophy = `"find":{"model":"daisy"},` + "\"count\":{count},\"turns\":[0,0,{turn}]"
-  tab.store(:local, "hubcap-fence", `{"trophies":[{` + trophy + `}]}`)
+  tab = open_page()
+  entry = daisy_entry.replace("6", count).replace("0]", "{turn}]")
+  tab.store(:local, fence_key, fence_of([entry]))
   wait(100ms)
   expect tab.texts(css("#tally")) == ["{hung} of 9 on the fence"]
 }
 
-fn earned(model: Model) -> Trophy {
-  Trophy { find: Find { model }, count: Find { model }.story().count, turns: [0, 0, 0] }
-}
-
-fn with_save(trophies: [Trophy]) -> BrowserTab {
-  tab = open_tab("/")
-  tab.set_reduced_motion(true)
-  tab.store(:local, "hubcap-fence", json.encode(Collection { trophies }))
-  tab.reload()
-  wait(500ms)
-  tab
-}
-
-// A tab that shows the Desert Star, with the first few models on its fence.
-fn with_trophies(hung: Int) -> BrowserTab {
-  tab = with_save(Model.all[..hung].map(earned))
-  tab.click("Desert Star, restored")
-  tab
-}
-
 test "the fence isn't called full while a saved cap doesn't pass" {
   set_time_limit(2m)
-  var trophies = Model.all.map(earned)
+  var trophies = Model.all.map(model => earned(Find { model }))
   trophies[2].turns[2] = 9
-  tab = with_save(trophies)
+  tab = open_page(fence: fence_with(trophies), is_still: true)
   expect tab.texts(css("#tally")) == ["8 of 9 on the fence"]
   expect not tab.is_visible("The fence is full, and the collector thanks you kindly.")
   tab.click("Next find")
@@ -96,20 +78,22 @@ fn tour(tab: BrowserTab) -> List<Text> {
 test "a saved cap that doesn't pass counts for no more than one that was never saved" {
   set_time_limit(3m)
   (hung, spoiled) = each(
-    (2, Trophy { ..earned(:crosstown), turns: [1, 0, 0] }),
-    (4, Trophy { ..earned(:desert_star), count: 10 }),
-    (9, Trophy { ..earned(:desert_star), find: Find.numbered(:desert_star, 2) }),
+    (2, Trophy { ..earned(Find { model: :crosstown }), turns: [1, 0, 0] }),
+    (4, Trophy { ..earned(star), count: 10 }),
+    (9, Trophy { ..earned(star), find: Find.numbered(:desert_star, 2) }),
   )
-  others = Model.all[..hung].filter(model => model != spoiled.find.model).map(earned)
-  without = with_save(others)
+  others = Model.all[..hung]
+    .filter(model => model != spoiled.find.model)
+    .map(model => earned(Find { model }))
+  without = open_page(fence: fence_with(others), is_still: true)
   expected = tour(without)
   without.close()
-  expect tour(with_save(others + [spoiled])) == expected
+  expect tour(open_page(fence: fence_with(others + [spoiled]), is_still: true)) == expected
 }
 
 test "a cap from the fence can be looked at, and Next find goes to the first empty nail" {
   set_time_limit(2m)
-  tab = with_trophies(2)
+  tab = at_hung_star(2)
   expect tab.is_visible("It repeats 5 times. The gold seams mark your three shards.")
   tab.click("Next find")
   expect tab.is_visible("1955 Crosstown Spinner") and not tab.is_visible("Restored!")
@@ -117,7 +101,7 @@ test "a cap from the fence can be looked at, and Next find goes to the first emp
 
 test "on a phone, the certificate doesn't hide the restored cap" {
   set_time_limit(2m)
-  tab = with_trophies(1)
+  tab = at_hung_star(1)
   tab.resize(390, 664)
   wait(500ms)
   expect not tab.bounding_box(css(".certificate")).overlaps(cap_box(tab))
@@ -127,7 +111,7 @@ test "in a window of any shape, the certificate fits and hides no cap, nail or t
   set_time_limit(3m)
 
   // It has more to say once the fence is full.
-  tab = with_trophies(each(1, 9))
+  tab = at_hung_star(each(1, 9))
   var spoiled = List<(Int, Int)>()
   for width in [320, 375, 412, 480, 568, 620, 667, 768, 800, 900, 1280] {
     for height in [320, 380, 568, 700, 1024] {
@@ -150,7 +134,7 @@ test "in a window of any shape, the certificate fits and hides no cap, nail or t
 
 test "each cap that's taken down replaces the last on the turntable, and broken ones clear it" {
   set_time_limit(2m)
-  player = Player(with_trophies(2), Find { model: :desert_star })
+  player = Player(at_hung_star(2))
 
   // This is on the Desert Star's red enamel, and on a turquoise petal of the Daisy Deluxe.
   point = grid.point_at(118.0, 770)
@@ -172,8 +156,7 @@ test "nothing is saved for a match that's only held, and then canceled" {
   player.tab.press("escape")
   player.tab.pointer_up()
   wait(1s)
-  expect player.tab.stored(:local, "hubcap-fence") is none
-    and not player.tab.is_visible("Restored!")
+  expect player.tab.stored(:local, fence_key) is none and not player.tab.is_visible("Restored!")
 }
 
 test "a bench that comes right while a shard is held isn't lost by opening another" {
@@ -207,37 +190,34 @@ test "a cap is kept even if the player moves on before it has flown to the fence
 
 test "with a full fence, another find takes its model's nail only once it's restored" {
   set_time_limit(2m)
-  tab = with_trophies(9)
+  tab = at_hung_star(9)
   expect tab.is_visible("The fence is full, and the collector thanks you kindly.")
-  before = tab.stored(:local, "hubcap-fence")
+  before = tab.stored(:local, fence_key)
   tab.click("Dig up another like it")
-  var player = Player(tab, Find.numbered(:desert_star, 2))
-  expect player.has_pinned(0) and player.tab.stored(:local, "hubcap-fence") == before
+  var player = Player(tab, find: Find.numbered(:desert_star, 2))
+  expect player.has_pinned(0) and player.tab.stored(:local, fence_key) == before
 
   player.restore()
-  saved = json.decode<Collection>(player.tab.stored(:local, "hubcap-fence") else "")
-  expect saved.get(:desert_star)?.find == player.bench.find
+  expect saved_fence(player.tab).get(:desert_star)?.find == player.bench.find
     and player.tally() == "9 of 9 on the fence"
 }
 
 test "digging passes over a find that has two answers" {
   set_time_limit(2m)
-  find = Find.numbered(:daisy, 507)
-  tab = with_save([Trophy { find, count: find.story().count, turns: [0, 0, 0] }])
+  tab = open_page(fence: fence_with([earned(Find.numbered(:daisy, 507))]), is_still: true)
   tab.click("Daisy Deluxe, restored")
   tab.click("Dig up another like it")
-  var player = Player(tab, Find.numbered(:daisy, 509))
+  var player = Player(tab, find: Find.numbered(:daisy, 509))
   player.restore()
-  saved = json.decode<Collection>(player.tab.stored(:local, "hubcap-fence") else "")
-  expect saved.get(:daisy)?.find == player.bench.find
+  expect saved_fence(player.tab).get(:daisy)?.find == player.bench.find
 }
 
 test "the fence keeps its cap while the replacement is filled in" {
   set_time_limit(2m)
-  tab = with_trophies(1)
+  tab = at_hung_star(1)
   tab.set_reduced_motion(false)
   tab.click("Dig up another like it")
-  var player = Player(tab, Find.numbered(:desert_star, 2))
+  var player = Player(tab, find: Find.numbered(:desert_star, 2))
   player.nearly_restore()
   player.swing(2, 1)
   wait(1s)
@@ -247,14 +227,13 @@ test "the fence keeps its cap while the replacement is filled in" {
 test "whatever follows a dig's restoration, its nail shows the old cap and then the new one" {
   set_time_limit(3m)
   next = each("", "Next find", "Dig up another like it")
-  tab = with_trophies(1)
+  tab = at_hung_star(1)
   tab.click("Dig up another like it")
-  var player = Player(tab, Find.numbered(:desert_star, 2))
+  var player = Player(tab, find: Find.numbered(:desert_star, 2))
   player.nearly_restore()
   player.tab.set_reduced_motion(false)
   player.swing(2, 1)
-  saved = json.decode<Collection>(player.tab.stored(:local, "hubcap-fence") else "")
-  expect saved.get(:desert_star)?.find == player.bench.find
+  expect saved_fence(player.tab).get(:desert_star)?.find == player.bench.find
 
   // It lands when its flight ends, or when the player moves on.
   var has_flown = false, has_landed = false

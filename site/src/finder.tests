@@ -1,6 +1,6 @@
 import test_tabs { css }
-import ./player { Player, sit_down }
 import ./rules/pose { Pose }
+import ./testing/player { Player, sit_down }
 
 with test_tabs
 
@@ -80,8 +80,7 @@ test "Cancel and Escape drop a good number, and the keys then work again" {
 
 test "on a restored cap, the box warns only of a dig, whose own number brings it back" {
   set_time_limit(3m)
-  var player = sit_down()
-  player.tab.set_reduced_motion(true)
+  var player = sit_down(is_still: true)
   player.restore()
   player.tab.click("Find by number")
   expect player.tab.texts(css("dialog h2")) == ["Desert Star No. 1"]

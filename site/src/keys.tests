@@ -1,8 +1,7 @@
 import test_tabs { wait }
-import ./player { Player, all_pinned, sit_down }
 import ./rules/bench { Index }
-import ./rules/point { Point }
 import ./rules/pose { Pose }
+import ./testing/player { Player, sit_down }
 
 with test_tabs
 
@@ -34,8 +33,7 @@ test "the pin glows when the keys bring a shard's center near" {
 
 test "wherever a loose shard lies, the keys are shown just what a pointer that holds it is" {
   set_time_limit(3m)
-  var player = sit_down()
-  player.tab.set_reduced_motion(true)
+  var player = sit_down(is_still: true)
 
   // The first hint's chalk goes once another shard is picked up.
   for _ in 0..3 { player.tab.press("s") }
@@ -114,7 +112,8 @@ test "Escape cancels a drag, and B unpins a shard, but not from behind the instr
 
 test "at 10, M leaves the copies off, and F brings them on" {
   set_time_limit(2m)
-  var player = all_pinned()
+  var player = sit_down(is_still: true)
+  player.pin_all()
   player.choose(10)
   player.tab.click("Copies")
   player.tab.press("m")

@@ -1,11 +1,12 @@
 import test_tabs { css, wait }
-import ./player { all_pinned }
+import ./testing/player { sit_down }
 
 with test_tabs
 
 test "the tag says where the shards were found, and what to do until a cap has been restored" {
   set_time_limit(3m)
-  var player = all_pinned()
+  var player = sit_down(is_still: true)
+  player.pin_all()
   player.tab.click("Copies")
   for (index, degrees) in [(0, 45), (2, -86)] {
     player.turn_by(index, degrees * 7)

@@ -1,25 +1,16 @@
-import test_tabs { BoundingBox, BrowserTab, css, open_blank_tab, wait }
-import ./player { Player, stage }
+import test_tabs { BoundingBox, BrowserTab, css, wait }
 import ./rules/bench { Bench }
 import ./rules/catalog { Model }
 import ./rules/find { Find }
 import ./rules/grid { point_at, rim_radius }
 import ./rules/point { Point }
+import ./testing/player { Player, stage }
+import ./testing/tabs { open_page }
 
 with test_tabs
 
 // The turntable has a dial round the cap's rim.
 const turntable_radius = rim_radius + 24.0
-
-// A touch screen has larger buttons.
-fn in_window(width: Int, height: Int, has_touch: Bool = false) -> Player {
-  tab = open_blank_tab()
-  if has_touch { tab.add_touch_screen() }
-  tab.resize(width, height)
-  tab.set_reduced_motion(true)
-  tab.visit("/")
-  Player(tab, Find { model: :desert_star })
-}
 
 fn is_inside(box: BoundingBox, outer: BoundingBox) -> Bool {
   outer.x <= box.x
@@ -38,7 +29,10 @@ fn box_around(player: Player, canvas: BoundingBox, point: Point, reach: F64) -> 
 test "the turntable and every control under it show without scrolling, and the advice isn't cut" {
   set_time_limit(3m)
   (width, height) = each((800, 380), (390, 800), (1280, 800))
-  var player = in_window(width, height, has_touch: each(false, true))
+
+  // A touch screen has larger buttons.
+  has_touch = each(false, true)
+  var player = Player(open_page(window: (width, height), is_still: true, has_touch: has_touch))
   window = BoundingBox { x: 0.0, y: 0.0, width: F64(width), height: F64(height) }
   canvas = player.tab.bounding_box(stage())
   expect is_inside(box_around(player, canvas, Point {}, turntable_radius), canvas)
@@ -64,7 +58,7 @@ test "the turntable and every control under it show without scrolling, and the a
 test "each No. 1's spare shards start clear of the turntable and the tag" {
   set_time_limit(4m)
   (width, height) = each((800, 380), (390, 800), (1280, 800))
-  player = in_window(width, height)
+  player = Player(open_page(window: (width, height), is_still: true))
   canvas = player.tab.bounding_box(stage())
   for model in Model.all {
     player.tab.click(css("#nail-{model.name}"))
@@ -84,7 +78,7 @@ test "each No. 1's spare shards start clear of the turntable and the tag" {
 test "a number can be asked for by pointer and digits, in a box that fits the window" {
   set_time_limit(4m)
   (width, height) = each((800, 380), (390, 800), (1280, 800))
-  tab = in_window(width, height, has_touch: each(false, true)).tab
+  tab = open_page(window: (width, height), is_still: true, has_touch: each(false, true))
   window = BoundingBox { x: 0.0, y: 0.0, width: F64(width), height: F64(height) }
   tab.click("Find by number")
   expect tab.texts(css("dialog h2")) == ["Desert Star No. 1"]
@@ -116,9 +110,10 @@ fn swing_by_finger(player: Player, index: Int, degrees: Int) {
 
 test "on a touch screen, the last shard stays in hand as the gauges fill" {
   set_time_limit(3m)
-  var player = in_window(each(1255, 1260, 1264), 800, has_touch: true)
+  width = each(1255, 1260, 1264)
+  var player = Player(open_page(window: (width, 800), is_still: true, has_touch: true))
   canvas = player.tab.bounding_box(stage())
-  for index in [1, 0, 2] { player.pin(index) }
+  player.pin_all()
   player.choose(5)
   swing_by_finger(player, 0, -27)
   player.tab.finger_up()
@@ -161,7 +156,7 @@ fn bench_boxes(tab: BrowserTab, widths: [Int], height: Int) -> List<BoundingBox>
 test "whatever the dashboard shows, the bench keeps its size, even where the controls only just fit" {
   set_time_limit(6m)
   height = each(380, 800)
-  var player = in_window(1280, 800, has_touch: each(false, true))
+  var player = Player(open_page(is_still: true, has_touch: each(false, true)))
   tab = player.tab
   marks = [320, 520, 720, 920, 1120, 1247, 1248, 1600].map(
     width => (width, dashboard_height(tab, width, height))
@@ -182,7 +177,7 @@ test "whatever the dashboard shows, the bench keeps its size, even where the con
         // The narrow windows have pushed the loose shard in, and a move saves where it lies.
         tab.press("s")
         player.catch_up()
-        for index in [1, 0, 2] { player.pin(index) }
+        player.pin_all()
         expect player.gauges() == ["100%", "37%"]
       }
       2 => {

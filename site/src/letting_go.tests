@@ -1,14 +1,13 @@
 // What the advice and Solder offer while a shard is held, and what then comes of letting go.
-import json
-import test_tabs { open_blank_tab, wait }
-import ./player { Player, all_pinned }
-import ./rules/draft { Draft }
-import ./rules/find { Find }
+import test_tabs { wait }
 import ./rules/grid { repeat_width, wrapped }
 import ./rules/hint { matching_turn }
 import ./rules/pose { Pose }
 import ./rules/room { desk }
-import ./samples { soldered_by, solved }
+import ./testing/player { Player, sit_down }
+import ./testing/samples { soldered_by, solved, star }
+import ./testing/saves { bench_key, bench_text }
+import ./testing/tabs { open_page }
 
 with test_tabs
 
@@ -25,7 +24,8 @@ fn offer(player: Player) -> (Text, Bool) { (player.advice(), not player.tab.is_d
 
 test "a held fit offers solder, until letting go would restore the cap" {
   set_time_limit(3m)
-  var player = all_pinned()
+  var player = sit_down(is_still: true)
+  player.pin_all()
   player.choose(5)
   player.hold_turned(0, left_swing)
   expect player.gauges() == ["100%", "42%"]
@@ -43,7 +43,8 @@ test "a held fit offers solder, until letting go would restore the cap" {
 
 test "a winning swing onto a soldered piece offers no solder, and can still be canceled" {
   set_time_limit(3m)
-  var player = all_pinned()
+  var player = sit_down(is_still: true)
+  player.pin_all()
   player.tab.click("Copies")
   player.turn_by(0, left_swing)
   player.tab.click("Solder")
@@ -58,7 +59,8 @@ test "a winning swing onto a soldered piece offers no solder, and can still be c
 
 test "a bench that's right but for its copies still offers solder" {
   set_time_limit(3m)
-  var player = all_pinned()
+  var player = sit_down(is_still: true)
+  player.pin_all()
   player.choose(5)
   player.tab.click("Copies")
   player.turn_by(0, left_swing)
@@ -71,7 +73,8 @@ test "a bench that's right but for its copies still offers solder" {
 
 test "the offer of solder follows a count that's changed during the drag" {
   set_time_limit(3m)
-  var player = all_pinned()
+  var player = sit_down(is_still: true)
+  player.pin_all()
   player.tab.click("Copies")
   player.turn_by(0, left_swing)
   player.hold_turned(2, right_swing)
@@ -88,9 +91,10 @@ test "the offer of solder follows a count that's changed during the drag" {
 
 test "following the hints on the Desert Star's No. 2 ends with no offer of solder" {
   set_time_limit(3m)
-  var player = all_pinned()
+  var player = sit_down(is_still: true)
+  player.pin_all()
   player.ask_for(2)
-  for index in [1, 0, 2] { player.pin(index) }
+  player.pin_all()
   player.choose(3)
   for index in [0, 2] {
     player.tab.click("Hint")
@@ -109,18 +113,15 @@ type LastMove = swing_shard | swing_piece | pin_shard
 
 // Makes the move that leaves the right shard at this lead from the other two, and keeps hold.
 fn holding(move: LastMove, lead: Int, count: Int, has_copies: Bool) -> Player {
-  var bench = solved(Find { model: :desert_star })
+  var bench = solved(star)
   bench.count = count
   bench.has_copies = has_copies
   bench.set_pose(2, Pose { turn: wrapped(if move == :pin_shard { lead } else { lead + 100 }) })
   if move == :swing_piece { bench = soldered_by(bench, 0) }
   if move == :pin_shard { bench.send_home(2, desk) }
 
-  tab = open_blank_tab()
-  tab.set_reduced_motion(true)
-  tab.store(:local, "hubcap-bench/desert_star", json.encode(Draft(bench, desk)))
-  tab.visit("/")
-  var player = Player(tab, bench.find)
+  stored = [(bench_key(:desert_star), bench_text(bench))]
+  var player = Player(open_page(stored: stored, is_still: true))
   bench.move_room(desk, player.room)
   player.bench = bench
   match move {

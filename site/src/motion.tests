@@ -1,14 +1,12 @@
 import test_tabs { BoundingBox, BrowserTab, becomes_true, css }
-import ./player { Player, cap_box, sit_down, stage }
-import ./rules/find { Find }
+import ./testing/player { Player, cap_box, stage }
+import ./testing/tabs { open_page }
 
 with test_tabs
 
 // A window in which the Desert Star has just passed, and is being filled in.
 fn just_restored(width: Int, height: Int) -> BrowserTab {
-  tab = sit_down().tab
-  tab.resize(width, height)
-  var player = Player(tab, Find { model: :desert_star })
+  var player = Player(open_page(window: (width, height)))
   player.nearly_restore()
   player.swing(2, 1)
   player.tab

@@ -1,16 +1,10 @@
-import test_tabs { css, open_tab, wait }
-import ./player { Player, all_pinned, sit_down }
+import test_tabs { css, wait }
 import ./rules/catalog { Model }
 import ./rules/find { Find }
+import ./testing/player { Player, sit_down }
+import ./testing/saves { fence_key }
 
 with test_tabs
-
-fn at_nail(model: Model) -> Player {
-  tab = open_tab("/")
-  tab.set_reduced_motion(true)
-  tab.click(css("#nail-{model.name}"))
-  Player(tab, Find { model })
-}
 
 fn is_restored_as(player: Player, number: Int, count: Int) -> Bool {
   player.tab.texts(css(".certificate .serial")) == ["No. {number}"]
@@ -29,7 +23,7 @@ test "the tag and the certificate show the number, which goes up with each dig" 
 
 test "a find that's asked for is saved, restored and hung like any dig" {
   set_time_limit(3m)
-  var player = at_nail(:desert_star)
+  var player = sit_down(is_still: true)
   player.ask_for(40)
   for _ in 0..2 {
     expect player.number() == "No. 40" and player.has_pinned(0)
@@ -38,7 +32,7 @@ test "a find that's asked for is saved, restored and hung like any dig" {
     wait(500ms)
   }
 
-  for index in [1, 0, 2] { player.pin(index) }
+  player.pin_all()
   expect player.gauges() == ["99%", "27%"]
   player.finish()
   expect is_restored_as(player, 40, 9) and player.tally() == "1 of 9 on the fence"
@@ -52,10 +46,11 @@ test "zeros and spaces are ignored, and digging goes on from the last number to 
     (Model.daisy, " 01234 ", 1234, 4, "No. 1235"),
     (Model.cyclone, "65536", 65536, 10, "No. 1"),
   )
-  asker = at_nail(model)
+  var asker = sit_down(is_still: true)
+  asker.open_nail(model)
   asker.tab.click("Find by number")
   asker.enter(typed)
-  var player = Player(asker.tab, Find.numbered(model, number))
+  var player = Player(asker.tab, find: Find.numbered(model, number))
   expect player.number() == "No. {number}"
   player.restore()
   expect is_restored_as(player, number, count)
@@ -65,7 +60,8 @@ test "zeros and spaces are ignored, and digging goes on from the last number to 
 
 test "the unfinished bench's own number keeps it, and any other replaces it" {
   set_time_limit(3m)
-  var player = all_pinned()
+  var player = sit_down(is_still: true)
+  player.pin_all()
   player.tab.click("Copies")
   player.turn_to(0, 8)
   player.tab.click("Solder")
@@ -84,12 +80,13 @@ test "the unfinished bench's own number keeps it, and any other replaces it" {
 
 test "a hung cap's number is laid out afresh, and the cap and the other benches stay" {
   set_time_limit(3m)
-  var daisy = at_nail(:daisy)
+  var daisy = sit_down(is_still: true)
+  daisy.open_nail(:daisy)
   daisy.pin(1)
   daisy.tab.click("Desert Star, in pieces")
-  var player = Player(daisy.tab, Find { model: :desert_star })
+  var player = Player(daisy.tab)
   player.restore()
-  before = (player.tab.stored(:local, "hubcap-fence"), daisy.saved())
+  before = (player.tab.stored(:local, fence_key), daisy.saved())
   player.ask_for(1)
   expect not player.tab.is_visible("Restored!") and player.tally() == "1 of 9 on the fence"
   shards = player.sight()
@@ -98,7 +95,7 @@ test "a hung cap's number is laid out afresh, and the cap and the other benches 
   expect is_restored_as(player, 1, 5)
   player.tab.click("Back to the dig")
   expect player.number() == "No. 1" and player.has_pinned(0) and player.sight() == shards
-  expect (player.tab.stored(:local, "hubcap-fence"), daisy.saved()) == before
+  expect (player.tab.stored(:local, fence_key), daisy.saved()) == before
   player.tab.click("Daisy Deluxe, in pieces")
   expect player.has_pinned(1)
 }

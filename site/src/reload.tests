@@ -1,8 +1,9 @@
-import test_tabs { css, open_blank_tab, wait }
-import ./player { Player, sit_down }
+import test_tabs { css, wait }
 import ./rules/find { Find }
 import ./rules/point { Point }
 import ./rules/pose { Pose }
+import ./testing/player { Player, sit_down }
+import ./testing/tabs { open_page }
 
 with test_tabs
 
@@ -41,18 +42,13 @@ fn make(edit player: Player, move: Move) {
   }
 }
 
-// This window has room for a shard to lie beyond the edge of a desk.
-fn in_wide_window(browser: Str) -> Player {
-  tab = open_blank_tab(browser: browser)
-  tab.resize(1280, 640)
-  tab.set_reduced_motion(true)
-  tab.visit("/")
-  Player(tab, Find { model: :desert_star })
-}
-
 test "a page that's reloaded after every kind of move looks like one that never is" {
   set_time_limit(4m)
-  var steady = in_wide_window("steady"), reloaded = in_wide_window("reloaded")
+
+  // This window has room for a shard to lie beyond the edge of a desk.
+  window = (1280, 640)
+  var steady = Player(open_page(window: window, is_still: true, browser: "steady"))
+  var reloaded = Player(open_page(window: window, is_still: true, browser: "reloaded"))
 
   // The keys act on the shard in hand, so they show whether that was kept.
   moves: List<Move> = [
@@ -70,19 +66,15 @@ test "a page that's reloaded after every kind of move looks like one that never 
 
 test "each model keeps its bench, and the last on show comes back fitted to a phone" {
   set_time_limit(2m)
-  var star = sit_down()
-  star.pin(1)
-  star.choose(9)
-  star.tab.click("Jetstream, in pieces")
-  var jet = Player(star.tab, Find { model: :jetstream })
-  for index in [1, 0] { jet.pin(index) }
-  jet.choose(4)
-  jet.tab.close()
+  var earlier = sit_down()
+  earlier.pin(1)
+  earlier.choose(9)
+  earlier.open_nail(:jetstream)
+  for index in [1, 0] { earlier.pin(index) }
+  earlier.choose(4)
+  earlier.tab.close()
 
-  tab = open_blank_tab()
-  tab.resize(390, 800)
-  tab.visit("/")
-  var player = Player(tab, Find { model: :jetstream })
+  var player = Player(open_page(window: (390, 800)), find: Find { model: :jetstream })
   expect player.tab.attribute("Jetstream, in pieces", "aria-current") == "true"
   expect player.has_pinned(2) and player.has_chosen(4)
   player.pin(2)
@@ -93,8 +85,7 @@ test "each model keeps its bench, and the last on show comes back fitted to a ph
 
 test "a drag that's still held isn't saved, though a count that's chosen meanwhile is" {
   set_time_limit(2m)
-  var player = sit_down()
-  player.tab.set_reduced_motion(true)
+  var player = sit_down(is_still: true)
   player.nearly_restore()
 
   // This takes the last shard in hand, so that the drag changes only where it lies.
@@ -117,7 +108,7 @@ test "a drag that's still held isn't saved, though a count that's chosen meanwhi
 test "a reload gives a newcomer no hint beyond the first" {
   set_time_limit(2m)
   var player = sit_down()
-  for index in [1, 0, 2] { player.pin(index) }
+  player.pin_all()
   player.tab.reload()
   wait(1s)
   expect player.tab.texts(css(".advice"))[0].starts_with("Smears")

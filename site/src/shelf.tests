@@ -1,32 +1,20 @@
-import test_tabs { BrowserTab, open_blank_tab, open_tab, wait }
-import ./player { Player, sit_down }
+import test_tabs { wait }
 import ./rules/bench { Bench }
 import ./rules/find { Find }
 import ./rules/room { desk }
-import ./samples { solved }
+import ./testing/player { Player, sit_down }
+import ./testing/samples { solved, star }
+import ./testing/saves { bench_key, bench_text, fence_key, fence_of, star_entry }
+import ./testing/tabs { open_page }
 
 with test_tabs
-
-const star = Find { model: :desert_star }
-const star_fence = `{"trophies":[{"find":{"model":"desert_star"},"count":5,"turns":[0,0,0]}]}`
-
-fn text_of(bench: Bench) -> Text { json.encode(Draft(bench, desk)) }
-
-fn loaded_with(stored: [(Text, Text)]) -> BrowserTab {
-  tab = open_blank_tab()
-  tab.set_reduced_motion(true)
-  for (key, text) in stored { tab.store(:local, key, text) }
-  tab.visit("/")
-  tab
-}
 
 test "two tabs that work on different models keep both benches" {
   set_time_limit(2m)
   var first = sit_down()
   first.pin(1)
-  tab = open_tab("/")
-  tab.click("Jetstream, in pieces")
-  var second = Player(tab, Find { model: :jetstream })
+  var second = sit_down()
+  second.open_nail(:jetstream)
   for index in [1, 0] { second.pin(index) }
   first.choose(9)
   first.tab.close()
@@ -51,16 +39,16 @@ test "on the same model the later move wins, and resizing or leaving a bench isn
 
 test "a cap on show in one tab leaves alone the dig that another starts, and the cap that it hangs" {
   set_time_limit(3m)
-  var first = Player(loaded_with([]), star)
+  var first = sit_down(is_still: true)
   first.restore()
-  tab = open_tab("/")
+  tab = open_page()
   tab.click("Desert Star, restored")
   tab.click("Dig up another like it")
   first.tab.resize(900, 700)
   wait(500ms)
   expect first.tab.is_visible("Back to the dig")
 
-  var second = Player(tab, Find.numbered(:desert_star, 2))
+  var second = Player(tab, find: Find.numbered(:desert_star, 2))
   second.restore()
   first.tab.resize(1000, 700)
   wait(500ms)
@@ -92,7 +80,7 @@ test "the box warns of another tab's later bench, and either tab's number keeps 
 
 test "with storage full, a find that's asked for is kept until the page is closed" {
   set_time_limit(2m)
-  var player = Player(loaded_with([]), star)
+  var player = sit_down(is_still: true)
   player.pin(1)
   player.tab.set_storage_full(true)
   player.ask_for(40)
@@ -106,48 +94,45 @@ test "a saved bench that's damaged, or of a find that's passed over, is dropped 
   jet.count = 4
 
   // Each of these would pass if it were kept.
-  daisy = text_of(solved(Find { model: :daisy }))
+  daisy = bench_text(solved(Find { model: :daisy }))
   dropped = each(
     daisy.first_bytes(daisy.size - 1),
-    text_of(solved(star)),
-    text_of(solved(Find.numbered(:daisy, 508))),
+    bench_text(solved(star)),
+    bench_text(solved(Find.numbered(:daisy, 508))),
   )
-  tab = loaded_with([
-    (key_of(:daisy), dropped),
-    (key_of(:jetstream), text_of(jet)),
+  stored: List<(Text, Text)> = [
+    (bench_key(:daisy), dropped),
+    (bench_key(:jetstream), bench_text(jet)),
     (on_show_key, "daisy"),
-  ])
-  player = Player(tab, Find { model: :daisy })
+  ]
+  player = Player(open_page(stored: stored, is_still: true), find: Find { model: :daisy })
   expect player.tab.is_visible("1961 Daisy Deluxe") and player.has_pinned(0)
-  expect player.tally() == "0 of 9 on the fence"
-    and player.tab.stored(:local, "hubcap-fence") is none
+  expect player.tally() == "0 of 9 on the fence" and player.tab.stored(:local, fence_key) is none
   player.tab.click("Jetstream, in pieces")
   expect player.has_chosen(4)
 }
 
 test "a saved dig that passes is hung as the page opens, and the old cap stays until it lands" {
   set_time_limit(2m)
-  tab = loaded_with([
-    ("hubcap-fence", star_fence),
-    (key_of(:desert_star), text_of(solved(Find.numbered(:desert_star, 2)))),
+  stored: List<(Text, Text)> = [
+    (bench_key(:desert_star), bench_text(solved(Find.numbered(:desert_star, 2)))),
     (on_show_key, "desert_star"),
-  ])
-  tab.set_reduced_motion(false)
-  player = Player(tab, star)
+  ]
+  player = Player(open_page(fence: fence_of([star_entry]), stored: stored))
   expect player.tally() == "1 of 9 on the fence" and player.has_red_star()
-  wait(3s)
+  wait(2500ms)
   expect player.tally() == "1 of 9 on the fence" and not player.has_red_star()
-  expect player.tab.stored_keys(:local) == ["hubcap-fence"]
+  expect player.tab.stored_keys(:local) == [fence_key]
 }
 
 test "with storage full, play goes on, and a reload finds what was saved before" {
   set_time_limit(2m)
-  var player = Player(loaded_with([]), star)
+  var player = sit_down(is_still: true)
   player.pin(1)
   player.tab.set_storage_full(true)
   for index in [0, 2] { player.pin(index) }
   player.tab.click("Jetstream, in pieces")
-  player.tab.store(:local, key_of(:daisy), "another tab's save")
+  player.tab.store(:local, bench_key(:daisy), "another tab's save")
   player.tab.click("Desert Star, in pieces")
   expect player.has_pinned(3)
 

@@ -1,21 +1,20 @@
 import json
-import test_tabs { open_blank_tab, wait }
-import ./player { Player, all_pinned }
-import ./rules/find { Find }
+import test_tabs { wait }
 import ./rules/grid { point_at, wrapped }
-import ./rules/point { Point }
-import ./rules/trophy
 import ./rules/spot
+import ./testing/player { Player, sit_down }
+import ./testing/saves { bench_key, saved_fence }
+import ./testing/tabs { open_page }
 
 with test_tabs
 
-const star = Find { model: :desert_star }
-const star_key = "hubcap-bench/desert_star"
+const star_key = bench_key(:desert_star)
 const held_fast = "Soldered shards can’t leave the pin. Unsolder them first."
 
 // The Desert Star with its copies off, and its left shard fitted to the middle one.
 fn fitted() -> Player {
-  var player = all_pinned()
+  var player = sit_down(is_still: true)
+  player.pin_all()
   player.tab.click("Copies")
   expect player.tab.is_disabled("Solder") and player.tab.is_disabled("Unsolder")
   player.turn_to(0, 8)
@@ -107,14 +106,14 @@ test "with the copies on, a piece catches on the third shard's copies" {
   expect player.gauges() == ["100%", "100%"] and not player.tab.is_visible("Restored!")
   player.tab.pointer_up()
   expect player.tab.is_visible("Restored!")
-  fence = json.decode<trophy.Collection>(player.tab.stored(:local, "hubcap-fence") else "")
-  turns = fence.trophies[0].turns
+  turns = saved_fence(player.tab).trophies[0].turns
   expect turns[0] == turns[1] and wrapped(turns[2] - turns[1]) == 504
 }
 
 test "a shard that matches only another's copies can't be soldered" {
   set_time_limit(2m)
-  var player = all_pinned()
+  var player = sit_down(is_still: true)
+  player.pin_all()
   player.choose(5)
   player.turn_to(0, -500)
   before = player.saved()
@@ -159,12 +158,8 @@ const old_save = `{"find":{"model":"desert_star","edition":0},"count":9,"poses":
 
 test "a save from before solder comes back with copies on, no solder, and its spare shard at home" {
   set_time_limit(2m)
-  tab = open_blank_tab()
-  (width, height) = each((1280, 800), (390, 800))
-  tab.resize(width, height)
-  tab.store(:local, star_key, old_save)
-  tab.visit("/")
-  player = Player(tab, star)
+  stored: List<(Text, Text)> = [(star_key, old_save)]
+  player = Player(open_page(stored: stored, window: each((1280, 800), (390, 800))))
   expect player.has_pinned(2) and player.has_chosen(9) and player.has_copies()
   expect player.tab.is_disabled("Unsolder")
   player.tab.press("s")

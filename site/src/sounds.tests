@@ -1,5 +1,5 @@
 import test_tabs { wait }
-import ./player { Player, sit_down }
+import ./testing/player { sit_down }
 
 shared type SilentSpeaker {}
 

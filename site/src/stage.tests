@@ -1,6 +1,6 @@
 import test_tabs
-import ./player { Player, all_pinned }
 import ./rules/grid { point_at }
+import ./testing/player { Player, sit_down }
 
 with test_tabs
 
@@ -17,12 +17,15 @@ fn swing_by_way_of_the_pin(player: Player) {
 
 test "a pinned shard doesn't turn while the pointer is over the pin, and follows it out again" {
   set_time_limit(2m)
-  swing_by_way_of_the_pin(all_pinned())
+  var player = sit_down(is_still: true)
+  player.pin_all()
+  swing_by_way_of_the_pin(player)
 }
 
 test "resizing the window puts a held shard back, and ends the drag" {
   set_time_limit(2m)
-  player = all_pinned()
+  var player = sit_down(is_still: true)
+  player.pin_all()
   poses = player.saved().poses
   swing_by_way_of_the_pin(player)
   player.tab.resize(1100, 800)

@@ -1,29 +1,25 @@
 // Caps that couldn't be saved, in one tab and in several.
 import json
 import random
-import test_tabs { BrowserTab, css, open_tab, wait }
-import ./player { Player, all_pinned, sit_down }
+import test_tabs { BrowserTab, css, wait }
 import ./rules/bench { Bench }
 import ./rules/catalog { Model }
 import ./rules/draft { Draft }
 import ./rules/find { Find }
 import ./rules/room { desk }
-import ./rules/trophy { Collection }
-import ./samples { solved }
+import ./testing/player { Player, sit_down }
+import ./testing/samples { solved, star }
+import ./testing/saves {
+  bench_key, bench_text, daisy_entry, fence_key, fence_of, saved_fence, star_entry, unread_key,
+}
+import ./testing/tabs { hung_caps, open_page }
 
 with test_tabs
 
 const apology = "couldn't be saved"
 
-fn new_tab() -> Player {
-  player = sit_down()
-  player.tab.set_reduced_motion(true)
-  player
-}
-
 fn restore_first(edit player: Player, model: Model) {
-  player.tab.click(css("#nail-{model.name}"))
-  player.bench = Bench(Find { model }, player.room)
+  player.open_nail(model)
   player.restore()
 }
 
@@ -39,13 +35,14 @@ fn number_on_nail(player: Player, model: Model) -> Text {
 
 test "a tab that couldn't save a cap shows and keeps another tab's, and saves its own with its next" {
   set_time_limit(3m)
-  var first = all_pinned()
+  var first = sit_down(is_still: true)
+  first.pin_all()
   first.tab.set_storage_full(true)
   first.finish()
   expect first.tab.has_text(css("body"), apology)
   first.tab.set_storage_full(false)
 
-  var second = new_tab()
+  var second = sit_down(is_still: true)
   restore_first(edit second, :daisy)
   expect first.tab.is_visible("Daisy Deluxe, restored") and first.tally() == "2 of 9 on the fence"
   restore_first(edit first, :crosstown)
@@ -62,7 +59,7 @@ test "a tab that couldn't save a cap shows and keeps another tab's, and saves it
 
 test "an unsaved cap gives up its nail to a later one from another tab" {
   set_time_limit(3m)
-  var first = new_tab(), second = new_tab()
+  var first = sit_down(is_still: true), second = sit_down(is_still: true)
   first.tab.set_storage_full(true)
   first.restore()
   first.tab.set_storage_full(false)
@@ -76,7 +73,7 @@ test "an unsaved cap gives up its nail to a later one from another tab" {
 
 test "an unsaved cap takes the nail from an earlier one, once it can be saved" {
   set_time_limit(3m)
-  var player = new_tab()
+  var player = sit_down(is_still: true)
   player.restore()
   player.tab.set_storage_full(true)
   player.ask_for(40)
@@ -92,7 +89,7 @@ test "an unsaved cap takes the nail from an earlier one, once it can be saved" {
 // Leaves a bench on the shelf that needs only its count, and then chooses that.
 fn restore_quickly(tab: BrowserTab, find: Find) {
   draft = Draft { ..Draft(solved(find), desk), has_copies: false }
-  tab.store(:local, "hubcap-bench/{find.model.name}", json.encode(draft))
+  tab.store(:local, bench_key(find.model), json.encode(draft))
   for target in [css("#nail-{find.model.name}"), "Find by number"] { tab.click(target) }
   tab.type(css("#number"), "{find.number()}")
   tab.press("enter")
@@ -102,19 +99,12 @@ fn restore_quickly(tab: BrowserTab, find: Find) {
 }
 
 fn saved_caps(tab: BrowserTab) -> List<Find> {
-  fence = json.decode<Collection>(tab.stored(:local, "hubcap-fence") else `{}`)
-  fence.trophies.map(it => it.find).sorted_by(find => Int(find.model))
-}
-
-fn two_tabs() -> List<BrowserTab> {
-  tabs: List<BrowserTab> = [open_tab("/"), open_tab("/")]
-  for tab in tabs { tab.set_reduced_motion(true) }
-  tabs
+  saved_fence(tab).trophies.map(it => it.find).sorted_by(find => Int(find.model))
 }
 
 test "of two unsaved caps for one nail, the later stays, whichever is saved first" {
   set_time_limit(3m)
-  tabs = two_tabs()
+  tabs = [open_page(is_still: true), open_page(is_still: true)]
   for index, tab in tabs {
     tab.set_storage_full(true)
     restore_quickly(tab, Find.numbered(:desert_star, index + 1))
@@ -130,43 +120,42 @@ test "of two unsaved caps for one nail, the later stays, whichever is saved firs
 
 test "a late save leaves alone the work that another tab has since put on that model's bench" {
   set_time_limit(3m)
-  tab = new_tab().tab
+  tab = open_page(is_still: true)
   tab.set_storage_full(true)
-  restore_quickly(tab, Find { model: :desert_star })
+  restore_quickly(tab, star)
   tab.set_storage_full(false)
-  work = json.encode(Draft(Bench(Find.numbered(:desert_star, 40), desk), desk))
-  tab.store(:local, "hubcap-bench/desert_star", work, is_heard: each(true, false))
+  work = bench_text(Bench(Find.numbered(:desert_star, 40), desk))
+  tab.store(:local, bench_key(:desert_star), work, is_heard: each(true, false))
   restore_quickly(tab, Find { model: :daisy })
-  expect saved_caps(tab).size == 2 and tab.stored(:local, "hubcap-bench/desert_star") == work
+  expect saved_caps(tab).size == 2 and tab.stored(:local, bench_key(:desert_star)) == work
 }
 
 test "after a failed save, a damaged one is still noticed, salvaged and copied" {
   set_time_limit(3m)
-  tab = new_tab().tab
+  tab = open_page(is_still: true)
   tab.set_storage_full(true)
-  restore_quickly(tab, Find { model: :desert_star })
+  restore_quickly(tab, star)
   tab.set_storage_full(false)
-  damaged = `{"trophies":[{"find":{"model":"daisy"},"count":6,"turns":[0,0,0]},{"fi`
+  damaged = `{"trophies":[` + daisy_entry + `,{"fi`
   is_heard = each(true, false)
-  tab.store(:local, "hubcap-fence", damaged, is_heard: is_heard)
+  tab.store(:local, fence_key, damaged, is_heard: is_heard)
   expect tab.is_visible("Some saved caps couldn’t be read.") == is_heard
 
   // Nothing is written until the next cap.
   tab.hide()
   tab.show()
   wait(1m)
-  expect tab.stored(:local, "hubcap-fence") == damaged
+  expect tab.stored(:local, fence_key) == damaged
   restore_quickly(tab, Find { model: :crosstown })
   expect saved_caps(tab).map(find => find.model) == [:desert_star, :daisy, :crosstown]
-  expect tab.stored(:local, "hubcap-fence.unread") == damaged
+  expect tab.stored(:local, unread_key) == damaged
 }
 
 test "an unsaved cap takes the nail from one that was hung when the clock was years fast" {
   set_time_limit(3m)
-  tab = new_tab().tab
-  star =
-    `{"find":{"model":"desert_star"},"count":5,"turns":[0,0,0],"hung_at":"2099-01-01T00:00:00Z"}`
-  tab.store(:local, "hubcap-fence", `{"trophies":[` + star + "]}")
+  tab = open_page(is_still: true)
+  postdated = star_entry.replace("]}", `],"hung_at":"2099-01-01T00:00:00Z"}`)
+  tab.store(:local, fence_key, fence_of([postdated]))
   later = Find.numbered(:desert_star, 40)
   tab.set_storage_full(true)
   restore_quickly(tab, later)
@@ -186,7 +175,7 @@ fn last_of_each_model(passed: [Passed], tab: Int?) -> List<Find> {
 test "whichever saves fail, the save and each tab have the last cap of each model that they can" {
   set_time_limit(6m)
   var rng = random.new(each(1, 4))
-  tabs = two_tabs()
+  tabs = [open_page(is_still: true), open_page(is_still: true)]
   var passed = List<Passed>()
   for step in 0..12 {
     at = rng.below(2)
@@ -209,7 +198,7 @@ test "whichever saves fail, the save and each tab have the last cap of each mode
     expect (step, saved_caps(tabs[at])) == (step, last_of_each_model(passed, none))
     for index, tab in tabs {
       titles = last_of_each_model(passed, index).map(find => "{find.model.title}")
-      expect (step, tab.texts(css("button:has(.hung) small"))) == (step, titles)
+      expect (step, hung_caps(tab)) == (step, titles)
     }
   }
 

@@ -1,10 +1,12 @@
 // Plays at random, and compares the page with a plain account of what the player has done.
 import random
-import test_tabs { css, open_blank_tab, wait }
-import ./player { Player }
+import test_tabs { css, wait }
 import ./rules/bench { Bench }
 import ./rules/catalog { Model }
 import ./rules/find { Find, Number }
+import ./testing/player { Player }
+import ./testing/saves { fence_of, star_entry }
+import ./testing/tabs { open_page }
 
 with test_tabs
 
@@ -98,13 +100,8 @@ fn Account.compare(self, player: Player) {
 test "wherever the player goes, every cap and every unfinished bench stays in reach" {
   set_time_limit(4m)
   var rng = random.new(each(1, 2, 3))
-  tab = open_blank_tab()
-  tab.set_reduced_motion(true)
-  star = `{"find":{"model":"desert_star"},"count":5,"turns":[0,0,0]}`
-  tab.store(:local, "hubcap-fence", `{"trophies":[` + star + "]}")
-  tab.visit("/")
-
-  var player = Player(tab, Find { model: :daisy })
+  tab = open_page(fence: fence_of([star_entry]), is_still: true)
+  var player = Player(tab, find: Find { model: :daisy })
   var account = Account { hung: Map.of([Model.desert_star], model => (model, Find { model })) }
   for _ in 0..32 {
     steps = account.possible_steps()

@@ -1,17 +1,16 @@
 import test_tabs { wait }
-import ./player { Player, sit_down }
+import ./rules/grid
+import ./testing/player { Player, sit_down }
+import ./testing/samples { star }
 
 with test_tabs
 
-const star = Find { model: :desert_star }
-
 // The Desert Star is hung, and its No. 2 is on the bench, with one shard pinned and 9 chosen.
 fn digging() -> Player {
-  var first = sit_down()
-  first.tab.set_reduced_motion(true)
+  var first = sit_down(is_still: true)
   first.restore()
   first.tab.click("Dig up another like it")
-  var player = Player(first.tab, Find.numbered(:desert_star, 2))
+  var player = Player(first.tab, find: Find.numbered(:desert_star, 2))
   player.pin(1)
   player.choose(9)
   player

@@ -1,5 +1,5 @@
 import ../rules/spot { pack }
-import ../samples { pixel_of, plain }
+import ../testing/samples { pixel_of, plain }
 
 const red = pack(:cherry, 0.0, 0.0, 0.0)
 const black = pack(:black, 0.0, 0.0, 0.0)

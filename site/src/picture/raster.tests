@@ -3,7 +3,7 @@ import ../rules/find { Find }
 import ../rules/grid { ring_count }
 import ../rules/room { desk }
 import ../rules/spot { finish_of, pack }
-import ../samples { pixel_of }
+import ../testing/samples { pixel_of }
 
 test "a cap's repeat is drawn clockwise all the way round, between its hole and its rim" {
   // The first half of each quarter is red, and the second is blue.

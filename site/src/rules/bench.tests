@@ -1,4 +1,4 @@
-import ../samples { solved }
+import ../testing/samples { solved, star }
 import ./catalog { Model }
 import ./grid { rim_radius }
 import ./grip { grab }
@@ -8,8 +8,6 @@ fn middle_of(bench: Bench, index: Index) -> Point {
   placement = bench.placements[index]
   placement.pose.place(placement.outline.middle)
 }
-
-const star = Find { model: :desert_star }
 
 test "a find starts at a wrong count, with each shard loose and in reach" {
   set_time_limit(2m)

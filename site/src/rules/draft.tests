@@ -1,4 +1,4 @@
-import ../samples { at_leads, soldered_by, solved }
+import ../testing/samples { at_leads, soldered_by, solved, star }
 import ./point { Point }
 import ./room { desk }
 
@@ -25,8 +25,6 @@ test "a draft whose shard is at no real place can't be read" {
     text.replace("77.5", each("NaN", `"NaN"`, `"Infinity"`, "1e999", "null"))
   ) is none
 }
-
-const star = Find { model: :desert_star }
 
 test "solder comes back, and doesn't spread to a shard that has since come to fit" {
   var bench = soldered_by(at_leads(star, 0, 630), 0)

@@ -1,4 +1,4 @@
-import ../samples { at_leads, soldered_by }
+import ../testing/samples { at_leads, soldered_by }
 import ./catalog { Model }
 import ./find { Find }
 import ./point { Point }

@@ -2,7 +2,7 @@
 // place by place.
 import json
 import random
-import ../samples { at_leads }
+import ../testing/samples { at_leads }
 import ./bench { Bench, Index }
 import ./catalog { Model }
 import ./draft { Draft }

@@ -1,4 +1,4 @@
-import ../samples { plain }
+import ../testing/samples { plain }
 
 test "the gauges count what's covered, and how much of the overlap agrees" {
   // Of 504 ticks, 378 are covered. 30 agree and 90 clash.

@@ -1,4 +1,4 @@
-import ../samples { at_leads, leads, soldered_by }
+import ../testing/samples { at_leads, leads, soldered_by, star }
 import ./bench { Bench }
 import ./find { Find }
 import ./grid { point_at }
@@ -7,7 +7,6 @@ import ./point { Point }
 import ./pose { Pose }
 import ./room { desk }
 
-const star = Find { model: :desert_star }
 const wire = Find { model: :basket }
 
 test "solder joins the shard in hand to each one that it fits, and moves nothing" {

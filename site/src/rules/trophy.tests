@@ -1,4 +1,4 @@
-import ../samples { solved }
+import ../testing/samples { solved }
 import ./room { desk }
 
 const daisy = Find.numbered(:daisy, 4)

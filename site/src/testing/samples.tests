@@ -1,12 +1,14 @@
-// Helpers that several files of tests share.
-import ./picture/raster { Raster }
-import ./rules/bench { Bench, Index }
-import ./rules/find { Find }
-import ./rules/grid { ring_count, wrapped }
-import ./rules/pose { Pose }
-import ./rules/room { desk }
-import ./rules/shard { Arc, Shard }
-import ./rules/spot { Spot }
+// Shards and benches that several files of tests start from.
+import ../picture/raster { Raster }
+import ../rules/bench { Bench, Index }
+import ../rules/find { Find }
+import ../rules/grid { ring_count, wrapped }
+import ../rules/pose { Pose }
+import ../rules/room { desk }
+import ../rules/shard { Arc, Shard }
+import ../rules/spot { Spot }
+
+pub const star = Find { model: :desert_star }
 
 // A plain slice, which reaches from the hub to the ring `rings`.
 pub fn plain(start: Int, ticks: Int, spot: Spot, rings: Int = ring_count) -> Shard {

@@ -1,21 +1,24 @@
 // Plays the page with a mouse. It keeps a bench of its own, to know where the shards are.
 import json
-import test_tabs { BoundingBox, BrowserTab, TestColor, css, open_tab, wait }
-import ./rules/bench { Bench, Index }
-import ./rules/catalog { Model }
-import ./rules/draft { Draft }
-import ./rules/find { Find, Number }
-import ./rules/grid { repeat_width, rim_radius, wrapped }
-import ./rules/point { Point }
-import ./rules/pose { Pose }
-import ./rules/room { Room }
-import ./rules/spot { nothing }
+import test_tabs { BoundingBox, BrowserTab, TestColor, css, wait }
+import ../rules/bench { Bench, Index }
+import ../rules/catalog { Model }
+import ../rules/draft { Draft }
+import ../rules/find { Find, Number }
+import ../rules/grid { repeat_width, rim_radius, wrapped }
+import ../rules/point { Point }
+import ../rules/pose { Pose }
+import ../rules/room { Room }
+import ../rules/spot { nothing }
+import ./samples { star }
+import ./saves { bench_key }
+import ./tabs { open_page }
 
 pub data Player { tab: BrowserTab, room: Room, bench: Bench }
 
 pub fn stage() -> Text { css("#stage") }
 
-pub fn sit_down() -> Player { Player(open_tab("/"), Find { model: :desert_star }) }
+pub fn sit_down(is_still: Bool = false) -> Player { Player(open_page(is_still: is_still)) }
 
 // Where in the window a whole cap is drawn.
 pub fn cap_box(tab: BrowserTab) -> BoundingBox {
@@ -26,8 +29,8 @@ pub fn cap_box(tab: BrowserTab) -> BoundingBox {
   BoundingBox { x: box.x + corner.x, y: box.y + corner.y, width: size, height: size }
 }
 
-pub fn Player.new(take tab: BrowserTab, find: Find) -> Player {
-  tab.set_frame_rate(10)
+// Sits down at a tab that has this find on its bench.
+pub fn Player.new(take tab: BrowserTab, find: Find = star) -> Player {
   wait(2s)
   box = tab.bounding_box(stage())
   room = Room(box.width, box.height)
@@ -67,6 +70,17 @@ pub fn Player.pin(edit self, index: Index) {
   @bench.set_pose(index, Pose { turn: @bench.placements[index].pose.turn })
 }
 
+pub fn Player.pin_all(edit self) {
+  for index in [1, 0, 2] { @pin(index) }
+}
+
+// Goes to a nail that has no cap and no unfinished bench.
+pub fn Player.open_nail(edit self, model: Model) {
+  @tab.click(css("#nail-{model.name}"))
+  @bench = Bench(Find { model }, @room)
+  wait(500ms)
+}
+
 pub fn Player.choose(edit self, count: Int) {
   @tab.click("{count} repeats")
   @bench.count = count
@@ -84,18 +98,8 @@ pub fn Player.swing(edit self, index: Index, repeats: Int, miss: Int = 8) {
   @tab.pointer_up()
 }
 
-// A No. 1 with all three shards just pinned.
-pub fn all_pinned(model: Model = :desert_star) -> Player {
-  tab = open_tab("/")
-  tab.set_reduced_motion(true)
-  tab.click(css("#nail-{model.name}"))
-  var player = Player(tab, Find { model })
-  for index in [1, 0, 2] { player.pin(index) }
-  player
-}
-
 pub fn Player.saved(self) -> Draft {
-  json.decode<Draft>(@tab.stored(:local, "hubcap-bench/{@bench.find.model.name}") else "")
+  json.decode<Draft>(@tab.stored(:local, bench_key(@bench.find.model)) else "")
 }
 
 // How far a shard is clockwise from shard 1, as the page last saved them.
@@ -157,7 +161,7 @@ pub fn Player.advice(self) -> Text {
 
 // Leaves just shard 2 to be swung.
 pub fn Player.nearly_restore(edit self) {
-  for index in [1, 0, 2] { @pin(index) }
+  @pin_all()
   @choose(@bench.find.story().count)
   @swing(0, -1)
 }
