@@ -20,7 +20,8 @@ test "a shard is drawn where it's dragged, and drops onto the pin" {
 test "a second finger can't take over a drag, and an interrupted one puts the shard back" {
   set_time_limit(2m)
   player = sit_down()
-  (left, right) = (player.on_screen(player.middle(0)), player.on_screen(player.middle(2)))
+  (left, right) =
+    (player.room.pixel_over(player.middle(0)), player.room.pixel_over(player.middle(2)))
   player.tab.finger_down(stage(), left.x, left.y)
   player.tab.finger_down(stage(), right.x, right.y, finger: 2)
   player.tab.finger_move(stage(), right.x - 300.0, right.y, finger: 2)

@@ -2,26 +2,20 @@ import test_tabs { BrowserTab, css, wait }
 import ./rules/grid { wrapped }
 import ./rules/hint
 import ./rules/pose { Pose }
-import ./testing/player { Player, sit_down }
+import ./testing/player { sit_down }
+import ./testing/words { let_go }
 
 with test_tabs
-
-const let_go = "That’s it. Let go!"
-
-fn says(player: Player, start: Str) -> Bool {
-  wait(100ms)
-  player.tab.texts(css(".advice"))[0].starts_with(start)
-}
 
 test "a newcomer is shown one center, and each later hint has to be asked for" {
   set_time_limit(2m)
   var player = sit_down()
-  expect says(player, "The chalk cross")
+  expect player.advice().starts_with("The chalk cross")
     and player.color_at(player.bench.placements[1].pose.center).b == 255
   player.pin(1)
-  expect says(player, "1 of 3 on the pin.")
+  expect player.advice().starts_with("1 of 3 on the pin.")
   for index in [0, 2] { player.pin(index) }
-  expect says(player, "Smears")
+  expect player.advice().starts_with("Smears")
 
   for (count, words) in [
     (6, "This cap had fewer"),
@@ -29,9 +23,9 @@ test "a newcomer is shown one center, and each later hint has to be asked for" {
     (5, "That’s the right count."),
   ] {
     player.choose(count)
-    expect says(player, "Smears")
+    expect player.advice().starts_with("Smears")
     player.tab.click("Hint")
-    expect says(player, words)
+    expect player.advice().starts_with(words)
   }
 
   // Shard 0 starts 315 ticks behind shard 1, so its nearest match is one repeat behind.
@@ -48,9 +42,10 @@ test "shards that agree at too low a count leave gaps, and don't pass" {
   player.pin_all()
   player.choose(3)
   for index in [0, 2] { player.swing(index, 0) }
-  expect says(player, "Nothing clashes, but there are gaps.") and player.gauges()[1] == "100%"
+  expect player.advice().starts_with("Nothing clashes, but there are gaps.")
+    and player.gauges()[1] == "100%"
   player.choose(5)
-  expect says(player, "Every copy agrees")
+  expect player.advice().starts_with("Every copy agrees")
 }
 
 test "the advice teaches pinning, copies off, fitting, soldering and counting" {
@@ -59,13 +54,13 @@ test "the advice teaches pinning, copies off, fitting, soldering and counting" {
   player.pin_all()
   expect player.advice().contains("Switch the copies off")
   player.tab.press("c")
-  expect says(player, "Swing one shard over another")
+  expect player.advice().starts_with("Swing one shard over another")
   player.turn_to(0, 90)
-  expect says(player, "Smears are where shards clash.")
+  expect player.advice().starts_with("Smears are where shards clash.")
   player.turn_to(0, 8)
   expect player.advice() == "These shards fit. You can solder now."
   player.tab.press("j")
-  expect says(player, "Swing the last shard")
+  expect player.advice().starts_with("Swing the last shard")
   player.turn_to(2, 8)
   expect player.advice() == "These shards fit. You can solder now."
   player.tab.press("j")
@@ -80,15 +75,16 @@ test "the advice says when Solder can be used, with copies on, two shards pinned
   player.turn_to(0, 8)
   expect player.advice() == "2 of 3 on the pin, and they fit. You can solder now."
   player.tab.press("h")
-  expect says(player, "The chalk cross") and player.advice().ends_with("You can solder now.")
+  expect player.advice().starts_with("The chalk cross")
+    and player.advice().ends_with("You can solder now.")
   player.tab.press("j")
   expect not player.advice().contains("solder")
 
   // Why a shard won't come off matters more than a hint, until that's asked for again.
   player.tab.press("b")
-  expect says(player, "Soldered shards can’t leave the pin.")
+  expect player.advice().starts_with("Soldered shards can’t leave the pin.")
   player.tab.press("h")
-  expect says(player, "The chalk cross")
+  expect player.advice().starts_with("The chalk cross")
 }
 
 test "with everything right but the copies, only Hint tells, and says to switch them on" {
@@ -99,11 +95,12 @@ test "with everything right but the copies, only Hint tells, and says to switch 
   player.tab.press("c")
   for index in [0, 2] { player.turn_to(index, 8) }
   player.tab.reload()
-  expect says(player, "These shards fit.") and player.tally() == "0 of 9 on the fence"
+  expect player.advice().starts_with("These shards fit.")
+    and player.tally() == "0 of 9 on the fence"
   player.tab.click("Hint")
-  expect says(player, "Switch the copies on")
+  expect player.advice().starts_with("Switch the copies on")
   player.tab.click("Copies")
-  expect says(player, "Every copy agrees")
+  expect player.advice().starts_with("Every copy agrees")
 }
 
 test "a false fit can be soldered but never passes, and the hints lead out of it" {
@@ -127,7 +124,7 @@ test "a false fit can be soldered but never passes, and the hints lead out of it
   expect player.advice() == "That solder holds a false fit. Unsolder the shards."
   player.tab.click("Unsolder")
   player.tab.click("Hint")
-  expect says(player, "That’s the right count. Now swing")
+  expect player.advice().starts_with("That’s the right count. Now swing")
   player.turn_to(2, hint.matching_turn(player.bench, 2) - player.bench.placements[1].pose.turn)
   wait(1s)
   expect player.tab.is_visible("Restored!") and player.tally() == "1 of 9 on the fence"
@@ -187,7 +184,7 @@ test "the advice keeps to a judgment during a drag, and says to let go only whil
   }
 
   tab.press("escape")
-  expect not tab.is_visible(let_go) and says(player, "Smears")
+  expect not tab.is_visible(let_go) and player.advice().starts_with("Smears")
 }
 
 fn shows_its_own_figures(tab: BrowserTab) -> Bool {
@@ -222,12 +219,7 @@ test "the advice on gaps and smears suggests a swing only while a shard is unsol
   set_time_limit(3m)
   var player = sit_down(is_still: true)
   player.pin_all()
-  player.tab.click("Copies")
-  for (index, degrees) in [(0, 45), (2, -86)] {
-    player.turn_by(index, degrees * 7)
-    player.tab.click("Solder")
-  }
-
+  player.solder_star()
   player.choose(3)
   expect player.advice() == "Nothing clashes, but there are gaps. Try more repeats."
   player.choose(7)

@@ -3,24 +3,24 @@ import ./rules/find { Find }
 import ./testing/player { Player }
 import ./testing/saves { daisy_entry, fence_key, fence_of, jetstream_entry, star_entry, unread_key }
 import ./testing/tabs { hung_caps, open_page }
+import ./testing/words { damage_notice }
 
 with test_tabs
 
 const bad_star = star_entry.replace("5", "60")
-const notice = "Some saved caps couldn’t be read."
 
 test "a good cap hangs beside an unreadable one, and stays when the next is hung" {
   set_time_limit(2m)
   save = fence_of([daisy_entry, bad_star])
   var player = Player(open_page(fence: save, is_still: true))
   expect player.tally() == "1 of 9 on the fence" and player.tab.is_visible("Daisy Deluxe, restored")
-  expect player.tab.is_visible(notice)
+  expect player.tab.is_visible(damage_notice)
   expect player.tab.is_visible("1957 Desert Star") and player.has_pinned(0)
 
   player.restore()
   player.tab.reload()
   wait(1s)
-  expect player.tally() == "2 of 9 on the fence" and not player.tab.is_visible(notice)
+  expect player.tally() == "2 of 9 on the fence" and not player.tab.is_visible(damage_notice)
   expect player.tab.stored(:local, unread_key) == save
 }
 
@@ -28,7 +28,7 @@ test "however an entry is damaged, and wherever it is, the others hang and the p
   set_time_limit(6m)
   place = each(0..3)
   tab = open_page(fence: fence_of([daisy_entry, jetstream_entry]), is_still: true)
-  expect hung_caps(tab) == ["Daisy Deluxe", "Jetstream"] and not tab.is_visible(notice)
+  expect hung_caps(tab) == ["Daisy Deluxe", "Jetstream"] and not tab.is_visible(damage_notice)
 
   for damaged in [
     bad_star,
@@ -47,7 +47,7 @@ test "however an entry is damaged, and wherever it is, the others hang and the p
     tab.reload()
     wait(100ms)
     expect (damaged, hung_caps(tab)) == (damaged, ["Daisy Deluxe", "Jetstream"])
-    expect tab.is_visible(notice)
+    expect tab.is_visible(damage_notice)
   }
 }
 
@@ -64,7 +64,7 @@ test "an entry that doesn't pass doesn't hide a good one of the same model" {
 test "when none of the save can be read, a notice that hides no control says so until dismissed" {
   set_time_limit(2m)
   tab = open_page(fence: "not a save", is_still: true)
-  expect hung_caps(tab) == [] and tab.is_visible(notice)
+  expect hung_caps(tab) == [] and tab.is_visible(damage_notice)
   for (width, height) in [(320, 568), (667, 320), (1280, 800)] {
     tab.resize(width, height)
     paper = tab.bounding_box(css(".notice"))
@@ -74,7 +74,7 @@ test "when none of the save can be read, a notice that hides no control says so 
   }
 
   tab.click("Dismiss")
-  expect not tab.is_visible(notice) and tab.stored(:local, fence_key) == "not a save"
+  expect not tab.is_visible(damage_notice) and tab.stored(:local, fence_key) == "not a save"
 }
 
 test "damage that comes while the page is open costs no more, even if the page misses it" {
@@ -84,7 +84,7 @@ test "damage that comes while the page is open costs no more, even if the page m
   save = fence_of([daisy_entry.replace("6", "60"), jetstream_entry])
   is_heard = each(true, false)
   player.tab.store(:local, fence_key, save, is_heard: is_heard)
-  expect player.tab.is_visible(notice) == is_heard
+  expect player.tab.is_visible(damage_notice) == is_heard
   if is_heard { player.tab.click("Dismiss") }
   player.swing(2, 1)
   wait(1s)

@@ -3,10 +3,10 @@ import ./rules/find { Find }
 import ./rules/grid
 import ./rules/pose { Pose }
 import ./rules/trophy { Trophy }
-import ./testing/player { Player, cap_box, sit_down }
+import ./testing/player { Player, cap_box, sit_down, stage }
 import ./testing/samples { star }
 import ./testing/saves { daisy_entry, earned, fence_key, fence_of, fence_with, saved_fence }
-import ./testing/tabs { at_hung_star, open_page }
+import ./testing/tabs { at_hung_star, open_page, tally_in }
 
 with test_tabs
 
@@ -21,11 +21,8 @@ test "a restored cap hangs on the fence as it lay, and is still there after a re
   wait(1s)
   expect player.tally() == "1 of 9 on the fence" and player.tab.is_visible("Desert Star, restored")
   expect player.tab.attribute("Daisy Deluxe, in pieces", "aria-current") == "true"
-  cap = css("#nail-desert_star canvas")
-  half = player.tab.bounding_box(cap).width / 2.0
   for tenth in 0..10 {
-    point = grid.point_at(half * 0.46, player.bench.placements[1].pose.turn + tenth * 252)
-    color = player.tab.color_at(cap, half + point.x, half + point.y)
+    color = player.color_of_hung_star(player.bench.placements[1].pose.turn + tenth * 252)
     expect (color.r > 2 * color.g) == (tenth % 2 == 1)
   }
 }
@@ -39,7 +36,7 @@ test "unfinished work waits while another cap is tried" {
   expect player.has_pinned(0)
   player.tab.click("Desert Star, in pieces")
   player.tab.click("Desert Star, in pieces")
-  expect player.has_pinned(1) and player.tab.attribute("9 repeats", "aria-pressed") == "true"
+  expect player.has_pinned(1) and player.has_chosen(9)
 }
 
 test "a saved cap is judged again, so an edited save hangs nothing" {
@@ -49,7 +46,7 @@ test "a saved cap is judged again, so an edited save hangs nothing" {
   entry = daisy_entry.replace("6", count).replace("0]", "{turn}]")
   tab.store(:local, fence_key, fence_of([entry]))
   wait(100ms)
-  expect tab.texts(css("#tally")) == ["{hung} of 9 on the fence"]
+  expect tally_in(tab) == "{hung} of 9 on the fence"
 }
 
 test "the fence isn't called full while a saved cap doesn't pass" {
@@ -57,7 +54,7 @@ test "the fence isn't called full while a saved cap doesn't pass" {
   var trophies = Model.all.map(model => earned(Find { model }))
   trophies[2].turns[2] = 9
   tab = open_page(fence: fence_with(trophies), is_still: true)
-  expect tab.texts(css("#tally")) == ["8 of 9 on the fence"]
+  expect tally_in(tab) == "8 of 9 on the fence"
   expect not tab.is_visible("The fence is full, and the collector thanks you kindly.")
   tab.click("Next find")
   expect tab.is_visible("1955 Crosstown Spinner")
@@ -119,7 +116,7 @@ test "in a window of any shape, the certificate fits and hides no cap, nail or t
       wait(100ms)
       paper = tab.bounding_box(css(".certificate"))
       if paper.overlaps(cap_box(tab))
-          or paper.y < tab.bounding_box(css("#stage")).y - 1.0
+          or paper.y < tab.bounding_box(stage()).y - 1.0
           or tab.bounding_box(css(".caveat")).y > tab.bounding_box("Dig up another like it").y
           or paper.overlaps(tab.bounding_box(css(".tools")))
           or tab.overflows_horizontally(css("html"))
@@ -167,8 +164,8 @@ test "a bench that comes right while a shard is held isn't lost by opening anoth
   for index in [0, 2] { player.swing(index, 0) }
 
   // One finger rests on a shard, which holds up the verdict, while the other hand moves on.
-  held = player.on_screen(player.middle(2))
-  player.tab.finger_down(css("#stage"), held.x, held.y)
+  held = player.room.pixel_over(player.middle(2))
+  player.tab.finger_down(stage(), held.x, held.y)
   player.choose(5)
   expect player.gauges() == ["100%", "100%"] and not player.tab.is_visible("Restored!")
   player.tab.click("Jetstream, in pieces")

@@ -87,9 +87,9 @@ test "the count stops at 3 and at 10" {
   set_time_limit(2m)
   player = sit_down()
   press_times(player, 5.0, "m", "f")
-  expect player.tab.attribute("10 repeats", "aria-pressed") == "true"
+  expect player.has_chosen(10)
   press_times(player, -9.0, "m", "f")
-  expect player.tab.attribute("3 repeats", "aria-pressed") == "true"
+  expect player.has_chosen(3)
 }
 
 test "Escape cancels a drag, and B unpins a shard, but not from behind the instructions" {

@@ -7,12 +7,7 @@ test "the tag says where the shards were found, and what to do until a cap has b
   set_time_limit(3m)
   var player = sit_down(is_still: true)
   player.pin_all()
-  player.tab.click("Copies")
-  for (index, degrees) in [(0, 45), (2, -86)] {
-    player.turn_by(index, degrees * 7)
-    player.tab.click("Solder")
-  }
-
+  player.solder_star()
   for count in [3, 7, 3] { player.choose(count) }
   player.tab.click("Unsolder")
   sentences = css(".tag > p")

@@ -21,7 +21,7 @@ fn is_inside(box: BoundingBox, outer: BoundingBox) -> Bool {
 
 // The square that reaches this far each way from a point of the bench.
 fn box_around(player: Player, canvas: BoundingBox, point: Point, reach: F64) -> BoundingBox {
-  corner = player.on_screen(point - Point { x: reach, y: reach })
+  corner = player.room.pixel_over(point - Point { x: reach, y: reach })
   size = 2.0 * reach * player.room.zoom
   BoundingBox { x: canvas.x + corner.x, y: canvas.y + corner.y, width: size, height: size }
 }
@@ -101,9 +101,9 @@ test "a number can be asked for by pointer and digits, in a box that fits the wi
 
 // Swings a pinned shard by some degrees, and keeps the finger on it.
 fn swing_by_finger(player: Player, index: Int, degrees: Int) {
-  handle = player.points_under([index]).last() else panic("the shard is hidden")
-  from = player.on_screen(handle)
-  to = player.on_screen(handle.rotated(point_at(1.0, degrees * 7)))
+  handle = player.handle_of(index)
+  from = player.room.pixel_over(handle)
+  to = player.room.pixel_over(handle.rotated(point_at(1.0, degrees * 7)))
   player.tab.finger_down(stage(), from.x, from.y)
   player.tab.finger_move(stage(), to.x, to.y)
 }

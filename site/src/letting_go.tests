@@ -4,20 +4,15 @@ import ./rules/grid { repeat_width, wrapped }
 import ./rules/hint { matching_turn }
 import ./rules/pose { Pose }
 import ./rules/room { desk }
-import ./testing/player { Player, sit_down }
+import ./testing/player { Player, left_swing, right_swing, sit_down }
 import ./testing/samples { soldered_by, solved, star }
 import ./testing/saves { bench_key, bench_text }
 import ./testing/tabs { open_page }
+import ./testing/words { held_by_solder, let_go, whole }
 
 with test_tabs
 
-// These swings, at 7 ticks to a degree, fit the outer shards of No. 1 to the middle one.
-const left_swing = 45 * 7
-const right_swing = -86 * 7
-
 const smears = "Smears are where copies clash. Try another count, or swing a shard around the pin."
-const let_go = "That’s it. Let go!"
-const whole = "Every copy agrees, and there isn’t a gap."
 
 // The advice, and whether Solder is lit.
 fn offer(player: Player) -> (Text, Bool) { (player.advice(), not player.tab.is_disabled("Solder")) }
@@ -156,9 +151,8 @@ test "a fitted piece that's held far off the turntable is still told that it can
   player = holding(:swing_piece, 0, count, true)
   player.tab.press("escape")
   player.tab.pointer_up()
-  handle = player.take_hold(0).rotated(grid.point_at(1.0, 100))
-  player.point_at(handle * (400.0 / handle.length()))
-  expect offer(player) == ("Soldered shards can’t leave the pin. Unsolder them first.", count != 5)
+  player.hold_far_off(0, 100)
+  expect offer(player) == (held_by_solder, count != 5)
   player.tab.pointer_up()
   expect player.tab.is_visible("Restored!") == (count == 5)
 }

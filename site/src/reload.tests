@@ -1,4 +1,4 @@
-import test_tabs { css, wait }
+import test_tabs { wait }
 import ./rules/find { Find }
 import ./rules/point { Point }
 import ./rules/pose { Pose }
@@ -111,5 +111,5 @@ test "a reload gives a newcomer no hint beyond the first" {
   player.pin_all()
   player.tab.reload()
   wait(1s)
-  expect player.tab.texts(css(".advice"))[0].starts_with("Smears")
+  expect player.advice().starts_with("Smears")
 }

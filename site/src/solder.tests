@@ -1,15 +1,15 @@
 import json
 import test_tabs { wait }
-import ./rules/grid { point_at, wrapped }
+import ./rules/grid { wrapped }
 import ./rules/spot
 import ./testing/player { Player, sit_down }
 import ./testing/saves { bench_key, saved_fence }
 import ./testing/tabs { open_page }
+import ./testing/words { held_by_solder, whole }
 
 with test_tabs
 
 const star_key = bench_key(:desert_star)
-const held_fast = "Soldered shards can’t leave the pin. Unsolder them first."
 
 // The Desert Star with its copies off, and its left shard fitted to the middle one.
 fn fitted() -> Player {
@@ -67,20 +67,19 @@ test "a piece swings as one, and stays whole and on the pin until it's unsoldere
   expect expect_whole(player, right) == swung - 21
   player.catch_up()
 
-  handle = player.take_hold(0)
-  player.point_at(handle * (400.0 / handle.length()))
-  expect player.has_pinned(3) and player.advice() == held_fast
+  player.hold_far_off(0, 0)
+  expect player.has_pinned(3) and player.advice() == held_by_solder
   player.tab.pointer_up()
   pulled = expect_whole(player, right)
-  expect player.advice() == held_fast
+  expect player.advice() == held_by_solder
   player.tab.press("left")
-  expect player.advice() != held_fast
+  expect player.advice() != held_by_solder
   player.tab.press("right")
   player.tab.press("b")
-  expect expect_whole(player, right) == pulled and player.advice() == held_fast
+  expect expect_whole(player, right) == pulled and player.advice() == held_by_solder
 
   player.catch_up()
-  player.point_at(player.take_hold(0).rotated(point_at(1.0, -300)))
+  player.hold_turned(0, -300)
   player.tab.press("escape")
   player.tab.pointer_up()
   expect expect_whole(player, right) == pulled
@@ -102,7 +101,7 @@ test "with the copies on, a piece catches on the third shard's copies" {
   set_time_limit(3m)
   var player = soldered()
   player.choose(5)
-  player.point_at(player.take_hold(0).rotated(point_at(1.0, player.lead(2) - 512)))
+  player.hold_turned(0, player.lead(2) - 512)
   expect player.gauges() == ["100%", "100%"] and not player.tab.is_visible("Restored!")
   player.tab.pointer_up()
   expect player.tab.is_visible("Restored!")
@@ -182,9 +181,8 @@ test "a piece that's let go far off the turntable is told of its solder only if 
   set_time_limit(3m)
   var player = soldered()
   player.choose(5)
-  (miss, words) = each((0, "Every copy agrees, and there isn’t a gap."), (60, held_fast))
-  handle = player.take_hold(0).rotated(point_at(1.0, player.lead(2) - 504 + miss))
-  player.point_at(handle * (400.0 / handle.length()))
+  (miss, words) = each((0, whole), (60, held_by_solder))
+  player.hold_far_off(0, player.lead(2) - 504 + miss)
   expect (player.gauges() == ["100%", "100%"]) == (miss == 0)
   player.tab.pointer_up()
   wait(5s)

@@ -1,13 +1,13 @@
 import test_tabs
 import ./rules/grid { point_at }
-import ./testing/player { Player, sit_down }
+import ./testing/player { Player, left_swing, sit_down }
 
 with test_tabs
 
 // With the copies off, takes the left shard over the pin, and straight out to where it fits.
 fn swing_by_way_of_the_pin(player: Player) {
   player.tab.click("Copies")
-  at_fit = player.take_hold(0).rotated(point_at(1.0, 45 * 7))
+  at_fit = player.take_hold(0).rotated(point_at(1.0, left_swing))
   player.point_at(at_fit * (6.0 / player.room.zoom / at_fit.length()))
   expect player.gauges() == ["37%", "–"]
   player.point_at(at_fit)

@@ -13,6 +13,7 @@ import ./testing/saves {
   bench_key, bench_text, daisy_entry, fence_key, fence_of, saved_fence, star_entry, unread_key,
 }
 import ./testing/tabs { hung_caps, open_page }
+import ./testing/words { damage_notice }
 
 with test_tabs
 
@@ -139,7 +140,7 @@ test "after a failed save, a damaged one is still noticed, salvaged and copied" 
   damaged = `{"trophies":[` + daisy_entry + `,{"fi`
   is_heard = each(true, false)
   tab.store(:local, fence_key, damaged, is_heard: is_heard)
-  expect tab.is_visible("Some saved caps couldn’t be read.") == is_heard
+  expect tab.is_visible(damage_notice) == is_heard
 
   // Nothing is written until the next cap.
   tab.hide()

@@ -12,7 +12,12 @@ import ../rules/room { Room }
 import ../rules/spot { nothing }
 import ./samples { star }
 import ./saves { bench_key }
-import ./tabs { open_page }
+import ./tabs { open_page, tally_in }
+
+// These swings, at 7 ticks to a degree, fit the outer shards of the Desert Star's No. 1 to the
+// middle one.
+pub const left_swing = 45 * 7
+pub const right_swing = -86 * 7
 
 pub data Player { tab: BrowserTab, room: Room, bench: Bench }
 
@@ -24,7 +29,7 @@ pub fn sit_down(is_still: Bool = false) -> Player { Player(open_page(is_still: i
 pub fn cap_box(tab: BrowserTab) -> BoundingBox {
   box = tab.bounding_box(stage())
   room = Room(box.width, box.height)
-  corner = (Point { x: -rim_radius, y: -rim_radius } - room.low) * room.zoom
+  corner = room.pixel_over(Point { x: -rim_radius, y: -rim_radius })
   size = 2.0 * rim_radius * room.zoom
   BoundingBox { x: box.x + corner.x, y: box.y + corner.y, width: size, height: size }
 }
@@ -41,14 +46,14 @@ pub fn Player.middle(self, index: Index) -> Point {
   @bench.placements[index].pose.place(@bench.placements[index].outline.middle)
 }
 
-pub fn Player.on_screen(self, point: Point) -> Point { (point - @room.low) * @room.zoom }
-
 pub fn Player.color_at(self, point: Point) -> TestColor {
-  @tab.color_at(stage(), @on_screen(point).x, @on_screen(point).y)
+  pixel = @room.pixel_over(point)
+  @tab.color_at(stage(), pixel.x, pixel.y)
 }
 
 pub fn Player.point_at(self, point: Point) {
-  @tab.point_at(stage(), @on_screen(point).x, @on_screen(point).y)
+  pixel = @room.pixel_over(point)
+  @tab.point_at(stage(), pixel.x, pixel.y)
 }
 
 // Drags a shard by its middle toward a pose, and keeps hold of it.
@@ -129,9 +134,14 @@ fn Player.shards_at(self, point: Point) -> List<Index> {
   })
 }
 
-// Takes hold of a pinned shard where no other lies, and gives that point.
+// A point of a pinned shard where no other lies.
+pub fn Player.handle_of(self, index: Index) -> Point {
+  @points_under([index]).last() else panic("the shard is hidden")
+}
+
+// Takes hold of a pinned shard, and gives the point that it's held by.
 pub fn Player.take_hold(self, index: Index) -> Point {
-  handle = @points_under([index]).last() else panic("the shard is hidden")
+  handle = @handle_of(index)
   @point_at(handle)
   @tab.pointer_down()
   handle
@@ -140,6 +150,12 @@ pub fn Player.take_hold(self, index: Index) -> Point {
 // Swings a pinned shard clockwise, and keeps hold of it.
 pub fn Player.hold_turned(self, index: Index, ticks: Int) {
   @point_at(@take_hold(index).rotated(grid.point_at(1.0, ticks)))
+}
+
+// The same, with the pointer far enough out to pull an unsoldered shard off the pin.
+pub fn Player.hold_far_off(self, index: Index, ticks: Int) {
+  turned = @take_hold(index).rotated(grid.point_at(1.0, ticks))
+  @point_at(turned * (400.0 / turned.length()))
 }
 
 pub fn Player.turn_by(edit self, index: Index, ticks: Int) {
@@ -157,6 +173,15 @@ pub fn Player.has_copies(self) -> Bool { @tab.attribute("Copies", "aria-pressed"
 pub fn Player.advice(self) -> Text {
   wait(200ms)
   @tab.texts(css(".advice"))[0]
+}
+
+// With the copies off, fits and solders the shards of the Desert Star's No. 1, once they're pinned.
+pub fn Player.solder_star(edit self) {
+  @tab.click("Copies")
+  for (index, swing) in [(0, left_swing), (2, right_swing)] {
+    @turn_by(index, swing)
+    @tab.click("Solder")
+  }
 }
 
 // Leaves just shard 2 to be swung.
@@ -208,17 +233,19 @@ pub fn Player.ask_for(edit self, number: Number) {
 // The number on the tag.
 pub fn Player.number(self) -> Text { @tab.texts(css(".tag .serial"))[0] }
 
-pub fn Player.tally(self) -> Text { @tab.texts(css("#tally"))[0] }
+pub fn Player.tally(self) -> Text { tally_in(@tab) }
+
+// The color of the cap on the Desert Star's nail, where its spokes and its enamel take turns.
+pub fn Player.color_of_hung_star(self, tick: Int) -> TestColor {
+  cap = css("#nail-desert_star canvas")
+  half = @tab.bounding_box(cap).width / 2.0
+  point = grid.point_at(half * 0.46, tick)
+  @tab.color_at(cap, half + point.x, half + point.y)
+}
 
 // Whether the cap on the Desert Star's nail has red enamel, as its No. 1 does.
 pub fn Player.has_red_star(self) -> Bool {
-  cap = css("#nail-desert_star canvas")
-  half = @tab.bounding_box(cap).width / 2.0
-  [0, 168, 336].any(tick => {
-    point = grid.point_at(half * 0.46, tick)
-    color = @tab.color_at(cap, half + point.x, half + point.y)
-    color.r > 2 * color.g
-  })
+  [0, 168, 336].map(tick => @color_of_hung_star(tick)).any(color => color.r > 2 * color.g)
 }
 
 pub fn Player.has_pinned(self, count: Int) -> Bool {

@@ -36,3 +36,5 @@ pub fn at_hung_star(hung: Int) -> BrowserTab {
 
 // The titles of the models whose caps are on the fence.
 pub fn hung_caps(tab: BrowserTab) -> List<Text> { tab.texts(css("button:has(.hung) small")) }
+
+pub fn tally_in(tab: BrowserTab) -> Text { tab.texts(css("#tally"))[0] }
