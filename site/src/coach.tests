@@ -1,4 +1,5 @@
-import test_tabs { BrowserTab, css, wait }
+// The advice and the hints.
+import test_tabs { css, wait }
 import ./rules/grid { wrapped }
 import ./rules/hint
 import ./rules/pose { Pose }
@@ -67,26 +68,6 @@ test "the advice teaches pinning, copies off, fitting, soldering and counting" {
   expect player.advice() == "The shards are all one piece. Now choose how many repeats."
 }
 
-test "the advice says when Solder can be used, with copies on, two shards pinned or a hint up" {
-  set_time_limit(3m)
-  var player = sit_down()
-  for index in [1, 0] { player.pin(index) }
-  player.choose(5)
-  player.turn_to(0, 8)
-  expect player.advice() == "2 of 3 on the pin, and they fit. You can solder now."
-  player.tab.press("h")
-  expect player.advice().starts_with("The chalk cross")
-    and player.advice().ends_with("You can solder now.")
-  player.tab.press("j")
-  expect not player.advice().contains("solder")
-
-  // Why a shard won't come off matters more than a hint, until that's asked for again.
-  player.tab.press("b")
-  expect player.advice().starts_with("Soldered shards can’t leave the pin.")
-  player.tab.press("h")
-  expect player.advice().starts_with("The chalk cross")
-}
-
 test "with everything right but the copies, only Hint tells, and says to switch them on" {
   set_time_limit(3m)
   var player = sit_down(is_still: true)
@@ -130,38 +111,6 @@ test "a false fit can be soldered but never passes, and the hints lead out of it
   expect player.tab.is_visible("Restored!") and player.tally() == "1 of 9 on the fence"
 }
 
-// Whether the dashboard says just what's true of the Desert Star's shards, pinned at 7, or nothing.
-fn is_true_of_pinned_star(tab: BrowserTab) -> Bool {
-  if not tab.is_visible("1957 Desert Star") { return true }
-  words = tab.texts(css(".advice"))[0]
-  gauges = tab.texts(css(".gauge b"))
-  (gauges == ["–", "–"] and words == "Measuring the bench…")
-    or (gauges == ["100%", "37%"] and words.starts_with("Smears are where copies clash"))
-}
-
-test "a wrong bench isn't judged until it's measured, after a reload or after a hung cap" {
-  set_time_limit(3m)
-  var player = sit_down(is_still: true)
-  player.pin_all()
-  tab = player.tab
-  is_reloaded = each(true, false)
-  if not is_reloaded {
-    player.open_nail(:daisy)
-    player.restore()
-    tab.click("Daisy Deluxe, restored")
-  }
-
-  wait(1s)
-  always(
-    () => is_true_of_pinned_star(tab),
-    () => {
-      if is_reloaded { tab.reload() } else { tab.click("Desert Star, in pieces") }
-      wait(1s)
-    },
-  )
-  expect tab.texts(css(".gauge b")) == ["100%", "37%"]
-}
-
 test "the advice keeps to a judgment during a drag, and says to let go only while that would pass" {
   set_time_limit(3m)
   var player = sit_down(is_still: true)
@@ -185,34 +134,6 @@ test "the advice keeps to a judgment during a drag, and says to let go only whil
 
   tab.press("escape")
   expect not tab.is_visible(let_go) and player.advice().starts_with("Smears")
-}
-
-fn shows_its_own_figures(tab: BrowserTab) -> Bool {
-  gauges = tab.texts(css(".gauge b")).join(" ")
-  gauges == "– –" or gauges == if tab.is_visible("Restored!") { "100% 100%" } else { "100% 37%" }
-}
-
-test "however a bench is opened, the gauges show its own figures or none, even for the same find" {
-  set_time_limit(3m)
-  var player = sit_down(is_still: true)
-  player.pin_all()
-  player.finish()
-  player.ask_for(1)
-  player.pin_all()
-  expect player.gauges() == ["100%", "37%"]
-  tab = player.tab
-  for is_by_number in [false, true] {
-    always(
-      () => shows_its_own_figures(tab),
-      () => {
-        tab.click("Desert Star, restored")
-        expect player.gauges() == ["100%", "100%"]
-        tab.click(if is_by_number { "Find by number" } else { "Back to the dig" })
-        if is_by_number { player.enter("1") }
-        expect player.gauges() == ["100%", "37%"]
-      },
-    )
-  }
 }
 
 test "the advice on gaps and smears suggests a swing only while a shard is unsoldered" {

@@ -1,54 +1,59 @@
-import test_tabs { css, wait }
+// Which of the saved caps count as hung.
+import test_tabs { BrowserTab, wait }
 import ./rules/find { Find }
-import ./testing/player { Player }
-import ./testing/saves { daisy_entry, fence_key, fence_of, jetstream_entry, star_entry, unread_key }
-import ./testing/tabs { hung_caps, open_page }
-import ./testing/words { damage_notice }
+import ./testing/samples { star }
+import ./testing/saves { daisy_entry, earned, fence_key, fence_of, fence_with, star_entry }
+import ./testing/tabs { hung_caps, open_page, tally_in }
 
 with test_tabs
 
-const bad_star = star_entry.replace("5", "60")
-
-test "a good cap hangs beside an unreadable one, and stays when the next is hung" {
+test "a saved cap is judged again, so an edited save hangs nothing" {
   set_time_limit(2m)
-  save = fence_of([daisy_entry, bad_star])
-  var player = Player(open_page(fence: save, is_still: true))
-  expect player.tally() == "1 of 9 on the fence" and player.tab.is_visible("Daisy Deluxe, restored")
-  expect player.tab.is_visible(damage_notice)
-  expect player.tab.is_visible("1957 Desert Star") and player.has_pinned(0)
-
-  player.restore()
-  player.tab.reload()
-  wait(1s)
-  expect player.tally() == "2 of 9 on the fence" and not player.tab.is_visible(damage_notice)
-  expect player.tab.stored(:local, unread_key) == save
+  (count, turn, hung) = each(("6", 420, 1), ("6", 1, 0), ("5", 0, 0), ("6.5", 0, 0), ("0", 0, 0))
+  tab = open_page()
+  entry = daisy_entry.replace("6", count).replace("0]", "{turn}]")
+  tab.store(:local, fence_key, fence_of([entry]))
+  wait(100ms)
+  expect tally_in(tab) == "{hung} of 9 on the fence"
 }
 
-test "however an entry is damaged, and wherever it is, the others hang and the player is told" {
-  set_time_limit(6m)
-  place = each(0..3)
-  tab = open_page(fence: fence_of([daisy_entry, jetstream_entry]), is_still: true)
-  expect hung_caps(tab) == ["Daisy Deluxe", "Jetstream"] and not tab.is_visible(damage_notice)
+test "the fence isn't called full while a saved cap doesn't pass" {
+  set_time_limit(2m)
+  var trophies = Model.all.map(model => earned(Find { model }))
+  trophies[2].turns[2] = 9
+  tab = open_page(fence: fence_with(trophies), is_still: true)
+  expect tally_in(tab) == "8 of 9 on the fence"
+  expect not tab.is_visible("The fence is full, and the collector thanks you kindly.")
+  tab.click("Next find")
+  expect tab.is_visible("1955 Crosstown Spinner")
+}
 
-  for damaged in [
-    bad_star,
-    star_entry.replace("desert_star", "moon_disc"),
-    star_entry.replace("[0,0,0]", "[0,0]"),
-    star_entry.replace(`"count":5,`, ""),
-    star_entry.replace("5", "5x"),
-    star_entry.first_bytes(20),
-    bad_star + "}",
-    daisy_entry.replace("6", `"6"`),
-    "null",
-  ] {
-    var entries: List<Text> = [daisy_entry, jetstream_entry]
-    entries.insert(place, damaged)
-    tab.store(:local, fence_key, fence_of(entries))
-    tab.reload()
-    wait(100ms)
-    expect (damaged, hung_caps(tab)) == (damaged, ["Daisy Deluxe", "Jetstream"])
-    expect tab.is_visible(damage_notice)
+// What's on show at the Daisy Deluxe, and then at the next find.
+fn tour(tab: BrowserTab) -> List<Text> {
+  var screens = List<Text>()
+  for target in ["Daisy Deluxe, restored", "Next find"] {
+    tab.click(target)
+    wait(500ms)
+    screens.push(tab.screen())
   }
+
+  screens
+}
+
+test "a saved cap that doesn't pass counts for no more than one that was never saved" {
+  set_time_limit(3m)
+  (hung, spoiled) = each(
+    (2, Trophy { ..earned(Find { model: :crosstown }), turns: [1, 0, 0] }),
+    (4, Trophy { ..earned(star), count: 10 }),
+    (9, Trophy { ..earned(star), find: Find.numbered(:desert_star, 2) }),
+  )
+  others = Model.all[..hung]
+    .filter(model => model != spoiled.find.model)
+    .map(model => earned(Find { model }))
+  without = open_page(fence: fence_with(others), is_still: true)
+  expected = tour(without)
+  without.close()
+  expect tour(open_page(fence: fence_with(others + [spoiled]), is_still: true)) == expected
 }
 
 test "an entry that doesn't pass doesn't hide a good one of the same model" {
@@ -59,58 +64,4 @@ test "an entry that doesn't pass doesn't hide a good one of the same model" {
   expect hung_caps(tab) == ["Desert Star"]
   tab.click("Desert Star, restored")
   expect tab.is_visible("Restored!")
-}
-
-test "when none of the save can be read, a notice that hides no control says so until dismissed" {
-  set_time_limit(2m)
-  tab = open_page(fence: "not a save", is_still: true)
-  expect hung_caps(tab) == [] and tab.is_visible(damage_notice)
-  for (width, height) in [(320, 568), (667, 320), (1280, 800)] {
-    tab.resize(width, height)
-    paper = tab.bounding_box(css(".notice"))
-    controls = tab.bounding_boxes(css(".nails button, #stage, .dashboard button"))
-    expect controls.size == 25 and not controls.any(box => box.overlaps(paper))
-    expect not tab.overflows_horizontally(css("html"))
-  }
-
-  tab.click("Dismiss")
-  expect not tab.is_visible(damage_notice) and tab.stored(:local, fence_key) == "not a save"
-}
-
-test "damage that comes while the page is open costs no more, even if the page misses it" {
-  set_time_limit(2m)
-  var player = Player(open_page(fence: fence_of([daisy_entry]), is_still: true))
-  player.nearly_restore()
-  save = fence_of([daisy_entry.replace("6", "60"), jetstream_entry])
-  is_heard = each(true, false)
-  player.tab.store(:local, fence_key, save, is_heard: is_heard)
-  expect player.tab.is_visible(damage_notice) == is_heard
-  if is_heard { player.tab.click("Dismiss") }
-  player.swing(2, 1)
-  wait(1s)
-  expect hung_caps(player.tab) == ["Desert Star", "Daisy Deluxe", "Jetstream"]
-  expect player.tab.stored(:local, unread_key) == save
-}
-
-test "with no room to copy a damaged save, it isn't written over, and the caps hang all the same" {
-  set_time_limit(2m)
-  save = fence_of([daisy_entry, bad_star, bad_star, bad_star])
-  var player = Player(open_page(fence: save, is_still: true))
-  player.tab.set_storage_full(true)
-  player.restore()
-  player.tab.click("Next find")
-  var next = Player(player.tab, find: Find { model: :crosstown })
-  next.restore()
-  expect hung_caps(player.tab) == ["Desert Star", "Daisy Deluxe", "Crosstown Spinner"]
-  expect player.tab.stored(:local, fence_key) == save
-}
-
-test "a huge damaged save, long or deeply nested, doesn't hold the page up" {
-  set_time_limit(2m)
-  junk = each(
-    (daisy_entry + ",").repeat(40_000) + bad_star,
-    `{"é":`.repeat(300_000) + "}".repeat(300_000),
-  )
-  tab = open_page(fence: fence_of([junk, daisy_entry]), is_still: true)
-  expect hung_caps(tab) == ["Daisy Deluxe"]
 }

@@ -1,3 +1,4 @@
+// The Copies switch.
 import test_tabs { TestColor, wait }
 import ./rules/grid { point_at }
 import ./rules/point { Point }

@@ -1,3 +1,4 @@
+// The box of Find by number.
 import test_tabs { css }
 import ./rules/pose { Pose }
 import ./testing/player { Player, sit_down }

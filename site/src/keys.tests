@@ -1,3 +1,4 @@
+// Playing by the keyboard.
 import test_tabs { wait }
 import ./rules/bench { Index }
 import ./rules/pose { Pose }

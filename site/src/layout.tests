@@ -1,11 +1,12 @@
+// What shows, and where, in windows of different sizes.
 import test_tabs { BoundingBox, BrowserTab, css, wait }
 import ./rules/bench { Bench }
 import ./rules/catalog { Model }
 import ./rules/find { Find }
 import ./rules/grid { point_at, rim_radius }
 import ./rules/point { Point }
-import ./testing/player { Player, stage }
-import ./testing/tabs { open_page }
+import ./testing/player { Player, cap_box, sit_down, stage }
+import ./testing/tabs { at_hung_star, open_page }
 
 with test_tabs
 
@@ -200,4 +201,47 @@ test "whatever the dashboard shows, the bench keeps its size, even where the con
     boxes = bench_boxes(tab, widths, height)
     expect (step, boxes.filter(box => not at_first.has(box))) == (step, [])
   }
+}
+
+test "when the window shrinks to a phone's, the page fits and the shards can still be pinned" {
+  set_time_limit(2m)
+  tab = sit_down().tab
+  tab.resize(360, 680)
+  var player = Player(tab)
+  expect not player.tab.overflows_horizontally(css("html"))
+  player.pin_all()
+  expect player.has_pinned(3)
+}
+
+test "on a phone, the certificate doesn't hide the restored cap" {
+  set_time_limit(2m)
+  tab = at_hung_star(1)
+  tab.resize(390, 664)
+  wait(500ms)
+  expect not tab.bounding_box(css(".certificate")).overlaps(cap_box(tab))
+}
+
+test "in a window of any shape, the certificate fits and hides no cap, nail or tool" {
+  set_time_limit(3m)
+
+  // It has more to say once the fence is full.
+  tab = at_hung_star(each(1, 9))
+  var spoiled = List<(Int, Int)>()
+  for width in [320, 375, 412, 480, 568, 620, 667, 768, 800, 900, 1280] {
+    for height in [320, 380, 568, 700, 1024] {
+      tab.resize(width, height)
+      wait(100ms)
+      paper = tab.bounding_box(css(".certificate"))
+      if paper.overlaps(cap_box(tab))
+          or paper.y < tab.bounding_box(stage()).y - 1.0
+          or tab.bounding_box(css(".caveat")).y > tab.bounding_box("Dig up another like it").y
+          or paper.overlaps(tab.bounding_box(css(".tools")))
+          or tab.overflows_horizontally(css("html"))
+          or tab.overflows_horizontally(css(".certificate")) {
+        spoiled.push((width, height))
+      }
+    }
+  }
+
+  expect spoiled == []
 }

@@ -1,8 +1,23 @@
-import test_tabs { BoundingBox, BrowserTab, becomes_true, css }
-import ./testing/player { Player, cap_box, stage }
+// The ghosts' whirl, and a cap's flight to the fence.
+import test_tabs { BoundingBox, BrowserTab, becomes_true, css, wait }
+import ./rules/grid { point_at }
+import ./testing/player { Player, cap_box, sit_down, stage }
 import ./testing/tabs { open_page }
 
 with test_tabs
+
+test "ghosts whirl into place, unless the player has asked for less motion" {
+  set_time_limit(2m)
+  var player = sit_down()
+  is_reduced = each(false, true)
+  player.tab.set_reduced_motion(is_reduced)
+  player.choose(3)
+  wait(100ms)
+  last_ghost = player.middle(1).rotated(point_at(1.0, 1680))
+  expect (player.color_at(last_ghost).r > 55) == is_reduced
+  wait(1s)
+  expect player.color_at(last_ghost).r > 55
+}
 
 // A window in which the Desert Star has just passed, and is being filled in.
 fn just_restored(width: Int, height: Int) -> BrowserTab {

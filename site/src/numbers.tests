@@ -1,3 +1,4 @@
+// Each find's number, and what asking for one lays out.
 import test_tabs { css, wait }
 import ./rules/catalog { Model }
 import ./rules/find { Find }

@@ -1,8 +1,10 @@
+// What a reload brings back of an unfinished bench.
 import test_tabs { wait }
 import ./rules/find { Find }
 import ./rules/point { Point }
 import ./rules/pose { Pose }
 import ./testing/player { Player, sit_down }
+import ./testing/saves { bench_key }
 import ./testing/tabs { open_page }
 
 with test_tabs
@@ -112,4 +114,21 @@ test "a reload gives a newcomer no hint beyond the first" {
   player.tab.reload()
   wait(1s)
   expect player.advice().starts_with("Smears")
+}
+
+// The page wrote this on a phone, before there was a switch or any solder.
+const old_save = `{"find":{"model":"desert_star","edition":0},"count":9,"poses":[`
+  + `{"center":{"x":0,"y":0},"turn":1485},{"center":{"x":0,"y":0},"turn":1800},`
+  + `{"center":{"x":314.28091452098477,"y":361.7455059072379},"turn":2400}],"in_hand":0,`
+  + `"room":{"low":{"x":-309.01349759942025,"y":-295.00000000000006},`
+  + `"high":{"x":309.01349759942025,"y":525},"zoom":0.6310403963414634,"is_wide":false}}`
+
+test "a save from before solder comes back with copies on, no solder, and its spare shard at home" {
+  set_time_limit(2m)
+  stored: List<(Text, Text)> = [(bench_key(:desert_star), old_save)]
+  player = Player(open_page(stored: stored, window: each((1280, 800), (390, 800))))
+  expect player.has_pinned(2) and player.has_chosen(9) and player.has_copies()
+  expect player.tab.is_disabled("Unsolder")
+  player.tab.press("s")
+  expect player.saved().poses[2] == player.bench.placements[2].pose
 }

@@ -1,3 +1,4 @@
+// Unfinished benches, across models and across tabs.
 import test_tabs { wait }
 import ./rules/bench { Bench }
 import ./rules/find { Find }
@@ -8,6 +9,18 @@ import ./testing/saves { bench_key, bench_text, fence_key, fence_of, star_entry 
 import ./testing/tabs { open_page }
 
 with test_tabs
+
+test "unfinished work waits while another cap is tried" {
+  set_time_limit(2m)
+  var player = sit_down()
+  player.pin(1)
+  player.choose(9)
+  player.tab.click("Jetstream, in pieces")
+  expect player.has_pinned(0)
+  player.tab.click("Desert Star, in pieces")
+  player.tab.click("Desert Star, in pieces")
+  expect player.has_pinned(1) and player.has_chosen(9)
+}
 
 test "two tabs that work on different models keep both benches" {
   set_time_limit(2m)
@@ -78,16 +91,6 @@ test "the box warns of another tab's later bench, and either tab's number keeps 
   }
 }
 
-test "with storage full, a find that's asked for is kept until the page is closed" {
-  set_time_limit(2m)
-  var player = sit_down(is_still: true)
-  player.pin(1)
-  player.tab.set_storage_full(true)
-  player.ask_for(40)
-  for target in ["Jetstream, in pieces", "Desert Star, in pieces"] { player.tab.click(target) }
-  expect player.number() == "No. 40"
-}
-
 test "a saved bench that's damaged, or of a find that's passed over, is dropped alone" {
   set_time_limit(3m)
   var jet = Bench(Find { model: :jetstream }, desk)
@@ -123,21 +126,4 @@ test "a saved dig that passes is hung as the page opens, and the old cap stays u
   wait(2500ms)
   expect player.tally() == "1 of 9 on the fence" and not player.has_red_star()
   expect player.tab.stored_keys(:local) == [fence_key]
-}
-
-test "with storage full, play goes on, and a reload finds what was saved before" {
-  set_time_limit(2m)
-  var player = sit_down(is_still: true)
-  player.pin(1)
-  player.tab.set_storage_full(true)
-  for index in [0, 2] { player.pin(index) }
-  player.tab.click("Jetstream, in pieces")
-  player.tab.store(:local, bench_key(:daisy), "another tab's save")
-  player.tab.click("Desert Star, in pieces")
-  expect player.has_pinned(3)
-
-  player.finish()
-  expect player.tally() == "1 of 9 on the fence" and player.tab.is_visible("Dig up another like it")
-  player.tab.reload()
-  expect player.tab.is_visible("1957 Desert Star") and player.has_pinned(1)
 }

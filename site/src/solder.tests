@@ -1,10 +1,10 @@
+// Soldering, and how a piece then moves and looks.
 import json
 import test_tabs { wait }
 import ./rules/grid { wrapped }
 import ./rules/spot
 import ./testing/player { Player, sit_down }
 import ./testing/saves { bench_key, saved_fence }
-import ./testing/tabs { open_page }
 import ./testing/words { held_by_solder, whole }
 
 with test_tabs
@@ -148,21 +148,16 @@ test "a piece has a seam of solder where a loose fit has an edge" {
   expect probes.map(point => player.color_at(point)).all(color => color.b >= color.r)
 }
 
-// The page wrote this on a phone, before there was a switch or any solder.
-const old_save = `{"find":{"model":"desert_star","edition":0},"count":9,"poses":[`
-  + `{"center":{"x":0,"y":0},"turn":1485},{"center":{"x":0,"y":0},"turn":1800},`
-  + `{"center":{"x":314.28091452098477,"y":361.7455059072379},"turn":2400}],"in_hand":0,`
-  + `"room":{"low":{"x":-309.01349759942025,"y":-295.00000000000006},`
-  + `"high":{"x":309.01349759942025,"y":525},"zoom":0.6310403963414634,"is_wide":false}}`
-
-test "a save from before solder comes back with copies on, no solder, and its spare shard at home" {
-  set_time_limit(2m)
-  stored: List<(Text, Text)> = [(star_key, old_save)]
-  player = Player(open_page(stored: stored, window: each((1280, 800), (390, 800))))
-  expect player.has_pinned(2) and player.has_chosen(9) and player.has_copies()
-  expect player.tab.is_disabled("Unsolder")
-  player.tab.press("s")
-  expect player.saved().poses[2] == player.bench.placements[2].pose
+test "a piece that's let go far off the turntable is told of its solder only if the cap is wrong" {
+  set_time_limit(3m)
+  var player = soldered()
+  player.choose(5)
+  (miss, words) = each((0, whole), (60, held_by_solder))
+  player.hold_far_off(0, player.lead(2) - 504 + miss)
+  expect (player.gauges() == ["100%", "100%"]) == (miss == 0)
+  player.tab.pointer_up()
+  wait(5s)
+  expect player.tab.is_visible("Restored!") == (miss == 0) and player.advice() == words
 }
 
 test "a save whose soldered shard has been turned comes back so, with no solder" {
@@ -175,16 +170,4 @@ test "a save whose soldered shard has been turned comes back so, with no solder"
   expect player.has_pinned(3) and player.tab.is_disabled("Unsolder")
   player.tab.press("s")
   expect player.lead(0) == 100 and player.saved().soldered == [] and not player.has_copies()
-}
-
-test "a piece that's let go far off the turntable is told of its solder only if the cap is wrong" {
-  set_time_limit(3m)
-  var player = soldered()
-  player.choose(5)
-  (miss, words) = each((0, whole), (60, held_by_solder))
-  player.hold_far_off(0, player.lead(2) - 504 + miss)
-  expect (player.gauges() == ["100%", "100%"]) == (miss == 0)
-  player.tab.pointer_up()
-  wait(5s)
-  expect player.tab.is_visible("Restored!") == (miss == 0) and player.advice() == words
 }

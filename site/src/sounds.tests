@@ -1,3 +1,4 @@
+// When notes are played.
 import test_tabs { wait }
 import ./testing/player { sit_down }
 
@@ -48,4 +49,13 @@ test "going between a cap and a dig of the same number rings nothing" {
 
   player.pin(1)
   expect notes_so_far() == before + 1
+}
+
+test "the sound stays off after a reload" {
+  set_time_limit(2m)
+  tab = sit_down().tab
+  expect tab.attribute("Sound", "aria-pressed") == "true"
+  tab.click("Sound")
+  tab.reload()
+  expect tab.attribute("Sound", "aria-pressed") == "false"
 }

@@ -1,4 +1,4 @@
-// Caps that couldn't be saved, in one tab and in several.
+// Full storage: the benches and caps that couldn't be saved, in one tab and in several.
 import json
 import random
 import test_tabs { BrowserTab, css, wait }
@@ -11,6 +11,7 @@ import ./testing/player { Player, sit_down }
 import ./testing/samples { solved, star }
 import ./testing/saves {
   bench_key, bench_text, daisy_entry, fence_key, fence_of, saved_fence, star_entry, unread_key,
+  unreadable_entry,
 }
 import ./testing/tabs { hung_caps, open_page }
 import ./testing/words { damage_notice }
@@ -18,6 +19,46 @@ import ./testing/words { damage_notice }
 with test_tabs
 
 const apology = "couldn't be saved"
+
+test "with storage full, play goes on, and a reload finds what was saved before" {
+  set_time_limit(2m)
+  var player = sit_down(is_still: true)
+  player.pin(1)
+  player.tab.set_storage_full(true)
+  for index in [0, 2] { player.pin(index) }
+  player.tab.click("Jetstream, in pieces")
+  player.tab.store(:local, bench_key(:daisy), "another tab's save")
+  player.tab.click("Desert Star, in pieces")
+  expect player.has_pinned(3)
+
+  player.finish()
+  expect player.tally() == "1 of 9 on the fence" and player.tab.is_visible("Dig up another like it")
+  player.tab.reload()
+  expect player.tab.is_visible("1957 Desert Star") and player.has_pinned(1)
+}
+
+test "with storage full, a find that's asked for is kept until the page is closed" {
+  set_time_limit(2m)
+  var player = sit_down(is_still: true)
+  player.pin(1)
+  player.tab.set_storage_full(true)
+  player.ask_for(40)
+  for target in ["Jetstream, in pieces", "Desert Star, in pieces"] { player.tab.click(target) }
+  expect player.number() == "No. 40"
+}
+
+test "with no room to copy a damaged save, it isn't written over, and the caps hang all the same" {
+  set_time_limit(2m)
+  save = fence_of([daisy_entry, unreadable_entry, unreadable_entry, unreadable_entry])
+  var player = Player(open_page(fence: save, is_still: true))
+  player.tab.set_storage_full(true)
+  player.restore()
+  player.tab.click("Next find")
+  var next = Player(player.tab, find: Find { model: :crosstown })
+  next.restore()
+  expect hung_caps(player.tab) == ["Desert Star", "Daisy Deluxe", "Crosstown Spinner"]
+  expect player.tab.stored(:local, fence_key) == save
+}
 
 fn restore_first(edit player: Player, model: Model) {
   player.open_nail(model)

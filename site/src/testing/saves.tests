@@ -21,6 +21,9 @@ pub const star_entry = `{"find":{"model":"desert_star"},"count":5,"turns":[0,0,0
 pub const daisy_entry = `{"find":{"model":"daisy"},"count":6,"turns":[0,0,0]}`
 pub const jetstream_entry = `{"find":{"model":"jetstream"},"count":8,"turns":[0,0,0]}`
 
+// No cap repeats 60 times, so this can't be read.
+pub const unreadable_entry = star_entry.replace("5", "60")
+
 pub fn fence_of(entries: [Text]) -> Text { `{"trophies":[` + entries.join(",") + "]}" }
 
 pub fn earned(find: Find) -> Trophy { Trophy { find, count: find.story().count, turns: [0, 0, 0] } }

@@ -1,4 +1,4 @@
-// What the advice and Solder offer while a shard is held, and what then comes of letting go.
+// When the advice and the button offer solder, and what then comes of letting go.
 import test_tabs { wait }
 import ./rules/grid { repeat_width, wrapped }
 import ./rules/hint { matching_turn }
@@ -155,4 +155,24 @@ test "a fitted piece that's held far off the turntable is still told that it can
   expect offer(player) == (held_by_solder, count != 5)
   player.tab.pointer_up()
   expect player.tab.is_visible("Restored!") == (count == 5)
+}
+
+test "the advice says when Solder can be used, with copies on, two shards pinned or a hint up" {
+  set_time_limit(3m)
+  var player = sit_down()
+  for index in [1, 0] { player.pin(index) }
+  player.choose(5)
+  player.turn_to(0, 8)
+  expect player.advice() == "2 of 3 on the pin, and they fit. You can solder now."
+  player.tab.press("h")
+  expect player.advice().starts_with("The chalk cross")
+    and player.advice().ends_with("You can solder now.")
+  player.tab.press("j")
+  expect not player.advice().contains("solder")
+
+  // Why a shard won't come off matters more than a hint, until that's asked for again.
+  player.tab.press("b")
+  expect player.advice().starts_with("Soldered shards can’t leave the pin.")
+  player.tab.press("h")
+  expect player.advice().starts_with("The chalk cross")
 }
