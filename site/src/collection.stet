@@ -1,6 +1,6 @@
 // The restorations that this browser has saved, and their pictures for the fence.
 import storage
-import worker
+import ./picture/background
 import ./picture/polish { CapLayer, CapRaster }
 import ./rules/bench { Bench }
 import ./rules/catalog { Model }
@@ -96,7 +96,7 @@ task paint_portraits {
   loop {
     await until @unpainted is not none
     trophy = @unpainted else continue
-    match await worker.run(() => paint(trophy)) else paint(trophy) {
+    match await background.run(() => paint(trophy)) {
       some(picture) => @portraits[trophy.find.model] = CapLayer(picture)
       none => @refused.add(trophy)
     }

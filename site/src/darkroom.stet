@@ -1,6 +1,5 @@
-// Keeps the pictures up with the bench. They're made on other cores, so a drag never waits for one.
-// If a worker can't be loaded, its job is done here instead.
-import worker
+// Keeps the pictures up with the bench.
+import ./picture/background
 import ./picture/ghosts
 import ./picture/layer { Layer }
 import ./picture/polish { CapLayer, CapRaster }
@@ -42,8 +41,7 @@ task light_shards {
     await until @unlit is not none
     index = @unlit else continue
     placement = workshop.bench.placements[index]
-    picture = await worker.run(() => raster.of_shard(placement, fine_scale))
-      else raster.of_shard(placement, fine_scale)
+    picture = await background.run(() => raster.of_shard(placement, fine_scale))
     @sprites[index] = Sprite { layer: Layer(picture), turn: placement.pose.turn }
   }
 }
@@ -71,7 +69,7 @@ task refine_ghosts {
 }
 
 fn develop(take bench: Bench, scale: F64) {
-  made = await worker.run(() => ghosts.of_bench(bench, scale)) else ghosts.of_bench(bench, scale)
+  made = await background.run(() => ghosts.of_bench(bench, scale))
   layer = some(Layer(made.picture))
   (@ghost_layer, @smear_layer) = if bench.has_copies { (layer, none) } else { (none, layer) }
   @reading = made.reading
@@ -82,6 +80,6 @@ task polish_cap {
 
   @cap_layer = none
   passed = workshop.restored else return
-  picture = await worker.run(() => CapRaster(passed, fine_scale)) else CapRaster(passed, fine_scale)
+  picture = await background.run(() => CapRaster(passed, fine_scale))
   @cap_layer = CapLayer(picture)
 }

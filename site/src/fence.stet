@@ -4,6 +4,7 @@ import icons { Icon }
 import ./collection
 import ./darkroom
 import ./motion
+import ./picture/canvas { watched_canvas }
 import ./picture/polish { CapLayer }
 import ./picture/props
 import ./rules/catalog { Model }
@@ -94,15 +95,12 @@ view FlyingCap() {
 }
 
 view Portrait(layer: CapLayer) {
-  var canvas: HTMLCanvasElement? = none
-
-  // The canvas comes back blank when the browser restarts its graphics.
-  var times_wiped = 0
+  live canvas = watched_canvas()
 
   task repaint {
-    restart on layer, @canvas, @times_wiped
+    restart on layer, @canvas.times_blank
 
-    pen = @canvas?.get_context("2d") else return
+    pen = @canvas.element?.get_context("2d") else return
     pen.reset()
     pen.translate(120, 120)
     pen.scale(120.0 / rim_radius, 120.0 / rim_radius)
@@ -111,10 +109,5 @@ view Portrait(layer: CapLayer) {
     props.pin(pen)
   }
 
-  fn attach(element: HTMLCanvasElement) {
-    element.on_contextrestored(_ => @times_wiped += 1)
-    @canvas = element
-  }
-
-  <canvas width="240" height="240" aria-hidden="true" on.mount={attach(element)}></canvas>
+  <canvas width="240" height="240" aria-hidden="true" on.mount={@canvas.attach(element)}></canvas>
 }

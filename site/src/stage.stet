@@ -3,6 +3,7 @@ import browser
 import ./coach
 import ./darkroom
 import ./motion
+import ./picture/canvas { watched_canvas }
 import ./picture/scene { Scene }
 import ./workshop
 
@@ -21,23 +22,19 @@ live scene = Scene {
 }
 
 pub view Stage() {
-  var canvas: HTMLCanvasElement? = none
+  live canvas = watched_canvas()
   var is_over_shard = false
 
-  // The canvas comes back blank when the browser restarts its graphics.
-  var times_wiped = 0
-
   task repaint {
-    restart on @scene, @canvas, @times_wiped
+    restart on @scene, @canvas.times_blank
 
-    if @canvas is some(canvas) { @scene.draw(canvas) }
+    if @canvas.element is some(element) { @scene.draw(element) }
   }
 
   fn attach(element: HTMLCanvasElement) {
     ResizeObserver(_ => measure(element)).observe(element)
-    element.on_contextrestored(_ => @times_wiped += 1)
     measure(element)
-    @canvas = element
+    @canvas.attach(element)
   }
 
   fn move(event: PointerEvent) {

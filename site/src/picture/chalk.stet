@@ -4,9 +4,8 @@ import ../rules/bench { Bench, Placement }
 import ../rules/grid { rim_radius }
 import ../rules/hint { Hint, matching_turn }
 import ../rules/pose { Pose }
+import ./canvas { Pen }
 import ./props
-
-type Pen = CanvasRenderingContext2D
 
 pub fn draw(pen: Pen, bench: Bench, shown: Hint) {
   pen.save()

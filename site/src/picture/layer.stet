@@ -1,6 +1,7 @@
 // A raster that the browser holds, ready to draw.
 import browser
 import ../rules/point { Point }
+import ./canvas { Pen }
 import ./raster { Raster }
 
 pub type Layer { image: ImageBitmap, corner: Point, size: Point }
@@ -19,6 +20,6 @@ pub fn Layer.new(raster: Raster) -> Layer {
   }
 }
 
-pub fn Layer.draw(self, pen: CanvasRenderingContext2D) {
+pub fn Layer.draw(self, pen: Pen) {
   pen.draw_image(@image, @corner.x, @corner.y, @size.x, @size.y)
 }

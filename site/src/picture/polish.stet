@@ -3,6 +3,7 @@
 import browser
 import ../rules/restoration { Restoration }
 import ../rules/trophy { Trophy }
+import ./canvas { Pen }
 import ./layer { Layer }
 import ./raster { Raster }
 
@@ -22,4 +23,4 @@ pub fn CapLayer.new(picture: CapRaster) -> CapLayer {
   CapLayer { trophy: picture.trophy, layer: Layer(picture.raster) }
 }
 
-pub fn CapLayer.draw(self, pen: CanvasRenderingContext2D) { @layer.draw(pen) }
+pub fn CapLayer.draw(self, pen: Pen) { @layer.draw(pen) }

@@ -8,9 +8,8 @@ import ../rules/grid {
 import ../rules/outline { Outline }
 import ../rules/point { Point }
 import ../rules/pose { Pose }
+import ./canvas { Pen }
 import ./layer { Layer }
-
-type Pen = CanvasRenderingContext2D
 
 pub const brass = "#e9b850"
 

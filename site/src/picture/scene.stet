@@ -6,12 +6,11 @@ import ../rules/grid { rim_radius }
 import ../rules/hint { Hint }
 import ../rules/point { Point }
 import ../rules/room { Room }
+import ./canvas { Pen }
 import ./chalk
 import ./layer { Layer }
 import ./polish { CapLayer }
 import ./props { Sprite }
-
-type Pen = CanvasRenderingContext2D
 
 // The pin starts to glow when the center of the shard in hand is this near.
 const glow_reach = 110.0
