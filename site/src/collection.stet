@@ -2,6 +2,7 @@
 import storage
 import ./picture/background
 import ./picture/polish { CapLayer, CapRaster }
+import ./rules/arrangement { Arrangement }
 import ./rules/bench { Bench }
 import ./rules/catalog { Model }
 import ./rules/restoration { Restoration, judge }
@@ -26,8 +27,8 @@ var portraits = Map<Model, CapLayer>()
 // The cap that was last replaced, which the fence shows until the new one lands.
 pub var outgoing: CapLayer? = none
 
-// The trophies that don't pass, as when a save has been edited.
-var refused = Set<Trophy>()
+// The arrangements that don't pass, as when a save has been edited.
+var refused = Set<Arrangement>()
 
 pub live is_damaged = @saved.is_unreadable
 
@@ -38,35 +39,35 @@ live on_record = @in_storage.updated_by(@unsaved)
 
 // Judging takes a moment, so a saved trophy counts until it has been refused.
 live standing = Collection {
-  trophies: @on_record.trophies.map(it => it.undated()).filter(it => not @refused.has(it)),
+  trophies: @on_record.trophies.filter(it => not @refused.has(it.arrangement())),
 }
 
 pub live is_empty = @standing.trophies.is_empty()
 pub live first_missing = @standing.first_missing()
 
 live unpainted = Model.all
-  .filter_map(model => trophy_of(model))
-  .first_where(trophy => @portraits.get(trophy.find.model)?.trophy != trophy)
+  .filter_map(model => arrangement_of(model))
+  .first_where(it => @portraits.get(it.find.model)?.arrangement != it)
 
 // Once the saved caps have been judged, a nail counts as taken just if a cap hangs on it.
 tested claim if @unpainted is none {
   @first_missing == Model.all.first_where(model => picture_of(model) is none)
     and @is_empty == Model.all.all(model => picture_of(model) is none)
-    and Model.all.all(model => trophy_of(model) == picture_of(model)?.trophy)
+    and Model.all.all(model => arrangement_of(model) == picture_of(model)?.arrangement)
 }
 
 fn read_leniently(text: Str) -> Collection? { salvage(text) }
 
-pub fn trophy_of(model: Model) -> Trophy? { @standing.get(model) }
+pub fn arrangement_of(model: Model) -> Arrangement? { @standing.get(model)?.arrangement() }
 
 pub fn picture_of(model: Model) -> CapLayer? {
-  if trophy_of(model) is none { none } else { @portraits.get(model) }
+  if arrangement_of(model) is none { none } else { @portraits.get(model) }
 }
 
 // A model's hung cap, laid out on a desk. It's judged here, since the fence may not have yet.
 pub fn take_down(model: Model) -> Bench? {
   for trophy in @standing.trophies.filter(it => it.find.model == model) {
-    bench = trophy.laid_out(desk)
+    bench = trophy.arrangement().laid_out(desk)
     if bench.implied_cap() is not none { return bench }
   }
 
@@ -75,11 +76,11 @@ pub fn take_down(model: Model) -> Bench? {
 
 // Returns whether the cap was saved, with any that were waiting. If not, it waits for the next one.
 pub fn hang(passed: Restoration) -> Bool {
-  model = passed.trophy.find.model
+  model = passed.arrangement.find.model
   @outgoing = picture_of(model) else paint_at_once(model)
   read_again()
   var fence = copy @on_record
-  trophy = Trophy { ..passed.trophy, hung_at: fence.time_for(model, Clock.now()) }
+  trophy = Trophy(passed.arrangement, fence.time_for(model, Clock.now()))
   fence.hang(trophy)
   @writer.set(fence)
   read_again()
@@ -95,15 +96,17 @@ fn read_again() {
 task paint_portraits {
   loop {
     await until @unpainted is not none
-    trophy = @unpainted else continue
-    match await background.run(() => paint(trophy)) {
-      some(picture) => @portraits[trophy.find.model] = CapLayer(picture)
-      none => @refused.add(trophy)
+    arrangement = @unpainted else continue
+    match await background.run(() => paint(arrangement)) {
+      some(picture) => @portraits[arrangement.find.model] = CapLayer(picture)
+      none => @refused.add(arrangement)
     }
   }
 }
 
 // A saved bench may pass as the page opens, before the cap that it replaces has been painted.
-fn paint_at_once(model: Model) -> CapLayer? { CapLayer(try paint(try trophy_of(model))) }
+fn paint_at_once(model: Model) -> CapLayer? { CapLayer(try paint(try arrangement_of(model))) }
 
-fn paint(trophy: Trophy) -> CapRaster? { CapRaster(try judge(trophy.laid_out(desk)), 1.0) }
+fn paint(arrangement: Arrangement) -> CapRaster? {
+  CapRaster(try judge(arrangement.laid_out(desk)), 1.0)
+}

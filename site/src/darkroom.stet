@@ -22,7 +22,7 @@ pub var cap_layer: CapLayer? = none
 pub var reading: Reading? = none
 
 // A cap that passed earlier never stays on another bench.
-tested claim if @cap_layer is some(shown) { workshop.restored?.trophy == shown.trophy }
+tested claim if @cap_layer is some(shown) { workshop.restored?.arrangement == shown.arrangement }
 
 // What the ghosts and the reading were made from.
 var measured: Bench? = none

@@ -71,7 +71,7 @@ view Nail(model: Model) {
   >
     if @picture is some(layer) {
       // A new cap sways as it lands.
-      <div class="hung" key={layer.trophy}><Portrait layer={layer}/></div>
+      <div class="hung" key={layer.arrangement}><Portrait layer={layer}/></div>
     } else {
       <div class="wanted">"{model.year}"</div>
     }

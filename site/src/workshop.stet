@@ -61,7 +61,7 @@ task hang_up {
   @is_fresh = @is_restored and not @is_from_fence
   if @is_fresh and @restored is some(passed) {
     is_cap_saved = collection.hang(passed)
-    shelf.clear(passed.trophy.find.model, is_cap_saved)
+    shelf.clear(passed.arrangement.find.model, is_cap_saved)
   }
 }
 
@@ -102,7 +102,7 @@ fn bring_out(next: Start) {
 }
 
 pub fn open(model: Model) {
-  if model != @bench.find.model or collection.trophy_of(model) != @restored?.trophy {
+  if model != @bench.find.model or collection.arrangement_of(model) != @restored?.arrangement {
     bring_out(from_nail(model))
   }
 }

@@ -1,11 +1,15 @@
 // A passing verdict. Filling in a cap and hanging one each take a Restoration, and only `judge`
 // makes one, so no handler can go around it.
+import ./arrangement { Arrangement, records }
 import ./bench { Bench }
 import ./cap { Cap }
-import ./trophy { Trophy, records }
 
-pub type Restoration { bench: Bench, pub readonly trophy: Trophy, pub readonly cap: Frozen<Cap> }
-  claim @bench.implied_cap() == @cap.value and records(@trophy, @bench)
+pub type Restoration {
+  bench: Bench,
+  pub readonly arrangement: Arrangement,
+  pub readonly cap: Frozen<Cap>,
+}
+  claim @bench.implied_cap() == @cap.value and records(@arrangement, @bench)
 
 // The verdict waits while the copies are off.
 pub fn judge(bench: Bench) -> Restoration? {
@@ -19,5 +23,5 @@ pub fn judge(bench: Bench) -> Restoration? {
 
   if not bench.has_copies { return none }
   cap = try bench.implied_cap()
-  Restoration { bench, trophy: Trophy(bench), cap: Frozen.of(cap) }
+  Restoration { bench, arrangement: Arrangement(bench), cap: Frozen.of(cap) }
 }

@@ -1,14 +1,15 @@
-// What's kept of a restoration. It holds no picture, only how the shards lay, so a cap on the fence
-// is built from its shards and judged again each time that it's shown.
+// What's kept of a restoration: its arrangement, and when it was hung. It holds no picture, so a
+// cap on the fence is built from its shards and judged again each time that it's shown.
 import json { Json }
+import ./arrangement { Arrangement }
 import ./bench { Bench }
 import ./catalog { Model }
 import ./find { Find }
 import ./grid { Count, Tick }
-import ./pose { Pose }
 import ./room { Room }
 
-// `hung_at` settles which of two tabs' caps keeps a nail. An older save has no times.
+// `hung_at` settles which of two tabs' caps keeps a nail. An older save has no times. The other
+// fields repeat an Arrangement's, since saves have them side by side with the time.
 pub data Trophy { find: Find, count: Count, turns: List<Tick>, hung_at: Moment = Moment.epoch() }
   where turns.size == 3
 
@@ -16,35 +17,19 @@ pub data Collection { trophies: List<Trophy> = [] }
 pub Trophy is Json
 pub Collection is Json
 
-pub spec fn records(trophy: Trophy, bench: Bench) -> Bool {
-  trophy.find == bench.find
-    and trophy.count == bench.count
-    and every index, placement in bench.placements { trophy.turns[index] == placement.pose.turn }
+pub fn Trophy.new(arrangement: Arrangement, hung_at: Moment) -> Trophy {
+  Trophy { find: arrangement.find, count: arrangement.count, turns: arrangement.turns, hung_at }
 }
 
-pub fn Trophy.new(bench: Bench) -> Trophy {
-  claim records(result, bench)
-
-  Trophy { find: bench.find, count: bench.count, turns: bench.placements.map(it => it.pose.turn) }
-}
-
-// As a verdict gives it, so that the two can be compared.
-pub fn Trophy.undated(self) -> Trophy { Trophy { ..self, hung_at: Moment.epoch() } }
-
-pub fn Trophy.laid_out(self, room: Room) -> Bench {
-  claim records(self, result) and result.placements.all(it => it.pose.is_pinned())
-
-  var bench = Bench(@find, room)
-  bench.count = @count
-  for index, turn in @turns { bench.set_pose(index, Pose { turn }) }
-  bench
+pub fn Trophy.arrangement(self) -> Arrangement {
+  Arrangement { find: @find, count: @count, turns: @turns }
 }
 
 // The cap that's built again for the fence is the one that passed.
-pub proof fn gives_the_same_cap(bench: Bench, room: Room) {
+pub proof fn gives_the_same_cap(bench: Bench, hung_at: Moment, room: Room) {
   require bench.find.shards() returns _  // It does, unless memory runs out.
 
-  spec again = Trophy(bench).laid_out(room)
+  spec again = Trophy(Arrangement(bench), hung_at).arrangement().laid_out(room)
   claim if bench.implied_cap() is some(cap) { again.implied_cap() == cap }
 
   // Both benches have the same find, and so the same metal.

@@ -1,5 +1,6 @@
 import ../testing/samples { solved }
 import ./room { desk }
+import ./pose { Pose }
 
 const daisy = Find.numbered(:daisy, 4)
 
@@ -9,9 +10,10 @@ test "a saved trophy gives the same cap again" {
     bench.set_pose(index, Pose { turn: 77 + index * grid.repeat_width(bench.count) })
   }
 
-  saved = json.decode<Collection>(json.encode(Collection { trophies: [Trophy(bench)] }))
+  trophy = Trophy(Arrangement(bench), Moment.from_seconds(100))
+  saved = json.decode<Collection>(json.encode(Collection { trophies: [trophy] }))
   expect bench.implied_cap() is not none
-  expect saved.trophies[0].laid_out(desk).implied_cap() == bench.implied_cap()
+  expect saved.trophies[0].arrangement().laid_out(desk).implied_cap() == bench.implied_cap()
 }
 
 test "a new find takes its model's nail, and leaves the others" {
