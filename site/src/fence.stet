@@ -1,12 +1,13 @@
 // The collector's fence, with a nail for each model.
 import browser
 import icons { Icon }
-import ./collection
 import ./darkroom
+import ./fence_save
 import ./motion
 import ./picture/canvas { watched_canvas }
 import ./picture/polish { CapLayer }
 import ./picture/props
+import ./portraits
 import ./rules/catalog { Model }
 import ./rules/grid { rim_radius }
 import ./workshop
@@ -14,7 +15,7 @@ import ./workshop
 live hung_count = Model.all.count(model => hanging(model) is not none)
 
 fn hanging(model: Model) -> CapLayer? {
-  if motion.arriving == model { collection.outgoing } else { collection.picture_of(model) }
+  if motion.arriving == model { portraits.outgoing } else { portraits.picture_of(model) }
 }
 
 pub view Fence() {
@@ -41,10 +42,10 @@ pub view Fence() {
 
 // It has a row of its own, so it hides nothing. It stays after the next cap has mended the save.
 view DamageNotice() {
-  var is_up = collection.is_damaged
+  var is_up = fence_save.is_damaged
 
   task put_up {
-    run while collection.is_damaged
+    run while fence_save.is_damaged
 
     @is_up = true
   }

@@ -1,5 +1,6 @@
 // The bench's state, and what the player can do to it.
 import ./collection
+import ./portraits
 import ./rules/bench { Bench }
 import ./rules/catalog { Model }
 import ./rules/dig
@@ -60,6 +61,7 @@ task hang_up {
 
   @is_fresh = @is_restored and not @is_from_fence
   if @is_fresh and @restored is some(passed) {
+    portraits.keep_outgoing(passed.arrangement.find.model)
     is_cap_saved = collection.hang(passed)
     shelf.clear(passed.arrangement.find.model, is_cap_saved)
   }
