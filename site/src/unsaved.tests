@@ -166,10 +166,22 @@ test "a late save leaves alone the work that another tab has since put on that m
   tab.set_storage_full(true)
   restore_quickly(tab, star)
   tab.set_storage_full(false)
-  work = bench_text(Bench(Find.numbered(:desert_star, 40), desk))
+  work = each(bench_text(Bench(Find.numbered(:desert_star, 40), desk)), "a later version's bench")
   tab.store(:local, bench_key(:desert_star), work, is_heard: each(true, false))
   restore_quickly(tab, Find { model: :daisy })
   expect saved_caps(tab).size == 2 and tab.stored(:local, bench_key(:desert_star)) == work
+}
+
+test "a late save leaves alone this tab's own dig of that model, though it couldn't be saved" {
+  set_time_limit(3m)
+  tab = open_page(is_still: true)
+  tab.set_storage_full(true)
+  restore_quickly(tab, star)
+  tab.click("Dig up another like it")
+  tab.set_storage_full(false)
+  restore_quickly(tab, Find { model: :daisy })
+  for target in ["Desert Star, restored", "Back to the dig"] { tab.click(target) }
+  expect saved_caps(tab).size == 2 and tab.texts(css(".tag .serial")) == ["No. 2"]
 }
 
 test "after a failed save, a damaged one is still noticed, salvaged and copied" {
