@@ -37,14 +37,15 @@ pub fn take_down(model: Model) -> Bench? {
   none
 }
 
-// Returns whether the cap was saved, with any that were waiting. If not, it waits for the next one.
-pub fn hang(passed: Restoration) -> Bool {
+// Saves the cap with any that were waiting, and returns all their models. If it can't, it returns
+// none, and this cap waits too.
+pub fn hang(passed: Restoration) -> List<Model>? {
   // The whole fence is written, so it mustn't lack another tab's cap that this one hasn't heard of.
   fence_save.catch_up()
   var fence = copy @saved_and_unsaved
   trophy = Trophy(passed.arrangement, fence.time_for(passed.arrangement.find.model, Clock.now()))
   fence.hang(trophy)
-  is_saved = fence_save.write(fence)
-  if is_saved { @unsaved = Collection {} } else { @unsaved.hang(trophy) }
-  is_saved
+  @unsaved.hang(trophy)
+  if not fence_save.write(fence) { return none }
+  replace(edit @unsaved, Collection {}).trophies.map(it => it.find.model)
 }

@@ -8,9 +8,10 @@ import ./rules/draft { Draft }
 const prefix = "hubcap-bench/"
 const on_show_key = "hubcap-bench/on-show"
 
-// `text` is what storage last held. If a save has failed, `draft` is newer than that. A bench
-// that `is_finished` is in storage only until its cap is.
-data Entry { text: Text?, draft: Draft?, is_finished: Bool = false }
+type Contents = empty | unreadable | bench(Draft)
+
+// `text` is what storage last held. If a save has failed, `contents` is newer than that.
+data Entry { text: Text?, contents: Contents }
 
 var entries = Map.of(Model.all, model => (model, read_entry(model)))
 
@@ -19,9 +20,12 @@ live other_tabs = storage.watch(prefix, on.outside_change: take_in())
 fn key_of(model: Model) -> Text { prefix + model.name }
 
 fn read_entry(model: Model) -> Entry {
-  text = Storage.get(:local, key_of(model)) else return Entry { text: none, draft: none }
-  draft = json.try_decode<Draft>(text)
-  Entry { text, draft: if draft?.find.model == model { draft } else { none } }
+  text = Storage.get(:local, key_of(model)) else return Entry { text: none, contents: :empty }
+  if json.try_decode<Draft>(text) is some(draft) and draft.find.model == model {
+    return Entry { text, contents: :bench(draft) }
+  }
+
+  Entry { text, contents: :unreadable }
 }
 
 fn take_in() {
@@ -31,7 +35,9 @@ fn take_in() {
   }
 }
 
-pub fn get(model: Model) -> Draft? { @entries[model].draft }
+pub fn get(model: Model) -> Draft? {
+  if @entries[model].contents is :bench(draft) { draft } else { none }
+}
 
 pub fn keep(take draft: Draft) {
   claim before write(key, _) {
@@ -40,28 +46,26 @@ pub fn keep(take draft: Draft) {
 
   model = draft.find.model
   write(key_of(model), json.encode(draft))
-  remember(model, draft)
+  remember(model, :bench(draft))
   mark_on_show(model)
 }
 
-// Until its cap has been saved, a bench stays in storage, so that a reload doesn't lose both.
-pub fn clear(model: Model, is_cap_saved: Bool) {
-  remember(model, none)
-  @entries[model].is_finished = true
-  if not is_cap_saved { return }
+// Takes a restored cap's bench off the shelf. It stays in storage until `erase`, so that a reload
+// doesn't lose both the bench and a cap that couldn't be saved.
+pub fn clear(model: Model) { remember(model, :empty) }
 
-  // Earlier caps were saved with this one, but another tab may have put new work in their place.
+// Takes these models' cleared benches out of storage. Any that has had new work put in its place,
+// by this tab or another, is left alone.
+pub fn erase(models: [Model]) {
   take_in()
-  for finished in Model.all.filter(it => @entries[it].is_finished) {
-    write(key_of(finished), none)
-    remember(finished, none)
+  for model in models.filter(it => @entries[it].contents == :empty) {
+    write(key_of(model), none)
+    remember(model, :empty)
   }
-
-  mark_on_show(none)
 }
 
-fn remember(model: Model, take draft: Draft?) {
-  @entries[model] = Entry { text: Storage.get(:local, key_of(model)), draft }
+fn remember(model: Model, take contents: Contents) {
+  @entries[model] = Entry { text: Storage.get(:local, key_of(model)), contents }
 }
 
 // This is none if what was last on show was a finished cap.

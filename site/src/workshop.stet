@@ -61,9 +61,12 @@ task hang_up {
 
   @is_fresh = @is_restored and not @is_from_fence
   if @is_fresh and @restored is some(passed) {
-    portraits.keep_outgoing(passed.arrangement.find.model)
-    is_cap_saved = collection.hang(passed)
-    shelf.clear(passed.arrangement.find.model, is_cap_saved)
+    model = passed.arrangement.find.model
+    portraits.keep_outgoing(model)
+    shelf.clear(model)
+    saved_models = collection.hang(passed) else return
+    shelf.erase(saved_models)
+    shelf.mark_on_show(none)
   }
 }
 
