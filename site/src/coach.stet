@@ -95,7 +95,7 @@ fn state_of_copies(reading: Reading) -> Text {
   }
 
   // The reading may be from before the shard slipped, so the judge has the last word.
-  if reading.clash == 0 and workshop.would_pass { return "That’s it. Let go!" }
+  if reading.clash == 0 and workshop.is_winning_move { return "That’s it. Let go!" }
 
   "Smears are where copies clash. "
     + if @is_one_piece {

@@ -22,7 +22,7 @@ pub var cap_layer: CapLayer? = none
 pub var reading: Reading? = none
 
 // A cap that passed earlier never stays on another bench.
-tested claim if @cap_layer is some(shown) { workshop.restored?.arrangement == shown.arrangement }
+tested claim if @cap_layer is some(shown) { workshop.restoration?.arrangement == shown.arrangement }
 
 // What the ghosts and the reading were made from.
 var measured: Bench? = none
@@ -76,10 +76,10 @@ fn develop(take bench: Bench, scale: F64) {
 }
 
 task polish_cap {
-  restart on workshop.restored
+  restart on workshop.restoration
 
   @cap_layer = none
-  passed = workshop.restored else return
+  passed = workshop.restoration else return
   picture = await background.run(() => CapRaster(passed, fine_scale))
   @cap_layer = CapLayer(picture)
 }

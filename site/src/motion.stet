@@ -15,7 +15,7 @@ pub var flight: Flight? = none
 var has_landed = false
 
 // This model's new cap is saved, but the fence doesn't show it until it has flown there.
-pub live arriving = if workshop.is_fresh and not @has_landed {
+pub live arriving = if workshop.phase == :just_restored and not @has_landed {
   some(workshop.bench.find.model)
 } else {
   none
@@ -40,7 +40,7 @@ task celebrate {
   if not @has_cap { return }
   await play(900ms, progress => @fill = progress)
   await play(1600ms, progress => @spin = progress)
-  if workshop.is_fresh {
+  if workshop.phase == :just_restored {
     @flight = await plan_flight()
     await play(700ms, _ => {})
   }

@@ -22,7 +22,7 @@ task ring_for_progress {
 }
 
 task ring_for_restoration {
-  run while workshop.is_fresh
+  run while workshop.phase == :just_restored
 
   for note in [392.0, 493.9, 587.3, 784.0] {
     strike(note, 1.8)

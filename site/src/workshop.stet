@@ -15,6 +15,10 @@ import ./rules/room { Room, desk }
 import ./rules/solder { is_solderable }
 import ./shelf
 
+// The verdict waits while a shard is held. A whole cap can't be disturbed, whether it was restored
+// just now or has been taken down from the fence to be looked at.
+pub type Phase = at_work | holding | just_restored | taken_down
+
 // Only the pointer that picked a shard up can move it or let it go.
 data Hold { pointer: Int, grip: Grip }
 
@@ -31,43 +35,47 @@ var hold: Hold? = none
 // This tells a bench that has been brought out from one that has been moved, even of the same find.
 pub var times_opened = 0
 
-// Whether the cap on the bench was restored just now, and wasn't taken down to be looked at.
-pub var is_fresh = false
-
 // Whether the player has just tried to take a soldered shard off the pin.
 pub var is_held_by_solder = false
 
 pub live is_from_fence = @start.is_from_fence
 pub live is_holding = @hold is not none
 
-// This judges the shards as they lie, even if one is held.
-live judgment = judge(@bench)
-pub live would_pass = @judgment is not none
+// What the judge says of the shards as they lie, even if one is held. That's slow, so in a drag
+// it's read only once quicker questions have left it open.
+live verdict = judge(@bench)
 
-// The verdict waits until the shard is let go. A cap that has passed can't be disturbed.
-pub live restored: Restoration? = if @is_holding { none } else { @judgment }
+pub live phase: Phase = if @is_holding {
+  :holding
+} else if @verdict is none {
+  :at_work
+} else if @is_from_fence {
+  :taken_down
+} else {
+  :just_restored
+}
 
-pub live is_restored = @restored is not none
+pub live is_restored = @phase is :just_restored | :taken_down
+pub live restoration: Restoration? = if @is_restored { @verdict } else { none }
+
+pub live is_winning_move = @is_holding and @verdict is not none
 pub live has_dig = @is_restored and from_shelf(@bench.find.model) is not none
 pub live can_unsolder = not @is_restored and not @bench.soldered.is_empty()
-live is_free = not @is_holding and not @is_restored
 
-// During a drag, this says what can be done on letting go, which may restore the cap instead. The
-// fit is asked about first, so that most of a drag never waits for the judge.
-pub live can_solder = @bench.can_solder() and not @would_pass
+// During a drag, this says what can be done on letting go, which may restore the cap instead.
+pub live can_solder = @bench.can_solder() and @verdict is none
 
 task hang_up {
-  restart on @restored, @is_from_fence
+  run while @phase == :just_restored
+  restart on @restoration
 
-  @is_fresh = @is_restored and not @is_from_fence
-  if @is_fresh and @restored is some(passed) {
-    model = passed.arrangement.find.model
-    portraits.keep_outgoing(model)
-    shelf.clear(model)
-    saved_models = collection.hang(passed) else return
-    shelf.erase(saved_models)
-    shelf.mark_on_show(none)
-  }
+  passed = @restoration else return
+  model = passed.arrangement.find.model
+  portraits.keep_outgoing(model)
+  shelf.clear(model)
+  saved_models = collection.hang(passed) else return
+  shelf.erase(saved_models)
+  shelf.mark_on_show(none)
 }
 
 // The prover needs to see that there's such a thing as a bench.
@@ -107,7 +115,7 @@ fn bring_out(next: Start) {
 }
 
 pub fn open(model: Model) {
-  if model != @bench.find.model or collection.arrangement_of(model) != @restored?.arrangement {
+  if model != @bench.find.model or collection.arrangement_of(model) != @restoration?.arrangement {
     bring_out(from_nail(model))
   }
 }
@@ -172,7 +180,7 @@ pub fn set_count(count: Count) {
 }
 
 pub fn switch_copies() {
-  if not @is_free { return }
+  if @phase != :at_work { return }
   @bench.has_copies = not @bench.has_copies
   end_move()
 }
@@ -184,31 +192,31 @@ pub fn solder() {
       and old @can_solder == (@bench.soldered != old @bench.soldered)
   }
 
-  if not @is_free or not @can_solder { return }
+  if @phase != :at_work or not @can_solder { return }
   @bench.solder()
   end_move()
 }
 
 pub fn unsolder() {
-  if not @is_free or not @can_unsolder { return }
+  if @phase != :at_work or not @can_unsolder { return }
   @bench.unsolder()
   end_move()
 }
 
 pub fn pick_next() {
-  if not @is_free { return }
+  if @phase != :at_work { return }
   @bench.in_hand = (@bench.in_hand + 1) % 3
   end_move()
 }
 
 pub fn nudge(direction: Point) {
-  if not @is_free { return }
+  if @phase != :at_work { return }
   @bench.nudge(direction, @room)
   end_move()
 }
 
 pub fn put_back() {
-  if not @is_free { return }
+  if @phase != :at_work { return }
   @is_held_by_solder = @bench.is_soldered(@bench.in_hand)
   if @is_held_by_solder { return }
   @bench.send_home(@bench.in_hand, @room)
@@ -216,7 +224,7 @@ pub fn put_back() {
 }
 
 pub fn press(event: PointerEvent) {
-  if event.button != 0 or not @is_free { return }
+  if event.button != 0 or @phase != :at_work { return }
   grip = grab(edit @bench, @room.point_under(event.x, event.y)) else return
   @hold = Hold { pointer: event.id, grip }
   forget_attempt()
