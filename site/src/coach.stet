@@ -6,6 +6,7 @@ import ./rules/hint { Hint, next_step }
 import ./rules/reading { Reading }
 import ./rules/restoration { judge }
 import ./shelf
+import ./tug
 import ./workshop
 
 live next = next_step(workshop.bench)
@@ -18,7 +19,7 @@ live is_newcomer = collection.is_empty and shelf.get(workshop.bench.find.model) 
 pub var shown: Hint? = if @is_newcomer { @next } else { none }
 
 pub fn ask() {
-  workshop.forget_attempt()
+  tug.forget()
   @shown = @next
 }
 
@@ -32,7 +33,7 @@ task wipe_chalk {
 
 pub live advice: Text = if workshop.is_restored {
   "Every copy agrees, and there isn’t a gap."
-} else if workshop.is_held_by_solder {
+} else if tug.is_remembered {
   "Soldered shards can’t leave the pin. Unsolder them first."
 } else if @shown is some(step) {
   wording(step) + if step == :unsolder { "" } else { @solder_cue }
@@ -48,7 +49,7 @@ tested claim if @advice.contains("That’s it") {
 }
 
 // A winning swing is told just that once it's measured, unless it's pulling at solder.
-tested claim if workshop.is_holding and darkroom.is_current and not workshop.is_held_by_solder {
+tested claim if workshop.is_holding and darkroom.is_current and not tug.is_remembered {
   (@advice == "That’s it. Let go!") == (judge(workshop.bench) is not none)
 }
 

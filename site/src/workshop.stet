@@ -14,6 +14,7 @@ import ./rules/restoration { Restoration, judge }
 import ./rules/room { Room, desk }
 import ./rules/solder { is_solderable }
 import ./shelf
+import ./tug
 
 // The verdict waits while a shard is held. A whole cap can't be disturbed, whether it was restored
 // just now or has been taken down from the fence to be looked at.
@@ -34,9 +35,6 @@ var hold: Hold? = none
 
 // This tells a bench that has been brought out from one that has been moved, even of the same find.
 pub var times_opened = 0
-
-// Whether the player has just tried to take a soldered shard off the pin.
-pub var is_held_by_solder = false
 
 pub live is_from_fence = @start.is_from_fence
 pub live is_holding = @hold is not none
@@ -106,7 +104,7 @@ fn from_nail(model: Model) -> Start {
 
 fn bring_out(next: Start) {
   cancel_drag()
-  forget_attempt()
+  tug.forget()
   @times_opened += 1
   @start = next
   @bench = next.bench
@@ -151,10 +149,8 @@ pub fn open_number(typed: Str) {
   end_move()
 }
 
-pub fn forget_attempt() { @is_held_by_solder = false }
-
 fn end_move() {
-  forget_attempt()
+  tug.forget()
   save()
 }
 
@@ -217,8 +213,7 @@ pub fn nudge(direction: Point) {
 
 pub fn put_back() {
   if @phase != :at_work { return }
-  @is_held_by_solder = @bench.is_soldered(@bench.in_hand)
-  if @is_held_by_solder { return }
+  if @bench.is_soldered(@bench.in_hand) { return tug.remember() }
   @bench.send_home(@bench.in_hand, @room)
   end_move()
 }
@@ -227,14 +222,14 @@ pub fn press(event: PointerEvent) {
   if event.button != 0 or @phase != :at_work { return }
   grip = grab(edit @bench, @room.point_under(event.x, event.y)) else return
   @hold = Hold { pointer: event.id, grip }
-  forget_attempt()
+  tug.forget()
 }
 
 pub fn drag(event: PointerEvent) {
   if edit @hold is some(held) and held.pointer == event.id {
     point = @room.point_under(event.x, event.y)
     held.grip.drag(edit @bench, point, @room)
-    @is_held_by_solder = held.grip.strains_solder(@bench, point)
+    if held.grip.strains_solder(@bench, point) { tug.remember() } else { tug.forget() }
   }
 }
 
