@@ -23,10 +23,11 @@ pub fn ask() {
   @shown = @next
 }
 
+// A hint lasts for as long as it's the next step for these shards.
 task wipe_chalk {
   loop {
-    find = workshop.bench.find
-    await until (@shown is not none and @shown != @next) or workshop.bench.find != find
+    find = workshop.opening.find
+    await until (@shown is not none and @shown != @next) or workshop.opening.find != find
     @shown = none
   }
 }

@@ -34,7 +34,7 @@ live unlit: Index? = workshop.bench.pile().first_where(index => {
 })
 
 task light_shards {
-  restart on workshop.bench.find
+  restart on workshop.opening.find
 
   @sprites = [none, none, none]
   loop {
@@ -48,7 +48,7 @@ task light_shards {
 
 // Quick, rough ghosts follow each move.
 task rough_out_ghosts {
-  restart on workshop.times_opened
+  restart on workshop.opening
 
   (@ghost_layer, @smear_layer) = (none, none)
   (@measured, @reading) = (none, none)

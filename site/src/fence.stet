@@ -21,7 +21,7 @@ fn hanging(model: Model) -> CapLayer? {
 pub view Fence() {
   // On a narrow screen the fence scrolls.
   task reveal_nail {
-    restart on workshop.bench.find
+    restart on workshop.opening.find
 
     await next_draw()
     Window.scroll_into_view("nail-{workshop.bench.find.model.name}")

@@ -25,7 +25,7 @@ live has_cap = darkroom.cap_layer is not none
 live has_sprites = darkroom.sprites.all(sprite => sprite is not none)
 
 task whirl_ghosts {
-  restart on workshop.bench.find, workshop.bench.count, workshop.bench.has_copies
+  restart on workshop.opening.find, workshop.bench.count, workshop.bench.has_copies
 
   @whirl = 0.0
   await until @has_sprites
@@ -33,7 +33,7 @@ task whirl_ghosts {
 }
 
 task celebrate {
-  restart on workshop.bench.find, @has_cap
+  restart on workshop.opening.find, @has_cap
 
   (@fill, @spin, @has_landed) = (0.0, 0.0, false)
   @flight = none

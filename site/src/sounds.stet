@@ -12,7 +12,7 @@ live locked = workshop.bench.pile().count(index => workshop.bench.is_locked(inde
 // Each step toward a restoration rings a higher note. Taking down a cap isn't one, even if the dig
 // has its number.
 task ring_for_progress {
-  restart on workshop.bench.find, workshop.is_from_fence
+  restart on workshop.opening.find, workshop.opening.is_from_fence
 
   loop {
     before = @pinned + @locked

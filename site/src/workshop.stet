@@ -26,17 +26,25 @@ data Hold { pointer: Int, grip: Grip }
 // A bench as it's brought out, with the room that it was laid in.
 data Start { bench: Bench, room: Room, is_from_fence: Bool = false }
 
-var start = first_start()
+// How the bench on show came to be there, which no move changes. A task that starts over with a new
+// bench restarts on as much of this as its work depends on:
+// - All of it, if that's how the shards lie. Two benches of one find can be quite different.
+// - Just `find`, if that's the shards' metal or their nail, which such benches share.
+// - `find` and `is_from_fence`, if that's the player's progress. A cap that's taken down is none.
+pub data Opening { serial: Int, find: Find, is_from_fence: Bool }
+
+fn Opening.new(start: Start, serial: Int) -> Opening {
+  Opening { serial, find: start.bench.find, is_from_fence: start.is_from_fence }
+}
+
+var first = first_start()
 
 // Until the stage is measured, this is the first bench's room, so that it's fitted only once.
-pub var room = @start.room
-pub var bench = @start.bench
+pub var room = @first.room
+pub var bench = @first.bench
+pub var opening = Opening(@first, 0)
 var hold: Hold? = none
 
-// This tells a bench that has been brought out from one that has been moved, even of the same find.
-pub var times_opened = 0
-
-pub live is_from_fence = @start.is_from_fence
 pub live is_holding = @hold is not none
 
 // What the judge says of the shards as they lie, even if one is held. That's slow, so in a drag
@@ -47,7 +55,7 @@ pub live phase: Phase = if @is_holding {
   :holding
 } else if @verdict is none {
   :at_work
-} else if @is_from_fence {
+} else if @opening.is_from_fence {
   :taken_down
 } else {
   :just_restored
@@ -105,8 +113,7 @@ fn from_nail(model: Model) -> Start {
 fn bring_out(next: Start) {
   cancel_drag()
   tug.forget()
-  @times_opened += 1
-  @start = next
+  @opening = Opening(next, @opening.serial + 1)
   @bench = next.bench
   @bench.move_room(next.room, @room)
   shelf.mark_on_show(if next.is_from_fence { none } else { next.bench.find.model })
@@ -144,8 +151,11 @@ pub fn open_number(typed: Str) {
     return bring_out(unfinished)
   }
 
-  // The bench on show may no longer be the shelf's, if another tab has replaced or restored that.
+  // An unfinished bench of that find may be on show and not on the shelf, if it's untouched or if
+  // another tab has replaced or restored the shelf's. Then it stays as it is.
   if @is_restored or @bench.find != asked.find { bring_out(Start { bench: asked, room: @room }) }
+
+  // Even if nothing has moved, this is now the model's unfinished bench, so it's saved like a move.
   end_move()
 }
 
