@@ -10,7 +10,7 @@ import ./workshop
 
 pub view Dashboard() {
   <div class="dashboard">
-    <p class="advice" role="status"><span>{coach.advice}</span></p>
+    <p class="advice" role="status"><span>{coach.words}</span></p>
     <div class="fitting" role="group" aria-label="Fitting">
       <button
         aria-pressed={workshop.bench.has_copies}
