@@ -1,4 +1,5 @@
-// What the page would have saved, for a script to start from.
+// What the page would have saved, for a script to start from. A script can't import Stet's test
+// helpers, so this repeats a little of site/src/testing/saves.tests.
 const trophy = (model, count) => ({ find: { model }, count, turns: [0, 0, 0] })
 
 export const twoCaps = {
